@@ -1,0 +1,91 @@
+// Everything that was done to one mirror, in order. Counts, paces, forecasts and advice are all
+// worked out from these entries and never stored, so none of them can outlive a removed entry.
+import json { Json }
+import ./setup { Grit, Setup }
+
+// This is deeper than the hollow of any mirror that the page accepts.
+pub const max_microns = 50_000
+
+pub type Microns = Int where 0 <= it <= max_microns
+
+// The pits left over from coarser work, as they look under a magnifier.
+pub table Pits | label: Str {
+  clean        | "No leftover pits"
+  few          | "A few pits"
+  many         | "Many pits"
+}
+
+pub data Inspection { grit: Grit, pits: Pits }
+pub type Event = spell(Setup) | reading(Microns) | inspection(Inspection)
+pub data Entry { id: Size, at: Moment, event: Event }
+
+pub fn Entry.spell(self) -> Setup? {
+  if @event is :spell(used) { used } else { none }
+}
+
+pub fn Entry.depth(self) -> Microns? {
+  if @event is :reading(depth) { depth } else { none }
+}
+
+pub fn Entry.inspection(self) -> Inspection? {
+  if @event is :inspection(seen) { seen } else { none }
+}
+
+pub fn Entry.is_spell(self) -> Bool { @event is :spell(_) }
+pub fn Entry.is_reading(self) -> Bool { @event is :reading(_) }
+pub fn Entry.is_inspection(self) -> Bool { @event is :inspection(_) }
+
+pub fn Entry.is_spell_with(self, grit: Grit) -> Bool {
+  @event is :spell(used) and used.grit == grit
+}
+
+// The ids give the order, since a device's clock can be set back.
+pub type Journal { pub readonly entries: List<Entry>, next_id: Size }
+  claim every i in 1..@entries.size { @entries[i - 1].id < @entries[i].id }
+  claim every entry in @entries { entry.id < @next_id }
+
+pub Journal is Json
+
+pub fn Journal.new() -> Journal { Journal { entries: [], next_id: 0 } }
+
+pub fn Journal.stage_count(self, grit: Grit) -> Size {
+  @entries.count(entry => entry.is_spell_with(grit))
+}
+
+pub fn Journal.spell_count(self) -> Size { @entries.count(entry => entry.is_spell()) }
+
+pub fn Journal.record(edit self, event: Event, at: Moment) {
+  claim @entries == old @entries + [Entry { id: old @next_id, at, event }]
+  claim every grit: Grit {
+    added = if event is :spell(used) and used.grit == grit { 1 } else { 0 }
+    @stage_count(grit) == (old self).stage_count(grit) + added
+  }
+
+  @entries.push(Entry { id: @next_id, at, event })
+  @next_id += 1
+}
+
+// Returns the entry that was removed, or none if it had already gone.
+pub fn Journal.remove(edit self, id: Int) -> Entry? {
+  claim (result is none) == (old @entries).all(entry => entry.id != id)
+  claim if result is some(removed) { removed.id == id } else { identical(self, old self) }
+  claim if (old @entries).find_where(entry => entry.id == id) is some(at) {
+    result == (old @entries)[at] and @entries == (old @entries)[..at] + (old @entries)[at + 1..]
+  }
+
+  // Removing a tap takes exactly one from its own stage, and nothing from any other.
+  claim every grit: Grit {
+    lost = if result is some(removed) and removed.is_spell_with(grit) { 1 } else { 0 }
+    @stage_count(grit) == (old self).stage_count(grit) - lost
+  }
+
+  position = try @entries.find_where(entry => entry.id == id)
+  @entries.remove(position)
+}
+
+// Puts a removed entry back where it was, so that a spell lies between the same readings again.
+pub fn Journal.restore(edit self, entry: Entry) {
+  if entry.id >= @next_id or @entries.any(other => other.id == entry.id) { return }
+  position = @entries.find_where(other => other.id > entry.id) else @entries.size
+  @entries.insert(position, entry)
+}

@@ -1,0 +1,44 @@
+// The choices that a maker has for each spell: the grit, the stroke and which disk is on top.
+import json { Json }
+
+// The grits run from coarsest to finest, and each is one stage of the work. Those that don't shape
+// the curve only smooth it, and move its depth by less than a gauge can show.
+pub table Grit | label: Str | shapes_curve: Bool {
+  grit_60      | "60 grit"  | true
+  grit_80      | "80 grit"  | true
+  grit_120     | "120 grit" | true
+  grit_220     | "220 grit" | true
+  grit_320     | "320 grit" | false
+  micron_15    | "15 µm"    | false
+  micron_9     | "9 µm"     | false
+  micron_5     | "5 µm"     | false
+}
+
+pub table Stroke | label: Str | hint: Str {
+  chordal        | "Chordal"  | "Center over the edge"
+  long           | "Long"     | "Center over center, far out"
+  normal         | "Normal"   | "A third of the diameter"
+  zigzag         | "W"        | "Zigzag from side to side"
+}
+
+pub table Top | label: Str {
+  mirror      | "Mirror on top"
+  tool        | "Tool on top"
+}
+
+pub data Setup { grit: Grit = :grit_80, stroke: Stroke = :chordal, top: Top = :mirror }
+pub Setup is Json
+
+pub fn Grit.is_finer_than(self, other: Grit) -> Bool { Int(self) > Int(other) }
+
+pub fn Grit.next_finer(self) -> Grit? {
+  claim if result is some(next) { Int(next) == Int(self) + 1 } else { self == :micron_5 }
+
+  Grit.all.get(Int(self) + 1)
+}
+
+pub fn Stroke.next(self) -> Stroke { Stroke.all[(Int(self) + 1) % Stroke.all.size] }
+
+pub fn Setup.flipped(self) -> Setup {
+  Setup { ..self, top: if @top == :mirror { :tool } else { :mirror } }
+}
