@@ -1,0 +1,104 @@
+// Decides which spells get the credit for each change in depth.
+import ./journal { Entry, Microns }
+import ./paces { Pace, Paces, Tally }
+import ./setup { Setup }
+
+pub const nanometers_per_micron = 1000
+
+pub data Credit { spell: Entry, nanometers: Int }
+
+// The work between one reading and the next. `from` and `to` are their positions in the journal.
+pub data Stretch { from: Size, to: Size, credits: List<Credit> }
+
+pub data Progress { stretches: List<Stretch>, paces: Paces }
+
+// The rule for credit. A stretch runs from a reading to the very next one. It credits each spell
+// that's between the two, once, and no other. Those credits add up to the change in depth.
+spec fn is_fairly_credited(stretch: Stretch, entries: [Entry]) -> Bool {
+  if not (stretch.from < stretch.to < entries.size) { return false }
+  :reading(before) = entries[stretch.from].event else return false
+  :reading(after) = entries[stretch.to].event else return false
+  between = entries[stretch.from + 1..stretch.to]
+
+  between.all(entry => entry.event is not :reading(_))
+    and stretch.credits.map(credit => credit.spell) == between.filter(entry => entry.is_spell())
+    and (stretch.credits.is_empty()
+      or stretch.credits.sum(credit => credit.nanometers) == (after - before) * 1000)
+}
+
+spec fn readings_in(entries: [Entry]) -> Int { entries.count(entry => entry.is_reading()) }
+
+pub fn progress_of(entries: [Entry]) -> Progress {
+  claim every stretch in result.stretches { is_fairly_credited(stretch, entries) }
+
+  // No pair of readings is left out, and none is credited twice.
+  claim result.stretches.size == max(0, readings_in(entries) - 1)
+  claim every i in 1..result.stretches.size {
+    result.stretches[i - 1].to == result.stretches[i].from
+  }
+
+  var stretches = List<Stretch>(), learned = Paces()
+  var previous: (Size, Microns)? = none
+  for to, entry in entries {
+    invariant every stretch in stretches { is_fairly_credited(stretch, entries) }
+    invariant every i in 1..stretches.size { stretches[i - 1].to == stretches[i].from }
+    invariant match previous {
+      none => stretches.is_empty() and readings_in(entries[..to]) == 0
+      some((from, before)) => from < to
+        and entries[from].depth() == before
+        and (every i in from + 1..to { not entries[i].is_reading() })
+        and (stretches.is_empty() or stretches[stretches.size - 1].to == from)
+        and stretches.size == readings_in(entries[..to]) - 1
+    }
+
+    after = entry.depth() else continue
+    if previous is some((from, before)) {
+      spells = entries[from + 1..to].filter(other => other.is_spell())
+      credits = share_out((after - before) * nanometers_per_micron, spells, learned)
+      for used, tally in tallies_of(credits) { learned.learn(used, tally) }
+      stretches.push(Stretch { from, to, credits })
+    }
+
+    previous = (to, after)
+  }
+
+  Progress { stretches, paces: learned }
+}
+
+pub fn tallies_of(credits: [Credit]) -> Map<Setup, Tally> {
+  var tallies = Map<Setup, Tally>()
+  for credit in credits {
+    used = credit.spell.spell() else continue
+    edit tally = tallies.get_or_insert(used, Tally { spells: 0, nanometers: 0 })
+    tally.spells += 1
+    tally.nanometers += credit.nanometers
+  }
+
+  tallies
+}
+
+// Equal shares would teach nothing true about a stretch in which the pieces were flipped. So each
+// spell starts with its known pace, and what that leaves unexplained goes to the spells whose pace
+// isn't known yet, or to all of them if there are none.
+fn share_out(change: Int, spells: [Entry], known: Paces) -> List<Credit> {
+  claim result.map(credit => credit.spell) == spells
+  claim spells.is_empty() or result.sum(credit => credit.nanometers) == change
+
+  if spells.is_empty() { return [] }
+  unexplained = change - spells.sum(spell => pace_of(spell, known) else 0)
+  unknown = spells.count(spell => pace_of(spell, known) is none)
+  var credits = spells.map(spell => {
+    nanometers = match pace_of(spell, known) {
+      none => unexplained / unknown
+      some(pace) => if unknown > 0 { pace } else { pace + unexplained / spells.size }
+    }
+
+    Credit { spell, nanometers }
+  })
+
+  lost_to_rounding = change - credits.sum(credit => credit.nanometers)
+  credits[0].nanometers += lost_to_rounding
+  credits
+}
+
+fn pace_of(spell: Entry, known: Paces) -> Pace? { known.of(try spell.spell()) }

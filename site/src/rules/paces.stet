@@ -1,0 +1,33 @@
+// How fast each set-up changes the depth, as learned from the progress credited to its spells.
+import ./setup { Setup }
+
+// A stroke slows down as the curve deepens, so only its latest stretches set its pace.
+const remembered_stretches = 3
+
+// With fewer spells than this, a pace would be mostly the gauge's error.
+pub const least_spells = 3
+
+// Nanometers a spell, which is negative for a set-up that flattens the curve. No spell can move the
+// depth by more than the deepest reading.
+pub type Pace = Int where -50_000_000 <= it <= 50_000_000
+
+// What one set-up's spells earned between two readings.
+pub data Tally { spells: Size, nanometers: Int }
+
+pub type Paces { tallies: Map<Setup, List<Tally>> }
+
+pub fn Paces.new() -> Paces { Paces { tallies: Map() } }
+
+pub fn Paces.learn(edit self, used: Setup, tally: Tally) {
+  edit recent = @tallies.get_or_insert(used, [])
+  recent.push(tally)
+  if recent.size > remembered_stretches { _ = recent.remove(0) }
+}
+
+// This is none until there's enough to go on.
+pub fn Paces.of(self, used: Setup) -> Pace? {
+  recent = try @tallies.get(used)
+  spells = recent.sum(tally => tally.spells)
+  if spells < least_spells { return none }
+  Pace.of(recent.sum(tally => tally.nanometers) / spells)
+}
