@@ -1,6 +1,10 @@
 // Short ways to write a journal in a test.
+import ./curve { Curve }
 import ./journal { Event, Journal, Microns, Pits }
 import ./setup { Grit, Setup }
+
+// Its intended depth is 1000 µm, give or take 20.
+pub const one_millimeter = Curve { diameter: 160, focal_ratio: 10, tolerance: 2 }
 
 pub const rough = Setup {}
 pub const rough_flipped = Setup { top: :tool }

@@ -1,0 +1,66 @@
+// Where the depth probably is now, and how many more spells it needs.
+import ./credit { nanometers_per_micron }
+import ./curve { Curve }
+import ./journal { Entry, Microns }
+import ./paces { Pace, Paces }
+
+// The latest reading, moved on by the spells since then. `unlearned` counts those among them that
+// moved it by nothing, because their pace isn't known.
+pub data Estimate { measured: Microns, spells_since: Size, unlearned: Size, nanometers: Int }
+
+pub type Forecast =
+  | unmeasured
+  | learning     // The set-up in use has no pace yet.
+  | not_closing  // Its pace is zero, or leads away from the curve.
+  | spells_left(Int)
+  | probably_there
+  | reached
+  | probably_drifted
+
+pub fn Estimate.microns(self) -> Int {
+  (@nanometers + nanometers_per_micron / 2) / nanometers_per_micron
+}
+
+pub fn estimate_of(entries: [Entry], known: Paces) -> Estimate? {
+  latest = try entries.find_last_where(entry => entry.is_reading())
+  measured = try entries[latest].depth()
+  since = entries[latest..].filter_map(entry => entry.spell())
+  moved = since.sum(used => known.of(used) else 0)
+
+  Estimate {
+    measured,
+    spells_since: since.size,
+    unlearned: since.count(used => known.of(used) is none),
+    nanometers: max(0, measured * nanometers_per_micron + moved),
+  }
+}
+
+// `pace` is that of the set-up in use.
+pub fn forecast_of(goal: Curve, estimate: Estimate?, pace: Pace?) -> Forecast {
+  // Only a real reading can say that the curve is reached.
+  claim if result == :reached {
+    estimate is some(depth) and goal.standing(depth.measured) == :on_curve
+  }
+
+  depth = estimate else return :unmeasured
+  gap = goal.depth() * nanometers_per_micron - depth.nanometers
+  match goal.standing(depth.measured) {
+    :on_curve if goal.standing(depth.microns()) == :on_curve => :reached
+    :on_curve => :probably_drifted
+    :too_shallow => countdown(gap, pace.map(it => Int(it)))
+    :too_deep => countdown(-gap, pace.map(it => -it))
+  }
+}
+
+// Both numbers are measured toward the curve.
+fn countdown(gap: Int, gain: Int?) -> Forecast {
+  // The count is the fewest spells that close the gap.
+  claim (result is :spells_left(_)) == (gap > 0 and gain is some(step) and step > 0)
+  claim if result is :spells_left(count) {
+    gain is some(step) and (count - 1) * step < gap <= count * step
+  }
+
+  if gap <= 0 { return :probably_there }
+  step = gain else return :learning
+  if step <= 0 { :not_closing } else { :spells_left(gap.ceil_div(step)) }
+}

@@ -1,0 +1,33 @@
+import ./helpers { Step, journal_of, rough, rough_flipped, smooth, one_millimeter }
+import ./setup { Setup }
+
+fn forecast_after(steps: [Step], in_use: Setup = rough) -> Forecast {
+  entries = journal_of(steps).entries
+  known = credit.progress_of(entries).paces
+  forecast_of(one_millimeter, estimate_of(entries, known), known.of(in_use))
+}
+
+// This teaches a pace of 30 µm a spell, and leaves 700 µm to go.
+const begun: List<Step> = [:measure(0), :grind(10, rough), :measure(300)]
+
+expect forecast_after([:grind(3, rough)]) == :unmeasured
+expect forecast_after(begun) == :spells_left(24)
+expect forecast_after(begun, in_use: smooth) == :learning
+
+test "each spell since the latest reading counts the forecast down" {
+  expect forecast_after(begun + [:grind(23, rough)]) == :spells_left(1)
+  expect forecast_after(begun + [:grind(24, rough)]) == :probably_there
+  expect forecast_after(begun + [:grind(5, smooth)]) == :spells_left(24)
+}
+
+test "a hollow that's too deep needs a set-up that flattens it" {
+  overshot = begun + [:grind(30, rough), :measure(1200), :grind(5, rough_flipped), :measure(1150)]
+  expect forecast_after(overshot) == :not_closing
+  expect forecast_after(overshot, in_use: rough_flipped) == :spells_left(15)
+}
+
+test "a curve that was reached can be ground away again" {
+  done = begun + [:grind(23, rough), :measure(990)]
+  expect forecast_after(done + [:grind(1, rough)]) == :reached
+  expect forecast_after(done + [:grind(2, rough)]) == :probably_drifted
+}

@@ -1,0 +1,30 @@
+import ./helpers { rough }
+
+const start = Moment.epoch()
+
+fn taps_at(times: [Duration]) -> List<Entry> {
+  List.filled_by(times.size, id => Entry { id, at: start + times[id], event: :spell(rough) })
+}
+
+test "slips, breaks and a clock that's set back don't count toward a spell's time" {
+  expect spell_time(taps_at([0s, 1s, 2s, 62s, 5h, 5h + 2m, 9h, 1h, 1h + 9m])) == 2m
+  expect spell_time(taps_at([0s, 1s])) is none
+  expect spell_time([]) is none
+}
+
+expect ends_with_double_tap(taps_at([0s, 60s, 62s]))
+expect not ends_with_double_tap(taps_at([0s, 2s, 62s]))
+expect not ends_with_double_tap(taps_at([0s]))
+
+test "up to two hours of work is finished in this sitting" {
+  expect finish(taps_at([0m, 3m]), 40, start + 10m) == :this_sitting(start + 130m)
+  expect finish(taps_at([0m, 3m]), 41, start + 10m) is none
+}
+
+test "longer work is dated by the spells a day of the last four weeks" {
+  six_in_three_days = taps_at([0m, 3m, 6m, 50h, 50h + 3m, 50h + 6m])
+  now = start + 51h
+  expect finish(six_in_three_days, 45, now) == :later_day(now + 24h * 23)
+  expect finish(six_in_three_days, 5000, now) is none
+  expect finish(six_in_three_days, 45, now + 24h * 40) is none
+}
