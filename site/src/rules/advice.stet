@@ -1,0 +1,112 @@
+// What to do next: carry on, flip the pieces, go finer, or stop and check.
+import ./curve { Curve }
+import ./forecast { Estimate }
+import ./inspections
+import ./journal { Entry }
+import ./paces { Paces }
+import ./setup { Grit, Setup }
+
+pub const spells_to_learn = 6
+pub const spells_between_readings = 20
+pub const spells_a_side = 6
+
+pub type Aim = deepen | flatten
+pub type Doubt = no_reading | new_setup | overdue | arriving | drifting
+
+pub type Advice =
+  | measure(Doubt)
+  | keep_shaping(Aim)
+  | flip_to(Aim)
+  | stalled(Aim)
+  | keep_smoothing(spells_until_inspection: Int)
+  | flip_to_hold
+  | inspect
+  | go_finer(Grit)
+  | polish
+
+pub fn advise(entries: [Entry], goal: Curve, in_use: Setup, known: Paces) -> Advice {
+  // Nothing finer is advised while an inspection that showed pits has no later one.
+  claim if result is :go_finer(_) | :polish {
+    every i in 0..entries.size {
+      if entries[i].event is :inspection(seen) and seen.pits != :clean {
+        any later in i + 1..entries.size { entries[later].event is :inspection(_) }
+      }
+    }
+  }
+
+  // Nor is it ever advised for glass that nobody has looked at, or that's the wrong shape.
+  claim if result is :go_finer(_) | :polish {
+    entries.any(
+      entry => entry.event is :inspection(seen) and seen.grit == in_use.grit and seen.pits == :clean
+    )
+      and entries.find_last_where(entry => entry.is_reading()) is some(latest)
+      and entries[latest].event is :reading(measured)
+      and goal.standing(measured) == :on_curve
+  }
+
+  // No grit is skipped.
+  claim if result is :go_finer(next) { Int(next) == Int(in_use.grit) + 1 }
+  claim if result == :polish { in_use.grit == :micron_5 }
+
+  depth = forecast.estimate_of(entries, known) else return :measure(:no_reading)
+  if doubt_about(depth, goal, in_use.grit) is some(doubt) { return :measure(doubt) }
+  match goal.standing(depth.measured) {
+    :too_shallow => shape(:deepen, in_use, known)
+    :too_deep => shape(:flatten, in_use, known)
+    :on_curve if inspections.has_cleared(entries, in_use.grit) => move_on(in_use.grit)
+    :on_curve => {
+      spells = inspections.spells_until_next(entries, in_use.grit)
+      if spells <= 0 { return :inspect }
+      is_flip_due = has_had_its_turn(entries, in_use) or would_stray(depth, goal, known.of(in_use))
+      is_flip_safe = not would_stray(depth, goal, known.of(in_use.flipped()))
+      if is_flip_due and is_flip_safe { :flip_to_hold } else { :keep_smoothing(spells) }
+    }
+  }
+}
+
+// Someone who flips when she's told to isn't told to flip straight back.
+pub proof fn flips_settle(entries: [Entry], goal: Curve, in_use: Setup, known: Paces) {
+  claim if advise(entries, goal, in_use, known) is :flip_to(_) | :flip_to_hold {
+    advise(entries, goal, in_use.flipped(), known) is not :flip_to(_) | :flip_to_hold
+  }
+}
+
+fn doubt_about(depth: Estimate, goal: Curve, grit: Grit) -> Doubt? {
+  measured = goal.standing(depth.measured)
+  if goal.standing(depth.microns()) != measured {
+    return if measured == :on_curve { :drifting } else { :arriving }
+  }
+
+  pace_matters = grit.shapes_curve or measured != :on_curve
+  if pace_matters and depth.unlearned >= spells_to_learn { return :new_setup }
+  if depth.spells_since >= spells_between_readings { :overdue } else { none }
+}
+
+fn shape(aim: Aim, in_use: Setup, known: Paces) -> Advice {
+  if serves(in_use, aim, known) { return :keep_shaping(aim) }
+  if serves(in_use.flipped(), aim, known) { :flip_to(aim) } else { :stalled(aim) }
+}
+
+// Until a set-up's pace is known, this goes by the rule that the disk on top becomes hollow.
+fn serves(candidate: Setup, aim: Aim, known: Paces) -> Bool {
+  pace = known.of(candidate) else return (candidate.top == :mirror) == (aim == :deepen)
+  if aim == :deepen { pace > 0 } else { pace < 0 }
+}
+
+fn move_on(grit: Grit) -> Advice {
+  if grit.next_finer() is some(next) { :go_finer(next) } else { :polish }
+}
+
+// Whether one more spell at this pace would take the depth off the curve.
+fn would_stray(depth: Estimate, goal: Curve, pace: paces.Pace?) -> Bool {
+  next = Estimate { ..depth, nanometers: depth.nanometers + (pace else 0) }
+  goal.standing(next.microns()) != :on_curve
+}
+
+fn has_had_its_turn(entries: [Entry], in_use: Setup) -> Bool {
+  spells = entries.filter_map(entry => entry.spell())
+  spells.size >= spells_a_side
+    and spells[spells.size - spells_a_side..].all(
+      used => used.grit == in_use.grit and used.top == in_use.top
+    )
+}

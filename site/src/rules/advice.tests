@@ -1,0 +1,73 @@
+import ./credit
+import ./helpers { Step, journal_of, one_millimeter, rough, rough_flipped, smooth }
+
+fn advice_after(steps: [Step], in_use: Setup = rough) -> Advice {
+  entries = journal_of(steps).entries
+  advise(entries, one_millimeter, in_use, credit.progress_of(entries).paces)
+}
+
+// Both of these teach a pace of 10 µm a spell.
+const begun: List<Step> = [:measure(0), :grind(10, rough), :measure(100)]
+const shaped: List<Step> = [:measure(880), :grind(12, rough), :measure(1000)]
+
+test "a reading is asked for when the depth is in doubt" {
+  expect advice_after([]) == :measure(:no_reading)
+  expect advice_after([:measure(0), :grind(5, rough)]) == :keep_shaping(:deepen)
+  expect advice_after([:measure(0), :grind(6, rough)]) == :measure(:new_setup)
+  expect advice_after(begun + [:grind(19, rough)]) == :keep_shaping(:deepen)
+  expect advice_after(begun + [:grind(20, rough)]) == :measure(:overdue)
+  expect advice_after(begun + [:measure(950), :grind(3, rough)]) == :measure(:arriving)
+  expect advice_after(shaped + [:grind(3, rough)]) == :measure(:drifting)
+}
+
+test "the pieces are flipped when the wrong one is on top" {
+  expect advice_after(begun, in_use: rough_flipped) == :flip_to(:deepen)
+  expect advice_after(begun + [:measure(1100)]) == :flip_to(:flatten)
+  expect advice_after(begun + [:measure(1100)], in_use: rough_flipped) == :keep_shaping(:flatten)
+}
+
+test "what was measured outweighs the rule of thumb" {
+  stuck: List<Step> = [:measure(500), :grind(8, rough), :measure(500)]
+  expect advice_after(stuck) == :stalled(:deepen)
+  expect advice_after(stuck + [:grind(5, rough_flipped), :measure(520)]) == :flip_to(:deepen)
+}
+
+test "on the curve, the sides take turns" {
+  pitted = shaped + [:inspect(:grit_80, :many)]
+  expect advice_after(pitted) == :flip_to_hold
+  expect advice_after(pitted + [:grind(5, rough_flipped)], in_use: rough_flipped)
+    == :keep_smoothing(7)
+
+  // The new side's pace is measured before the next flip can muddle it.
+  turn_over = pitted + [:grind(6, rough_flipped)]
+  expect advice_after(turn_over, in_use: rough_flipped) == :measure(:new_setup)
+  expect advice_after(turn_over + [:measure(985)], in_use: rough_flipped) == :flip_to_hold
+}
+
+test "a side's turn ends early if its next spell would spoil the curve" {
+  resumed = shaped + [:inspect(:grit_80, :many), :grind(1, rough_flipped)]
+  expect advice_after(resumed + [:grind(1, rough)]) == :keep_smoothing(10)
+  expect advice_after(resumed + [:grind(2, rough)]) == :flip_to_hold
+}
+
+test "only the latest inspection decides whether to go finer" {
+  (clean, pitted) = (Step.inspect(:grit_80, :clean), Step.inspect(:grit_80, :few))
+  expect advice_after(shaped) == :inspect
+  expect advice_after(shaped + [pitted, clean]) == :go_finer(:grit_120)
+  expect advice_after(shaped + [clean, pitted], in_use: rough_flipped) == :keep_smoothing(6)
+  expect advice_after(begun + [clean]) == :keep_shaping(:deepen)
+}
+
+test "a clean inspection clears only the grit that made the surface" {
+  cleared = shaped + [:inspect(:grit_80, :clean)]
+  expect advice_after(cleared, in_use: smooth) == :keep_smoothing(10)
+  expect advice_after(shaped + [:inspect(:grit_120, :clean)], in_use: smooth) == :keep_smoothing(10)
+  expect advice_after(cleared + [:grind(1, Setup { grit: :grit_60 })]) == :keep_smoothing(10)
+}
+
+test "polishing follows the finest grit" {
+  finest = Setup { grit: :micron_5 }
+  steps = shaped + [:grind(10, finest), :inspect(:micron_5, :clean)]
+  expect advice_after(steps, in_use: finest) == :polish
+  expect advice_after(steps + [:inspect(:micron_5, :few)], in_use: finest) == :flip_to_hold
+}
