@@ -1,0 +1,35 @@
+// How the page writes and reads its numbers.
+import ./rules/curve { Curve }
+import ./rules/journal { Microns }
+
+type Millimeters = Decimal(3)
+
+pub const depth_hint = "Give a depth from 0 to 50 mm, with up to three decimals."
+
+pub fn depth(microns: Int) -> Text { "{Millimeters.units(microns).text()} mm" }
+
+// A comma is always the decimal mark, since no depth runs to thousands.
+pub fn read_depth(typed: Str) -> Microns? {
+  (whole, fraction) = typed.trim().replace(",", ".").cut('.')
+  decimals = fraction else ""
+  if decimals.size > 3 or (whole.is_empty() and decimals.is_empty()) { return none }
+  Microns.of(try "{whole}{decimals.pad_end(3, fill: '0')}".parse_digits(10))
+}
+
+pub fn focal_ratio(goal: Curve) -> Text { "f/{F64(goal.focal_ratio.units) / 100.0}" }
+
+pub fn design(goal: Curve) -> Text { "{goal.diameter} mm {focal_ratio(goal)}" }
+
+expect [0, 50, 1172].map(microns => depth(microns)) == ["0.000 mm", "0.050 mm", "1.172 mm"]
+expect design(Curve { diameter: 150, focal_ratio: 8, tolerance: 2 }) == "150 mm f/8"
+expect design(Curve { diameter: 254, focal_ratio: 4.7, tolerance: 2 }) == "254 mm f/4.7"
+
+test "a depth may be typed in several ways" {
+  expect read_depth(each("0.5", ".5", " 0,500 ", "00.50")) == 500
+  expect read_depth(each("50", "50.")) == 50_000
+}
+
+test "anything else isn't a depth" {
+  expect read_depth(each("", ".", "-1", "1.2.3", "1..", "0.1234", "50.001", "1e3", "deep")) is none
+  expect read_depth("9".repeat(30)) is none
+}

@@ -1,0 +1,33 @@
+// One mirror, and all that follows from its journal.
+import json { Json }
+import ./advice { Advice }
+import ./credit { Progress }
+import ./curve { Curve }
+import ./forecast { Estimate, Forecast }
+import ./journal { Journal, Microns }
+import ./setup { Setup }
+
+pub data Mirror { id: Text, name: Text, goal: Curve, in_use: Setup, journal: Journal }
+pub Mirror is Json
+
+pub data Outlook { progress: Progress, estimate: Estimate?, forecast: Forecast, advice: Advice }
+
+// The depth that it starts with is its first reading.
+pub fn Mirror.new(id: Str, name: Str, goal: Curve, depth: Microns, now: Moment) -> Mirror {
+  var begun = Journal()
+  begun.record(:reading(depth), now)
+  Mirror { id, name, goal, in_use: Setup {}, journal: begun }
+}
+
+pub fn Mirror.outlook(self) -> Outlook {
+  entries = @journal.entries
+  progress = credit.progress_of(entries)
+  estimate = forecast.estimate_of(entries, progress.paces)
+
+  Outlook {
+    forecast: forecast.forecast_of(@goal, estimate, progress.paces.of(@in_use)),
+    advice: advice.advise(entries, @goal, @in_use, progress.paces),
+    estimate,
+    progress,
+  }
+}

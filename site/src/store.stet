@@ -1,0 +1,19 @@
+// The mirrors, which are saved in the browser after every change and are the same in every tab.
+import page
+import storage
+import ./rules/curve { Curve }
+import ./rules/journal { Microns }
+import ./rules/mirror { Mirror }
+import ./rules/shelf { Shelf }
+
+// This area keeps the latest taps even if the browser is killed.
+live saved = storage.slot("mirrors", Shelf {}, area: :unsent, shows_notice: false)
+
+pub live on_bench = @saved.value.on_bench()
+pub live has_save_failed = @saved.has_failed
+pub live is_unreadable = @saved.is_unreadable
+
+pub fn start_mirror(name: Str, goal: Curve, depth: Microns) {
+  started = Mirror(page.uuid(), name, goal, depth, Clock.now())
+  @saved.change(it => it.add(started))
+}

@@ -1,0 +1,57 @@
+// The form that describes a mirror, for a new one or for one that's already begun.
+import unicode
+import ../figures
+import ../rules/curve { Curve, Diameter, FocalRatio, Percent }
+import ../store
+
+const usual_goal = Curve { diameter: 150, focal_ratio: 8, tolerance: 2 }
+
+pub view MirrorForm() {
+  var name = ""
+  var diameter: Diameter? = usual_goal.diameter
+  var focal_ratio: FocalRatio? = usual_goal.focal_ratio
+  var tolerance: Percent? = usual_goal.tolerance
+  var typed_depth = "0"
+
+  live goal = goal_from(@diameter, @focal_ratio, @tolerance)
+  live depth = figures.read_depth(@typed_depth)
+
+  fn submit() {
+    chosen_goal = @goal else return
+    trimmed = unicode.trim(@name)
+    chosen_name = if trimmed.is_empty() { "My mirror" } else { trimmed }
+    store.start_mirror(chosen_name, chosen_goal, @depth else return)
+  }
+
+  <form on.submit={submit()}>
+    <label>"Name" <input maxlength="40" placeholder="My mirror" value={edit @name}/></label>
+    <div class="fields">
+      <label>"Diameter in mm" <input inputmode="numeric" value={edit @diameter}/></label>
+      <label>"Focal ratio" <input inputmode="decimal" value={edit @focal_ratio}/></label>
+      <label>"Tolerance in %" <input inputmode="numeric" value={edit @tolerance}/></label>
+      <label>"Depth now in mm" <input inputmode="decimal" value={edit @typed_depth}/></label>
+    </div>
+    <p class="summary" class.warning={@goal is none or @depth is none} role="status">
+      if @diameter is none {
+        "Give a diameter from 50 to 1000 mm, as a whole number."
+      } else if @focal_ratio is none {
+        "Give a focal ratio from 2 to 20, such as 6.5."
+      } else if @tolerance is none {
+        "Give a tolerance from 1 to 10%, as a whole number."
+      } else if @depth is none {
+        {figures.depth_hint}
+      } else if @goal is some(goal) {
+        "A focal length of {goal.focal_length()} mm needs a hollow "
+        <strong>{figures.depth(goal.depth())}</strong>
+        " deep, give or take {figures.depth(goal.leeway())}."
+      }
+    </p>
+    <footer>
+      <button class="primary" disabled={@goal is none or @depth is none}>"Start grinding"</button>
+    </footer>
+  </form>
+}
+
+fn goal_from(diameter: Diameter?, focal_ratio: FocalRatio?, tolerance: Percent?) -> Curve? {
+  Curve { diameter: try diameter, focal_ratio: try focal_ratio, tolerance: try tolerance }
+}
