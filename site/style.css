@@ -24,4 +24,14 @@
 .wordmark img { width: 1.9rem; height: 1.9rem; }
 
 .panel { min-width: 0; padding: 1.25rem; border: 1px solid var(--border); border-radius: 18px; background: var(--card); }
-h2 { font-size: 1.45rem; }
+h2 { font: 600 1.5rem/1.2 var(--font-heading); }
+
+/* A button that looks and moves like a key. */
+.keycap { height: auto; margin-bottom: 5px; border: 1px solid var(--border); border-radius: 16px; background: var(--keycap); box-shadow: 0 5px 0 #0007; white-space: normal; touch-action: manipulation; user-select: none; transition: translate 60ms, box-shadow 60ms; }
+.keycap:hover:enabled { border-color: var(--muted-foreground); }
+.keycap:active:enabled { translate: 0 4px; box-shadow: 0 1px 0 #0007; }
+.keycap:disabled { opacity: .45; }
+
+@media (max-width: 40rem) {
+  button kbd.shortcut { display: none; }
+}

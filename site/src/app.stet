@@ -1,17 +1,21 @@
+import widgets/toasts
+import ./commands
 import ./store
+import ./views/bench { Bench }
 import ./views/welcome { Welcome }
 
 view Page() {
-  <div class="page dark">
+  <div class="page dark" on.keydown={commands.press(event)}>
     <header class="masthead">
       <p class="wordmark"><img src="/icon.svg" alt=""/><span>"Mirror Grinding Companion"</span></p>
     </header>
     <StorageProblems/>
-    if store.on_bench is some(mirror) {
-      <h1>{mirror.name}</h1>
+    if store.on_bench is some(current) {
+      <Bench current={current} key={current.id}/>
     } else {
       <Welcome/>
     }
+    <toasts.ToastList/>
   </div>
 }
 

@@ -2,7 +2,7 @@
 import page
 import storage
 import ./rules/curve { Curve }
-import ./rules/journal { Microns }
+import ./rules/journal { Entry, Microns }
 import ./rules/mirror { Mirror }
 import ./rules/shelf { Shelf }
 
@@ -16,4 +16,23 @@ pub live is_unreadable = @saved.is_unreadable
 pub fn start_mirror(name: Str, goal: Curve, depth: Microns) {
   started = Mirror(page.uuid(), name, goal, depth, Clock.now())
   @saved.change(it => it.add(started))
+}
+
+// Each of these does nothing if another tab has deleted the mirror.
+
+pub fn record_spell(id: Str) {
+  now = Clock.now()
+  @saved.change(it => if edit it.find(id) is some(found) { found.record_spell(now) })
+}
+
+pub fn remove_entry(id: Str, entry_id: Int) -> Entry? {
+  @saved.change(it => if edit it.find(id) is some(found) {
+    found.journal.remove(entry_id)
+  } else {
+    none
+  })
+}
+
+pub fn restore_entry(id: Str, entry: Entry) {
+  @saved.change(it => if edit it.find(id) is some(found) { found.journal.restore(entry) })
 }

@@ -19,6 +19,8 @@ pub fn Mirror.new(id: Str, name: Str, goal: Curve, depth: Microns, now: Moment) 
   Mirror { id, name, goal, in_use: Setup {}, journal: begun }
 }
 
+pub fn Mirror.record_spell(edit self, now: Moment) { @journal.record(:spell(@in_use), now) }
+
 pub fn Mirror.outlook(self) -> Outlook {
   entries = @journal.entries
   progress = credit.progress_of(entries)

@@ -14,3 +14,7 @@ pub fn Shelf.add(edit self, added: Mirror) {
   @mirrors.push(added)
   @chosen_id = added.id
 }
+
+pub fn Shelf.find(self, id: Str) -> edit Mirror? {
+  @mirrors[try @mirrors.find_where(it => it.id == id)]
+}

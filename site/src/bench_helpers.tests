@@ -1,0 +1,23 @@
+// The steps that the page tests share.
+import test_tabs { BrowserTab, css, open_tab, wait }
+
+// This mirror's intended depth is 1.000 mm, give or take 0.020 mm.
+pub fn open_bench(depth: Str = "0") -> BrowserTab {
+  tab = open_tab("/")
+  tab.type("Name", "Vega")
+  tab.type("Diameter in mm", "160")
+  tab.type("Focal ratio", "10")
+  tab.type("Depth now in mm", depth)
+  tab.click("Start grinding")
+  tab
+}
+
+// Each spell takes two minutes.
+pub fn grind(tab: BrowserTab, spells: Int) {
+  for _ in 0..spells {
+    wait(2m)
+    tab.press("space")
+  }
+}
+
+pub fn shown(tab: BrowserTab, selector: Str) -> Text { tab.texts(css(selector)).join(" | ") }

@@ -1,0 +1,54 @@
+// What can be done at the bench. The keyboard and the keys on the screen both come through here.
+import widgets/shortcuts
+import widgets/toasts
+import ./rules/journal { Event }
+import ./rules/mirror { Mirror }
+import ./store
+
+pub table Command | label: Str        | keys: shortcuts.Keys {
+  count_spell     | "Spell done"      | "space"
+  remove_tap      | "Remove last tap" | "backspace"
+}
+
+pub const with_keys =
+  Command.all.map(it => shortcuts.Command { id: it, label: it.label, keys: it.keys })
+
+var listener = shortcuts.Listener()
+
+pub fn press(event: KeyEvent) {
+  if store.on_bench is none { return }
+  command = @listener.press(event, with_keys) else return
+
+  // An elbow that rests on a key is still one press.
+  if not event.repeat { run(command) }
+}
+
+pub fn run(command: Command) {
+  current = store.on_bench else return
+  match command {
+    :count_spell => store.record_spell(current.id)
+    :remove_tap => remove_last_tap(current)
+  }
+}
+
+fn remove_last_tap(current: Mirror) {
+  tap = current.journal.entries.last_where(entry => entry.is_spell()) else return
+  remove_entry(current.id, tap.id)
+}
+
+pub action remove_entry(mirror_id: Text, entry_id: Int) {
+  overlap if running
+
+  removed = store.remove_entry(mirror_id, entry_id) else return
+  if await toasts.show_with_button(removal_notice(removed.event), "Put it back") {
+    store.restore_entry(mirror_id, removed)
+  }
+}
+
+fn removal_notice(event: Event) -> Text {
+  match event {
+    :spell(used) => "Removed a spell from {used.grit.label}."
+    :reading(_) => "Removed a depth reading."
+    :inspection(_) => "Removed an inspection."
+  }
+}

@@ -1,0 +1,81 @@
+import test_tabs { css, open_tab }
+import ./bench_helpers { grind, open_bench, shown }
+
+with test_tabs
+
+test "the big key and the space bar each count one spell, and prompt a turn" {
+  tab = open_bench()
+  expect shown(tab, ".turn strong") == "Mark the mirror's edge"
+  tab.click("Spell done")
+  expect shown(tab, "#stage-count span") == "1 | spell with 80 grit"
+  expect shown(tab, ".turn strong") == "Turn 90° clockwise"
+  grind(tab, 1)
+  tab.reload()
+  expect shown(tab, "#stage-count span") == "2 | spells with 80 grit"
+  expect shown(tab, ".turn strong") == "Turn 60° clockwise"
+}
+
+test "the dial draws the turn that the words ask for" {
+  tab = open_bench()
+  grind(tab, 2)
+  expect tab.has_text(css(".turn p"), "mark to 5 o'clock")
+  expect shown(tab, ".wanted") == "5"
+  expect tab.attribute(css(".arrow"), "d")?.starts_with("M 84.0 ") == true
+  expect tab.attribute(css(".arrowhead"), "transform") == "rotate(150)"
+  expect tab.attribute(css(".disk"), "style")?.contains("150deg") == true
+}
+
+test "a key that's held down acts once" {
+  (key, count) = each(("space", "4"), ("backspace", "2"))
+  tab = open_bench()
+  grind(tab, 3)
+  tab.key_down(key)
+  tab.key_repeat(key)
+  tab.key_repeat(key)
+  tab.key_up(key)
+  expect shown(tab, ".count") == count
+}
+
+test "the space bar counts a spell even if another key has the focus" {
+  tab = open_bench()
+
+  // Measuring moves the test to Chromium, whose buttons have their own use for the space bar.
+  expect tab.bounding_box("Spell done").height >= 240.0
+  grind(tab, 3)
+  tab.click("Remove last tap")
+  tab.key_down("space")
+  tab.key_repeat("space")
+  tab.key_up("space")
+  expect shown(tab, ".count") == "3"
+}
+
+test "a double tap is pointed out, and can be removed and put back" {
+  tab = open_bench()
+  grind(tab, 2)
+  expect not tab.has_text(css(".spell-key"), "A slip?")
+  tab.press("space")
+  expect tab.has_text(css(".spell-key"), "A slip?")
+  tab.press("backspace")
+  expect shown(tab, ".count") == "2" and shown(tab, ".wanted") == "5"
+  tab.click("Put it back")
+  expect shown(tab, ".count") == "3"
+}
+
+test "there's no tap to remove before the first" {
+  tab = open_bench()
+  tab.press("backspace")
+  expect shown(tab, ".count") == "0" and tab.is_disabled("Remove last tap")
+  expect not tab.is_visible("Put it back")
+}
+
+test "two tabs keep one count" {
+  first = open_bench()
+  second = open_tab("/")
+  for _ in 0..3 {
+    first.press("space")
+    second.press("space")
+  }
+
+  second.press("backspace")
+  expect shown(first, ".count") == "5" and shown(second, ".count") == "5"
+}

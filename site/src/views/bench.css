@@ -1,0 +1,10 @@
+main { display: grid; grid-template-columns: minmax(0, 1fr); gap: 1rem; }
+.at-hand { display: grid; grid-template-columns: 1.1fr .95fr 1.1fr; gap: 1rem; }
+
+@media (max-width: 60rem) {
+  .at-hand { grid-template-columns: 1fr 1fr; }
+}
+
+@media (max-width: 40rem) {
+  .at-hand { grid-template-columns: minmax(0, 1fr); gap: .75rem; }
+}

@@ -1,0 +1,32 @@
+// The keys that are used now and then, which are still big enough for a knuckle.
+import icons { Icon }
+import widgets/shortcuts
+import ../commands { Command }
+import ../rules/mirror { Mirror }
+
+pub view KeyRow(current: Mirror) {
+  <div class="key-row">
+    <Key
+      command={:remove_tap}
+      detail="{current.journal.spell_count().with_noun("spell", "spells")} in all"
+      disabled={current.journal.spell_count() == 0}
+    >
+      <Icon name={icons.undo_2}/>
+    </Key>
+  </div>
+}
+
+view Key(command: Command, detail: Str, children: view(), ...button) {
+  <button
+    class="plain keycap"
+    aria-label={command.label}
+    aria-describedby="detail-{command.name}"
+    on.click={commands.run(command)}
+    ...
+  >
+    <span class="picture">children()</span>
+    <shortcuts.KeyCaps keys={command.keys}/>
+    <strong>{command.label}</strong>
+    <small id="detail-{command.name}">{detail}</small>
+  </button>
+}
