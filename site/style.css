@@ -17,6 +17,16 @@
   --font-heading: "Iowan Old Style", "Palatino Linotype", Palatino, Georgia, "Liberation Serif", serif;
 }
 
+/* Each grit keeps its color wherever it's drawn. */
+[data-grit=grit_60] { --grit: #f27e7e; }
+[data-grit=grit_80] { --grit: #f59a6b; }
+[data-grit=grit_120] { --grit: #c5d86d; }
+[data-grit=grit_220] { --grit: #6fd39b; }
+[data-grit=grit_320] { --grit: #62c9e3; }
+[data-grit=micron_15] { --grit: #7faaf7; }
+[data-grit=micron_9] { --grit: #b09af5; }
+[data-grit=micron_5] { --grit: #e79ad8; }
+
 .page { display: grid; grid-template-columns: minmax(0, 1fr); gap: .75rem; max-width: 84rem; margin: 0 auto; padding: .75rem clamp(.75rem, 2.5vw, 2rem) 4rem; }
 
 .masthead { display: flex; align-items: center; gap: .25rem; min-height: 2.75rem; }

@@ -3,10 +3,13 @@ import widgets/shortcuts
 import widgets/toasts
 import ./rules/journal { Event }
 import ./rules/mirror { Mirror }
+import ./rules/setup { Grit, Setup }
 import ./store
 
 pub table Command | label: Str        | keys: shortcuts.Keys {
   count_spell     | "Spell done"      | "space"
+  flip            | "Flip the pieces" | "f"
+  next_stroke     | "Change stroke"   | "s"
   remove_tap      | "Remove last tap" | "backspace"
 }
 
@@ -25,10 +28,18 @@ pub fn press(event: KeyEvent) {
 
 pub fn run(command: Command) {
   current = store.on_bench else return
+  in_use = current.in_use
   match command {
     :count_spell => store.record_spell(current.id)
+    :flip => store.set_up(current.id, in_use.flipped())
+    :next_stroke => store.set_up(current.id, Setup { ..in_use, stroke: in_use.stroke.next() })
     :remove_tap => remove_last_tap(current)
   }
+}
+
+pub fn change_grit(grit: Grit) {
+  current = store.on_bench else return
+  store.set_up(current.id, Setup { ..current.in_use, grit })
 }
 
 fn remove_last_tap(current: Mirror) {

@@ -79,3 +79,29 @@ test "two tabs keep one count" {
   second.press("backspace")
   expect shown(first, ".count") == "5" and shown(second, ".count") == "5"
 }
+
+test "a spell counts toward the grit in use, and a removed one leaves the grit that it used" {
+  tab = open_bench()
+  grind(tab, 3)
+  tab.click("120 grit")
+  grind(tab, 2)
+  expect shown(tab, "#stage-count span") == "2 | spells with 120 grit"
+  tab.click("80 grit")
+  tab.press("backspace")
+  expect tab.is_visible("Removed a spell from 120 grit.")
+  expect tab.texts(css(".ladder small"))[..4] == ["0 spells", "3 spells", "1 spell", "0 spells"]
+  expect shown(tab, ".ladder [aria-pressed=true] strong") == "80 grit"
+  expect shown(tab, "#detail-remove_tap") == "4 spells in all"
+}
+
+test "the stroke and the side are changed by their keys, and remembered" {
+  tab = open_bench()
+  expect shown(tab, "#detail-flip, #detail-next_stroke") == "Mirror on top | Chordal"
+  tab.press("f")
+  tab.click("Change stroke")
+  tab.reload()
+  expect shown(tab, "#detail-flip, #detail-next_stroke") == "Tool on top | Long"
+  expect tab.count(css(".turned-over")) == 1
+  for key in ["s", "s", "s", "f"] { tab.press(key) }
+  expect shown(tab, "#detail-flip, #detail-next_stroke") == "Mirror on top | Chordal"
+}

@@ -4,6 +4,7 @@ import storage
 import ./rules/curve { Curve }
 import ./rules/journal { Entry, Microns }
 import ./rules/mirror { Mirror }
+import ./rules/setup { Setup }
 import ./rules/shelf { Shelf }
 
 // This area keeps the latest taps even if the browser is killed.
@@ -35,4 +36,8 @@ pub fn remove_entry(id: Str, entry_id: Int) -> Entry? {
 
 pub fn restore_entry(id: Str, entry: Entry) {
   @saved.change(it => if edit it.find(id) is some(found) { found.journal.restore(entry) })
+}
+
+pub fn set_up(id: Str, chosen: Setup) {
+  @saved.change(it => if edit it.find(id) is some(found) { found.in_use = chosen })
 }

@@ -14,11 +14,11 @@ pub table Grit | label: Str | shapes_curve: Bool {
   micron_5     | "5 µm"     | false
 }
 
-pub table Stroke | label: Str | hint: Str {
-  chordal        | "Chordal"  | "Center over the edge"
-  long           | "Long"     | "Center over center, far out"
-  normal         | "Normal"   | "A third of the diameter"
-  zigzag         | "W"        | "Zigzag from side to side"
+pub table Stroke | label: Str {
+  chordal        | "Chordal"
+  long           | "Long"
+  normal         | "One-third"
+  zigzag         | "Zigzag"
 }
 
 pub table Top | label: Str {

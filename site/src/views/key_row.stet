@@ -3,9 +3,16 @@ import icons { Icon }
 import widgets/shortcuts
 import ../commands { Command }
 import ../rules/mirror { Mirror }
+import ./setup_pictures { StackPicture, StrokePicture }
 
 pub view KeyRow(current: Mirror) {
   <div class="key-row">
+    <Key command={:flip} detail={current.in_use.top.label}>
+      <StackPicture top={current.in_use.top}/>
+    </Key>
+    <Key command={:next_stroke} detail={current.in_use.stroke.label}>
+      <StrokePicture stroke={current.in_use.stroke}/>
+    </Key>
     <Key
       command={:remove_tap}
       detail="{current.journal.spell_count().with_noun("spell", "spells")} in all"

@@ -1,0 +1,34 @@
+// The stages from coarse to fine, each with its count. Pressing one changes to its grit.
+import ../commands
+import ../rules/mirror { Mirror }
+import ../rules/setup { Grit }
+import ./speckle
+
+pub view GritLadder(current: Mirror) {
+  <div class="ladder" role="group" aria-label="Grit">
+    for grit in Grit.all {
+      count = current.journal.stage_count(grit)
+      <button
+        class="plain"
+        class.used={count > 0}
+        aria-label={grit.label}
+        aria-describedby="count-{grit.name}"
+        aria-pressed={grit == current.in_use.grit}
+        data-grit={grit.name}
+        on.click={commands.change_grit(grit)}
+      >
+        <svg viewBox="-22 -22 44 44" aria-hidden="true">
+          <circle r="21"/>
+          <path
+            d={speckle.dots(speckle.grain_count(grit), 17.0)}
+            stroke-width={speckle.grain_size(grit)}
+          />
+        </svg>
+        <span>
+          <strong>{grit.label}</strong>
+          <small id="count-{grit.name}">{count.with_noun("spell", "spells")}</small>
+        </span>
+      </button>
+    }
+  </div>
+}
