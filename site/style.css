@@ -42,6 +42,9 @@ h2 { font: 600 1.5rem/1.2 var(--font-heading); }
 .keycap:active:enabled { translate: 0 4px; box-shadow: 0 1px 0 #0007; }
 .keycap:disabled { opacity: .45; }
 
+.big-buttons { display: flex; gap: .5rem; }
+.big-buttons button { flex: 1; min-height: 3.5rem; font-size: 1.15rem; }
+
 @media (max-width: 40rem) {
   button kbd.shortcut { display: none; }
 }

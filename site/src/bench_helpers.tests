@@ -21,3 +21,9 @@ pub fn grind(tab: BrowserTab, spells: Int) {
 }
 
 pub fn shown(tab: BrowserTab, selector: Str) -> Text { tab.texts(css(selector)).join(" | ") }
+
+pub fn measure(tab: BrowserTab, depth: Str) {
+  tab.press("d")
+  tab.type("Depth in mm", depth)
+  tab.press("enter")
+}

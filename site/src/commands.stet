@@ -8,6 +8,7 @@ import ./store
 
 pub table Command | label: Str        | keys: shortcuts.Keys {
   count_spell     | "Spell done"      | "space"
+  enter_depth     | "Enter depth"     | "d"
   flip            | "Flip the pieces" | "f"
   next_stroke     | "Change stroke"   | "s"
   remove_tap      | "Remove last tap" | "backspace"
@@ -16,10 +17,25 @@ pub table Command | label: Str        | keys: shortcuts.Keys {
 pub const with_keys =
   Command.all.map(it => shortcuts.Command { id: it, label: it.label, keys: it.keys })
 
+pub type DialogKind = | depth
+
+pub var open_dialog: DialogKind? = none
 var listener = shortcuts.Listener()
 
+live bench_id = store.on_bench?.id
+
+// Another tab may change the mirror on the bench, and a half-entered reading isn't meant for that
+// one.
+task close_dialog_with_its_mirror {
+  restart on @bench_id
+
+  close_dialog()
+}
+
+pub fn close_dialog() { @open_dialog = none }
+
 pub fn press(event: KeyEvent) {
-  if store.on_bench is none { return }
+  if store.on_bench is none or @open_dialog is not none { return }
   command = @listener.press(event, with_keys) else return
 
   // An elbow that rests on a key is still one press.
@@ -31,6 +47,7 @@ pub fn run(command: Command) {
   in_use = current.in_use
   match command {
     :count_spell => store.record_spell(current.id)
+    :enter_depth => @open_dialog = :depth
     :flip => store.set_up(current.id, in_use.flipped())
     :next_stroke => store.set_up(current.id, Setup { ..in_use, stroke: in_use.stroke.next() })
     :remove_tap => remove_last_tap(current)

@@ -8,6 +8,12 @@ pub const depth_hint = "Give a depth from 0 to 50 mm, with up to three decimals.
 
 pub fn depth(microns: Int) -> Text { "{Millimeters.units(microns).text()} mm" }
 
+pub fn change(microns: Int) -> Text { "{sign(microns)}{depth(microns.abs())}" }
+
+fn sign(number: Int) -> Str {
+  if number > 0 { "+" } else if number < 0 { "−" } else { "" }
+}
+
 // A comma is always the decimal mark, since no depth runs to thousands.
 pub fn read_depth(typed: Str) -> Microns? {
   (whole, fraction) = typed.trim().replace(",", ".").cut('.')
@@ -21,6 +27,7 @@ pub fn focal_ratio(goal: Curve) -> Text { "f/{F64(goal.focal_ratio.units) / 100.
 pub fn design(goal: Curve) -> Text { "{goal.diameter} mm {focal_ratio(goal)}" }
 
 expect [0, 50, 1172].map(microns => depth(microns)) == ["0.000 mm", "0.050 mm", "1.172 mm"]
+expect [80, 0, -5].map(microns => change(microns)) == ["+0.080 mm", "0.000 mm", "−0.005 mm"]
 expect design(Curve { diameter: 150, focal_ratio: 8, tolerance: 2 }) == "150 mm f/8"
 expect design(Curve { diameter: 254, focal_ratio: 4.7, tolerance: 2 }) == "254 mm f/4.7"
 

@@ -2,7 +2,7 @@
 import page
 import storage
 import ./rules/curve { Curve }
-import ./rules/journal { Entry, Microns }
+import ./rules/journal { Entry, Event, Microns }
 import ./rules/mirror { Mirror }
 import ./rules/setup { Setup }
 import ./rules/shelf { Shelf }
@@ -40,4 +40,9 @@ pub fn restore_entry(id: Str, entry: Entry) {
 
 pub fn set_up(id: Str, chosen: Setup) {
   @saved.change(it => if edit it.find(id) is some(found) { found.in_use = chosen })
+}
+
+pub fn record(id: Str, event: Event) {
+  now = Clock.now()
+  @saved.change(it => if edit it.find(id) is some(found) { found.journal.record(event, now) })
 }

@@ -21,6 +21,12 @@ pub fn Estimate.microns(self) -> Int {
   (@nanometers + nanometers_per_micron / 2) / nanometers_per_micron
 }
 
+// Whether a new reading is so unlike the estimate that it may be a slip of the hand.
+pub fn Estimate.is_far_from(self, reading: Int, goal: Curve) -> Bool {
+  believable = if @unlearned == 0 { goal.depth() / 4 } else { goal.depth() * 3 / 4 }
+  (reading - @microns()).abs() > believable
+}
+
 pub fn estimate_of(entries: [Entry], known: Paces) -> Estimate? {
   latest = try entries.find_last_where(entry => entry.is_reading())
   measured = try entries[latest].depth()

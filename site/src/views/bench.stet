@@ -1,11 +1,15 @@
 // The screen that's open while she grinds.
+import ../commands
 import ../rules/mirror { Mirror }
+import ./depth_dialog { DepthDialog }
 import ./grit_ladder { GritLadder }
 import ./key_row { KeyRow }
 import ./spell_key { SpellKey }
 import ./turn_dial { TurnDial }
 
 pub view Bench(current: Mirror) {
+  live outlook = current.outlook()
+
   <main>
     <h1 class="sr-only">{current.name}</h1>
     <GritLadder current={current}/>
@@ -13,6 +17,9 @@ pub view Bench(current: Mirror) {
       <SpellKey current={current}/>
       <TurnDial spells={current.journal.spell_count()} grit={current.in_use.grit}/>
     </div>
-    <KeyRow current={current}/>
+    <KeyRow current={current} estimate={@outlook.estimate}/>
   </main>
+  if commands.open_dialog == :depth {
+    <DepthDialog current={current} estimate={@outlook.estimate} on.close={commands.close_dialog()}/>
+  }
 }

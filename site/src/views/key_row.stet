@@ -2,11 +2,19 @@
 import icons { Icon }
 import widgets/shortcuts
 import ../commands { Command }
+import ../figures
+import ../rules/forecast { Estimate }
 import ../rules/mirror { Mirror }
 import ./setup_pictures { StackPicture, StrokePicture }
 
-pub view KeyRow(current: Mirror) {
+pub view KeyRow(current: Mirror, estimate: Estimate?) {
   <div class="key-row">
+    <Key
+      command={:enter_depth}
+      detail={estimate.map(it => "Last {figures.depth(it.measured)}") else "No reading yet"}
+    >
+      <Icon name={icons.ruler}/>
+    </Key>
     <Key command={:flip} detail={current.in_use.top.label}>
       <StackPicture top={current.in_use.top}/>
     </Key>

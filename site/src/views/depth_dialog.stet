@@ -1,0 +1,93 @@
+// Takes a depth reading, from the keyboard or from a pad of big keys.
+import icons { Icon }
+import widgets/dialog
+import ../figures
+import ../rules/curve { Curve }
+import ../rules/forecast { Estimate }
+import ../rules/mirror { Mirror }
+import ../store
+
+const pad_keys: List<Text> = ["7", "8", "9", "4", "5", "6", "1", "2", "3", "0", "."]
+
+pub view DepthDialog(current: Mirror, estimate: Estimate?, on.close) {
+  var typed = ""
+  live depth = figures.read_depth(@typed)
+
+  // The focus goes back to the field, so that Enter saves and doesn't press the same key again.
+  fn set_typed(text: Str) {
+    @typed = text
+    Window.focus("depth")
+  }
+
+  fn save() {
+    store.record(current.id, :reading(@depth else return))
+    on.close()
+  }
+
+  <dialog.Dialog aria-label="Depth reading" on.close={on.close()}>
+    <form on.submit={save()}>
+      <hgroup>
+        <h2>"How deep is the hollow?"</h2>
+        <p class="muted">
+          "Lay a straightedge across the whole face, and gauge the gap at the center."
+        </p>
+      </hgroup>
+      <div class="readout">
+        <input
+          id="depth"
+          aria-label="Depth in mm"
+          inputmode="none"
+          autocomplete="off"
+          autofocus
+          value={edit @typed}
+        />
+        "mm"
+      </div>
+      <p class="remark" role="status">
+        if @depth is some(microns) {
+          if estimate is some(expected) {
+            <Comparison microns={microns} expected={expected} goal={current.goal}/>
+          }
+        } else if @typed.trim() is "" | "." | "," {
+          if estimate is some(expected) {
+            "The last reading was {figures.depth(expected.measured)}."
+          }
+        } else {
+          <span class="warning">{figures.depth_hint}</span>
+        }
+      </p>
+      <div class="pad">
+        for digit in pad_keys {
+          <button type="button" class="keycap" on.click={set_typed(@typed + digit)}>{digit}</button>
+        }
+        <button
+          type="button"
+          class="keycap"
+          aria-label="Erase"
+          on.click={set_typed(without_last_character(@typed))}
+        >
+          <Icon name={icons.delete}/>
+        </button>
+      </div>
+      <div class="big-buttons">
+        <button type="button" on.click={on.close()}>"Cancel"</button>
+        <button class="primary" disabled={@depth is none}>"Save reading"</button>
+      </div>
+    </form>
+  </dialog.Dialog>
+}
+
+view Comparison(microns: Int, expected: Estimate, goal: Curve) {
+  change = microns - expected.measured
+
+  if expected.is_far_from(microns, goal) {
+    <span class="warning">"That's a big jump, so check the decimal point. "</span>
+  }
+  if expected.spells_since > 0 {
+    "{figures.change(change)} over {expected.spells_since.with_noun("spell", "spells")}."
+  } else if change != 0 {
+    "No spells lie between this reading and the last. If that one was wrong, remove it from the log."
+  }
+}
+
+fn without_last_character(text: Str) -> Text { text.first_bytes(max(0, text.size - 1)) }
