@@ -1,3 +1,4 @@
+import widgets/dialog
 import widgets/toasts
 import ./commands
 import ./store
@@ -15,6 +16,7 @@ view Page() {
     } else {
       <Welcome/>
     }
+    <dialog.ConfirmDialog/>
     <toasts.ToastList/>
   </div>
 }

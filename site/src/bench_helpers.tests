@@ -27,3 +27,8 @@ pub fn measure(tab: BrowserTab, depth: Str) {
   tab.type("Depth in mm", depth)
   tab.press("enter")
 }
+
+pub fn inspect(tab: BrowserTab, finding: Str) {
+  tab.click("Enter pits")
+  tab.click(finding)
+}

@@ -1,6 +1,8 @@
 // What can be done at the bench. The keyboard and the keys on the screen both come through here.
+import widgets/dialog
 import widgets/shortcuts
 import widgets/toasts
+import ./rules/inspections
 import ./rules/journal { Event }
 import ./rules/mirror { Mirror }
 import ./rules/setup { Grit, Setup }
@@ -9,6 +11,7 @@ import ./store
 pub table Command | label: Str        | keys: shortcuts.Keys {
   count_spell     | "Spell done"      | "space"
   enter_depth     | "Enter depth"     | "d"
+  enter_pits      | "Enter pits"      | "p"
   flip            | "Flip the pieces" | "f"
   next_stroke     | "Change stroke"   | "s"
   remove_tap      | "Remove last tap" | "backspace"
@@ -17,7 +20,7 @@ pub table Command | label: Str        | keys: shortcuts.Keys {
 pub const with_keys =
   Command.all.map(it => shortcuts.Command { id: it, label: it.label, keys: it.keys })
 
-pub type DialogKind = | depth
+pub type DialogKind = depth | pits
 
 pub var open_dialog: DialogKind? = none
 var listener = shortcuts.Listener()
@@ -48,14 +51,30 @@ pub fn run(command: Command) {
   match command {
     :count_spell => store.record_spell(current.id)
     :enter_depth => @open_dialog = :depth
+    :enter_pits => @open_dialog = :pits
     :flip => store.set_up(current.id, in_use.flipped())
     :next_stroke => store.set_up(current.id, Setup { ..in_use, stroke: in_use.stroke.next() })
     :remove_tap => remove_last_tap(current)
   }
 }
 
-pub fn change_grit(grit: Grit) {
+// The log has to say what she really did, so she may go finer against advice.
+pub action change_grit(grit: Grit) {
+  skip if running
+
   current = store.on_bench else return
+  has_pits = inspections.latest(current.journal.entries)?.pits is some(:few | :many)
+  if has_pits and grit.is_finer_than(current.in_use.grit) {
+    is_sure = await dialog.confirm(
+      "The last inspection showed leftover pits",
+      detail: "A finer grit takes far longer to grind them out, and may never do it.",
+      accept: "Go finer anyway",
+      decline: "Stay with {current.in_use.grit.label}",
+      is_destructive: true,
+    )
+    if not is_sure { return }
+  }
+
   store.set_up(current.id, Setup { ..current.in_use, grit })
 }
 

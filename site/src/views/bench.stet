@@ -4,6 +4,7 @@ import ../rules/mirror { Mirror }
 import ./depth_dialog { DepthDialog }
 import ./grit_ladder { GritLadder }
 import ./key_row { KeyRow }
+import ./pits_dialog { PitsDialog }
 import ./spell_key { SpellKey }
 import ./turn_dial { TurnDial }
 
@@ -19,6 +20,9 @@ pub view Bench(current: Mirror) {
     </div>
     <KeyRow current={current} estimate={@outlook.estimate}/>
   </main>
+  if commands.open_dialog == :pits {
+    <PitsDialog current={current} on.close={commands.close_dialog()}/>
+  }
   if commands.open_dialog == :depth {
     <DepthDialog current={current} estimate={@outlook.estimate} on.close={commands.close_dialog()}/>
   }

@@ -4,16 +4,25 @@ import widgets/shortcuts
 import ../commands { Command }
 import ../figures
 import ../rules/forecast { Estimate }
+import ../rules/inspections
 import ../rules/mirror { Mirror }
 import ./setup_pictures { StackPicture, StrokePicture }
 
 pub view KeyRow(current: Mirror, estimate: Estimate?) {
+  live seen = inspections.latest(current.journal.entries)
+
   <div class="key-row">
     <Key
       command={:enter_depth}
       detail={estimate.map(it => "Last {figures.depth(it.measured)}") else "No reading yet"}
     >
       <Icon name={icons.ruler}/>
+    </Key>
+    <Key
+      command={:enter_pits}
+      detail={@seen.map(it => "{it.pits.label} at {it.grit.label}") else "Not inspected yet"}
+    >
+      <Icon name={icons.search}/>
     </Key>
     <Key command={:flip} detail={current.in_use.top.label}>
       <StackPicture top={current.in_use.top}/>

@@ -1,0 +1,32 @@
+import test_tabs
+import ../bench_helpers { inspect, open_bench, shown }
+
+with test_tabs
+
+test "each of the three keys records its own finding" {
+  (key, finding) = each(("1", "No leftover pits"), ("2", "A few pits"), ("3", "Many pits"))
+  tab = open_bench()
+  tab.press("p")
+  tab.press(key)
+  expect shown(tab, "#detail-enter_pits") == "{finding} at 80 grit"
+}
+
+test "a stray space bar in the dialog records nothing" {
+  tab = open_bench()
+  tab.press("p")
+  tab.press("space")
+  expect shown(tab, "#detail-enter_pits") == "Not inspected yet" and shown(tab, ".count") == "0"
+}
+
+test "going finer over leftover pits has to be confirmed, but going coarser doesn't" {
+  tab = open_bench()
+  inspect(tab, "A few pits")
+  tab.click("120 grit")
+  tab.click("Stay with 80 grit")
+  expect shown(tab, ".stage") == "spells with 80 grit"
+  tab.click("120 grit")
+  tab.click("Go finer anyway")
+  expect shown(tab, ".stage") == "spells with 120 grit"
+  tab.click("60 grit")
+  expect shown(tab, ".stage") == "spells with 60 grit"
+}
