@@ -8,13 +8,14 @@ import ./rules/mirror { Mirror }
 import ./rules/setup { Grit, Setup }
 import ./store
 
-pub table Command | label: Str        | keys: shortcuts.Keys {
-  count_spell     | "Spell done"      | "space"
-  enter_depth     | "Enter depth"     | "d"
-  enter_pits      | "Enter pits"      | "p"
-  flip            | "Flip the pieces" | "f"
-  next_stroke     | "Change stroke"   | "s"
-  remove_tap      | "Remove last tap" | "backspace"
+pub table Command | label: Str                      | keys: shortcuts.Keys {
+  count_spell     | "Spell done"                    | "space"
+  enter_depth     | "Enter depth"                   | "d"
+  enter_pits      | "Enter pits"                    | "p"
+  flip            | "Flip the pieces"               | "f"
+  next_stroke     | "Change stroke"                 | "s"
+  go_finer        | "Go finer, when that's advised" | "g"
+  remove_tap      | "Remove last tap"               | "backspace"
 }
 
 pub const with_keys =
@@ -54,6 +55,7 @@ pub fn run(command: Command) {
     :enter_pits => @open_dialog = :pits
     :flip => store.set_up(current.id, in_use.flipped())
     :next_stroke => store.set_up(current.id, Setup { ..in_use, stroke: in_use.stroke.next() })
+    :go_finer => if current.outlook().advice is :go_finer(next) { change_grit(next) }
     :remove_tap => remove_last_tap(current)
   }
 }

@@ -22,12 +22,19 @@ pub fn read_depth(typed: Str) -> Microns? {
   Microns.of(try "{whole}{decimals.pad_end(3, fill: '0')}".parse_digits(10))
 }
 
+pub fn bench_time(length: Duration) -> Text {
+  minutes = length.ms().ceil_div(60_000)
+  if minutes < 60 { return "{minutes} min" }
+  if minutes % 60 == 0 { "{minutes / 60} h" } else { "{minutes / 60} h {minutes % 60} min" }
+}
+
 pub fn focal_ratio(goal: Curve) -> Text { "f/{F64(goal.focal_ratio.units) / 100.0}" }
 
 pub fn design(goal: Curve) -> Text { "{goal.diameter} mm {focal_ratio(goal)}" }
 
 expect [0, 50, 1172].map(microns => depth(microns)) == ["0.000 mm", "0.050 mm", "1.172 mm"]
 expect [80, 0, -5].map(microns => change(microns)) == ["+0.080 mm", "0.000 mm", "−0.005 mm"]
+expect [20s, 2h, 61m].map(bench_time) == ["1 min", "2 h", "1 h 1 min"]
 expect design(Curve { diameter: 150, focal_ratio: 8, tolerance: 2 }) == "150 mm f/8"
 expect design(Curve { diameter: 254, focal_ratio: 4.7, tolerance: 2 }) == "254 mm f/4.7"
 

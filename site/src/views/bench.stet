@@ -3,6 +3,7 @@ import ../commands
 import ../rules/mirror { Mirror }
 import ./depth_dialog { DepthDialog }
 import ./grit_ladder { GritLadder }
+import ./guidance { Guidance }
 import ./key_row { KeyRow }
 import ./pits_dialog { PitsDialog }
 import ./spell_key { SpellKey }
@@ -17,6 +18,7 @@ pub view Bench(current: Mirror) {
     <div class="at-hand">
       <SpellKey current={current}/>
       <TurnDial spells={current.journal.spell_count()} grit={current.in_use.grit}/>
+      <Guidance current={current} outlook={@outlook}/>
     </div>
     <KeyRow current={current} estimate={@outlook.estimate}/>
   </main>

@@ -1,0 +1,108 @@
+import test_tabs { BrowserTab, css, wait }
+import time
+import ../bench_helpers { grind, inspect, measure, open_bench, shown }
+
+with test_tabs
+
+fn advice_on(tab: BrowserTab) -> Text { shown(tab, ".advice strong, .advice p") }
+fn forecast_on(tab: BrowserTab) -> Text { shown(tab, ".forecast strong") }
+
+test "the forecast is learned from a reading, and follows each tap and each removal" {
+  tab = open_bench()
+  expect forecast_on(tab) == "Learning your pace"
+  grind(tab, 6)
+  expect shown(tab, ".advice strong") == "Measure the depth"
+  measure(tab, "0.12")
+  expect advice_on(tab) == "Keep going | The hollow is still too shallow."
+
+  // That leaves 880 µm, at 20 µm and two minutes a spell.
+  expect forecast_on(tab) == "44 spells to go"
+  expect tab.texts(css(".forecast li"))[0] == "About 1 h 28 min at the bench"
+  grind(tab, 1)
+  expect forecast_on(tab) == "43 spells to go"
+  tab.press("backspace")
+  expect forecast_on(tab) == "44 spells to go"
+
+  // This tap was before the reading, so five spells made the 120 µm, at 24 µm each.
+  tab.press("backspace")
+  expect forecast_on(tab) == "37 spells to go" and shown(tab, ".count") == "5"
+}
+
+test "each stroke has a forecast of its own" {
+  tab = open_bench()
+  grind(tab, 4)
+  measure(tab, "0.4")
+  tab.press("s")
+  expect forecast_on(tab) == "Learning your pace"
+  grind(tab, 4)
+  measure(tab, "0.5")
+  expect forecast_on(tab) == "20 spells to go"
+  for _ in 0..3 { tab.press("s") }
+  expect forecast_on(tab) == "5 spells to go"
+}
+
+test "the finishing time moves on while she rests" {
+  tab = open_bench()
+  grind(tab, 4)
+  measure(tab, "0.4")
+  wait(30m)
+  expect 11m <= finish_on(tab) - Clock.now() <= 12m
+}
+
+test "long work is given a date" {
+  tab = open_bench()
+  grind(tab, 5)
+  wait(30h)
+  grind(tab, 5)
+  measure(tab, "0.1")
+
+  // Ninety spells are left, at five a day.
+  expect 24h * 18 - 1m <= finish_on(tab) - Clock.now() <= 24h * 18
+  expect tab.has_text(css(".forecast"), "at your recent rate")
+}
+
+fn finish_on(tab: BrowserTab) -> Moment {
+  time.parse(tab.attribute(css(".forecast time"), "datetime") else "")
+    else panic("no finish is shown")
+}
+
+test "an overshoot is answered with a flip" {
+  tab = open_bench(depth: "0.9")
+  grind(tab, 4)
+  measure(tab, "1.1")
+  expect advice_on(tab) == "Flip the pieces | The hollow is too deep. Put the tool on top."
+  expect forecast_on(tab) == "Not getting closer"
+  tab.press("f")
+  expect shown(tab, ".advice strong") == "Keep going"
+}
+
+test "a finer grit is offered only while the latest inspection is clean" {
+  tab = open_bench(depth: "1")
+  grind(tab, 10)
+  measure(tab, "1")
+  expect shown(tab, ".advice strong") == "Look for pits" and forecast_on(tab) == "Curve reached"
+  inspect(tab, "No leftover pits")
+  expect shown(tab, ".advice strong") == "Go finer" and tab.is_visible("Change to 120 grit")
+  inspect(tab, "A few pits")
+  expect advice_on(tab) == "Flip the pieces | Put the tool on top for a while, to hold the curve."
+  tab.press("g")
+  expect shown(tab, ".stage") == "spells with 80 grit" and not tab.is_visible("Change to 120 grit")
+  inspect(tab, "No leftover pits")
+  tab.click("Change to 120 grit")
+  expect shown(tab, "#stage-count span") == "0 | spells with 120 grit"
+  expect shown(tab, ".advice strong") == "Keep going"
+}
+
+test "a mirror can be taken through every grit" {
+  tab = open_bench(depth: "1")
+  for _ in 0..7 {
+    grind(tab, 2)
+    measure(tab, "1")
+    inspect(tab, "No leftover pits")
+    tab.press("g")
+    tab.press("g")
+  }
+
+  expect shown(tab, ".advice strong") == "Ready to polish"
+  expect tab.texts(css(".ladder small"))[1..] == List.filled(7, "2 spells")
+}
