@@ -11,6 +11,9 @@
   --card: light-dark(#fff, #16202b);
   --popover: light-dark(#fff, #16202b);
   --keycap: light-dark(#eef1f4, #223040);
+  --secondary: var(--keycap);
+  --muted: var(--keycap);
+  --accent: var(--keycap);
   --border: light-dark(#d5dae0, #2a394a);
   --radius: 12px;
   --font-size: 16px;
@@ -41,6 +44,12 @@ h2 { font: 600 1.5rem/1.2 var(--font-heading); }
 .keycap:hover:enabled { border-color: var(--muted-foreground); }
 .keycap:active:enabled { translate: 0 4px; box-shadow: 0 1px 0 #0007; }
 .keycap:disabled { opacity: .45; }
+
+button kbd { color: inherit; }
+button kbd kbd { border-color: color-mix(in srgb, currentColor 35%, transparent); border-radius: 6px; background: none; font-weight: 600; }
+
+/* At the bottom, "Put it back" would appear under the finger that just removed a tap. */
+.toasts { --toasts-inset: .75rem .75rem auto auto; }
 
 .big-buttons { display: flex; gap: .5rem; }
 .big-buttons button { flex: 1; min-height: 3.5rem; font-size: 1.15rem; }

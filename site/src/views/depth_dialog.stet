@@ -40,6 +40,7 @@ pub view DepthDialog(current: Mirror, estimate: Estimate?, on.close) {
           autocomplete="off"
           autofocus
           value={edit @typed}
+          on.keydown={ignore_held_key(event)}
         />
         "mm"
       </div>
@@ -88,6 +89,11 @@ view Comparison(microns: Int, expected: Estimate, goal: Curve) {
   } else if change != 0 {
     "No spells lie between this reading and the last. If that one was wrong, remove it from the log."
   }
+}
+
+// The key that opened the dialog may still be down, and would fill the field with its letter.
+fn ignore_held_key(event: KeyEvent) {
+  if event.repeat and event.key.char_count() == 1 { event.prevent_default() }
 }
 
 fn without_last_character(text: Str) -> Text { text.first_bytes(max(0, text.size - 1)) }

@@ -41,3 +41,12 @@ test "a slipped decimal point and a reading with no spells before it are both qu
   tab.type("Depth in mm", "0.5")
   expect shown(tab, ".remark").starts_with("That's a big jump")
 }
+
+test "holding the key that opens the dialog types nothing" {
+  tab = open_bench()
+  tab.key_down("d")
+  tab.key_repeat("d")
+  tab.key_up("d")
+  tab.press("1")
+  expect tab.value("Depth in mm") == "1"
+}

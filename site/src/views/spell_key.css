@@ -23,7 +23,7 @@
 .stage { font-size: 1.35rem; }
 .hint { min-height: 1.5em; font-weight: 600; }
 .legend { display: flex; justify-content: center; align-items: center; gap: .9rem; width: 100%; padding-top: .9rem; border-top: 2px solid #1c140526; font-size: 2rem; font-weight: 800; }
-.legend :global(kbd kbd) { padding: .3rem 1.4rem; border-color: #1c140566; background: #fff4; color: inherit; font-size: 1rem; }
+.legend :global(kbd kbd) { padding: .3rem 1.4rem; border-color: #1c140566; background: #fff4; color: var(--ink); font-size: 1rem; }
 
 @media (prefers-reduced-motion: no-preference) {
   .count { animation: land 250ms ease-out; }
