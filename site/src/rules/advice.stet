@@ -4,11 +4,14 @@ import ./forecast { Estimate }
 import ./inspections
 import ./journal { Entry }
 import ./paces { Paces }
-import ./setup { Grit, Setup }
+import ./setup { Grit, Setup, Top }
 
-pub const spells_to_learn = 6
-pub const spells_between_readings = 20
-pub const spells_a_side = 6
+const spells_to_learn = 6
+const spells_between_readings = 20
+
+// These are the spells that a side gets on top while the curve is being held.
+const full_turn = 6
+const short_turn = 3
 
 pub type Aim = deepen | flatten
 pub type Doubt = no_reading | new_setup | overdue | arriving | drifting
@@ -54,13 +57,7 @@ pub fn advise(entries: [Entry], goal: Curve, in_use: Setup, known: Paces) -> Adv
     :too_shallow => shape(:deepen, in_use, known)
     :too_deep => shape(:flatten, in_use, known)
     :on_curve if inspections.has_cleared(entries, in_use.grit) => move_on(in_use.grit)
-    :on_curve => {
-      spells = inspections.spells_until_next(entries, in_use.grit)
-      if spells <= 0 { return :inspect }
-      is_flip_due = has_had_its_turn(entries, in_use) or would_stray(depth, goal, known.of(in_use))
-      is_flip_safe = not would_stray(depth, goal, known.of(in_use.flipped()))
-      if is_flip_due and is_flip_safe { :flip_to_hold } else { :keep_smoothing(spells) }
-    }
+    :on_curve => hold_curve(entries, depth, goal, in_use, known)
   }
 }
 
@@ -78,7 +75,10 @@ fn doubt_about(depth: Estimate, goal: Curve, grit: Grit) -> Doubt? {
   }
 
   pace_matters = grit.shapes_curve or measured != :on_curve
-  if pace_matters and depth.unlearned >= spells_to_learn { return :new_setup }
+  if pace_matters and depth.can_be_learned and depth.unlearned >= spells_to_learn {
+    return :new_setup
+  }
+
   if depth.spells_since >= spells_between_readings { :overdue } else { none }
 }
 
@@ -93,6 +93,21 @@ fn serves(candidate: Setup, aim: Aim, known: Paces) -> Bool {
   if aim == :deepen { pace > 0 } else { pace < 0 }
 }
 
+fn hold_curve(
+  entries: [Entry],
+  depth: Estimate,
+  goal: Curve,
+  in_use: Setup,
+  known: Paces,
+) -> Advice {
+  spells = inspections.spells_until_next(entries, in_use.grit)
+  if spells <= 0 { return :inspect }
+  is_flip_due = has_had_its_turn(entries, in_use, turn_length(in_use.top, depth, goal))
+    or would_stray(depth, goal, known.of(in_use))
+  is_flip_safe = not would_stray(depth, goal, known.of(in_use.flipped()))
+  if is_flip_due and is_flip_safe { :flip_to_hold } else { :keep_smoothing(spells) }
+}
+
 fn move_on(grit: Grit) -> Advice {
   if grit.next_finer() is some(next) { :go_finer(next) } else { :polish }
 }
@@ -103,10 +118,16 @@ fn would_stray(depth: Estimate, goal: Curve, pace: paces.Pace?) -> Bool {
   goal.standing(next.microns()) != :on_curve
 }
 
-fn has_had_its_turn(entries: [Entry], in_use: Setup) -> Bool {
+// With equal turns, the faster side would walk the depth to the edge of the tolerance, where the
+// finest grits couldn't bring it back. So the side that leads away from the middle gets less.
+fn turn_length(top: Top, depth: Estimate, goal: Curve) -> Size {
+  excess = depth.microns() - goal.depth()
+  leads_away = if top == :mirror { excess > 0 } else { excess < 0 }
+  if leads_away { short_turn } else { full_turn }
+}
+
+fn has_had_its_turn(entries: [Entry], in_use: Setup, length: Size) -> Bool {
   spells = entries.filter_map(entry => entry.spell())
-  spells.size >= spells_a_side
-    and spells[spells.size - spells_a_side..].all(
-      used => used.grit == in_use.grit and used.top == in_use.top
-    )
+  if spells.size < length { return false }
+  spells[spells.size - length..].all(used => used.grit == in_use.grit and used.top == in_use.top)
 }

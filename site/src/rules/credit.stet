@@ -55,7 +55,7 @@ pub fn progress_of(entries: [Entry]) -> Progress {
     if previous is some((from, before)) {
       spells = entries[from + 1..to].filter(other => other.is_spell())
       credits = share_out((after - before) * nanometers_per_micron, spells, learned)
-      for used, tally in tallies_of(credits) { learned.learn(used, tally) }
+      learn_from(credits, edit learned)
       stretches.push(Stretch { from, to, credits })
     }
 
@@ -63,6 +63,11 @@ pub fn progress_of(entries: [Entry]) -> Progress {
   }
 
   Progress { stretches, paces: learned }
+}
+
+fn learn_from(credits: [Credit], edit known: Paces) {
+  if not known.can_learn_from(credits.filter_map(credit => credit.spell.spell())) { return }
+  for used, tally in tallies_of(credits) { known.learn(used, tally) }
 }
 
 pub fn tallies_of(credits: [Credit]) -> Map<Setup, Tally> {

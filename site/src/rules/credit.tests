@@ -40,6 +40,12 @@ test "known set-ups share a surprise by their spells" {
   expect shares(made.stretches[2]) == [22_000, 22_000, -8000]
 }
 
+test "two new sides in one stretch share the credit, but teach no pace" {
+  made = progress_after([:measure(0), :grind(6, rough), :grind(6, rough_flipped), :measure(12)])
+  expect shares(made.stretches[0]) == List.filled(12, 1000)
+  expect made.paces.of(rough) is none and made.paces.of(rough_flipped) is none
+}
+
 test "a pace takes three spells to learn" {
   expect progress_after([:measure(0), :grind(2, rough), :measure(30)]).paces.of(rough) is none
   expect progress_after([:measure(0), :grind(3, rough), :measure(30)]).paces.of(rough) == 10_000

@@ -5,8 +5,15 @@ import ./journal { Entry, Microns }
 import ./paces { Pace, Paces }
 
 // The latest reading, moved on by the spells since then. `unlearned` counts those among them that
-// moved it by nothing, because their pace isn't known.
-pub data Estimate { measured: Microns, spells_since: Size, unlearned: Size, nanometers: Int }
+// moved it by nothing, because their pace isn't known, and `can_be_learned` says whether a reading
+// now would teach it.
+pub data Estimate {
+  measured: Microns,
+  spells_since: Size,
+  unlearned: Size,
+  can_be_learned: Bool,
+  nanometers: Int,
+}
 
 pub type Forecast =
   | unmeasured
@@ -37,6 +44,7 @@ pub fn estimate_of(entries: [Entry], known: Paces) -> Estimate? {
     measured,
     spells_since: since.size,
     unlearned: since.count(used => known.of(used) is none),
+    can_be_learned: known.can_learn_from(since),
     nanometers: max(0, measured * nanometers_per_micron + moved),
   }
 }

@@ -31,3 +31,10 @@ pub fn Paces.of(self, used: Setup) -> Pace? {
   if spells < least_spells { return none }
   Pace.of(recent.sum(tally => tally.nanometers) / spells)
 }
+
+// The two sides pull the curve opposite ways. So if both were used at paces that aren't known, one
+// reading can't tell what either did.
+pub fn Paces.can_learn_from(self, spells: [Setup]) -> Bool {
+  unknown = spells.filter(used => @of(used) is none)
+  unknown.all(used => used.top == :mirror) or unknown.all(used => used.top == :tool)
+}
