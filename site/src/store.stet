@@ -2,6 +2,7 @@
 import page
 import storage
 import ./rules/curve { Curve }
+import ./rules/example
 import ./rules/journal { Entry, Event, Microns }
 import ./rules/mirror { Mirror }
 import ./rules/setup { Setup }
@@ -16,6 +17,11 @@ pub live is_unreadable = @saved.is_unreadable
 
 pub fn start_mirror(name: Str, goal: Curve, depth: Microns) {
   started = Mirror(page.uuid(), name, goal, depth, Clock.now())
+  @saved.change(it => it.add(started))
+}
+
+pub fn start_example() {
+  started = example.example_mirror(page.uuid(), Clock.now())
   @saved.change(it => it.add(started))
 }
 

@@ -4,6 +4,7 @@ import ../rules/mirror { Mirror }
 import ./depth_dialog { DepthDialog }
 import ./grit_ladder { GritLadder }
 import ./guidance { Guidance }
+import ./hollow { Hollow }
 import ./key_row { KeyRow }
 import ./pits_dialog { PitsDialog }
 import ./spell_key { SpellKey }
@@ -21,6 +22,7 @@ pub view Bench(current: Mirror) {
       <Guidance current={current} outlook={@outlook}/>
     </div>
     <KeyRow current={current} estimate={@outlook.estimate}/>
+    <Hollow current={current} outlook={@outlook}/>
   </main>
   if commands.open_dialog == :pits {
     <PitsDialog current={current} on.close={commands.close_dialog()}/>

@@ -5,6 +5,7 @@ em { display: block; color: var(--brass); }
 ol { display: grid; gap: .6rem; margin: 0; padding-left: 1.4rem; color: var(--muted-foreground); font-size: 1.05rem; }
 li::marker { color: var(--brass); font-weight: 700; }
 strong { color: var(--foreground); }
+button { min-height: 3rem; padding-inline: 1.25rem; }
 .panel { padding: 1.75rem; }
 
 @media (max-width: 52rem) {

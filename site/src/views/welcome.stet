@@ -1,5 +1,6 @@
 // The first screen, which shows until there's a mirror.
 import ../rules/curve { Curve }
+import ../store
 import ./cross_section { CrossSection }
 import ./mirror_form { MirrorForm }
 
@@ -24,6 +25,9 @@ pub view Welcome() {
           " The page learns each grit and stroke, and says when to flip or go finer."
         </li>
       </ol>
+      <div class="row">
+        <button on.click={store.start_example()}>"Look around with an example"</button>
+      </div>
     </section>
     <section class="panel stack">
       <h2>"What are you making?"</h2>
