@@ -29,6 +29,8 @@
 [data-grit=micron_15] { --grit: #7faaf7; }
 [data-grit=micron_9] { --grit: #b09af5; }
 [data-grit=micron_5] { --grit: #e79ad8; }
+.grit-name::before { content: ""; display: inline-block; margin-right: .55rem; padding: .3rem; border-radius: 50%; background: var(--grit); }
+.check-name { color: var(--glass); font-weight: 700; }
 
 .page { display: grid; grid-template-columns: minmax(0, 1fr); gap: .75rem; max-width: 84rem; margin: 0 auto; padding: .75rem clamp(.75rem, 2.5vw, 2rem) 4rem; }
 

@@ -40,7 +40,9 @@ pub fn close_dialog() { @open_dialog = none }
 
 pub fn press(event: KeyEvent) {
   if store.on_bench is none or @open_dialog is not none { return }
-  command = @listener.press(event, with_keys) else return
+
+  // The bench's only field is the log's page size, which mustn't swallow a tap.
+  command = @listener.press(KeyEvent { ..event, in_text_field: false }, with_keys) else return
 
   // An elbow that rests on a key is still one press.
   if not event.repeat { run(command) }

@@ -10,6 +10,11 @@ pub fn depth(microns: Int) -> Text { "{Millimeters.units(microns).text()} mm" }
 
 pub fn change(microns: Int) -> Text { "{sign(microns)}{depth(microns.abs())}" }
 
+pub fn small_change(nanometers: Int) -> Text {
+  tenths = (nanometers.abs() + 50) / 100
+  "{if tenths == 0 { "" } else { sign(nanometers) }}{tenths / 10}.{tenths % 10} µm"
+}
+
 fn sign(number: Int) -> Str {
   if number > 0 { "+" } else if number < 0 { "−" } else { "" }
 }
@@ -35,6 +40,7 @@ pub fn design(goal: Curve) -> Text { "{goal.diameter} mm {focal_ratio(goal)}" }
 expect [0, 50, 1172].map(microns => depth(microns)) == ["0.000 mm", "0.050 mm", "1.172 mm"]
 expect [80, 0, -5].map(microns => change(microns)) == ["+0.080 mm", "0.000 mm", "−0.005 mm"]
 expect [20s, 2h, 61m].map(bench_time) == ["1 min", "2 h", "1 h 1 min"]
+expect [14_050, -49, -7500].map(small_change) == ["+14.1 µm", "0.0 µm", "−7.5 µm"]
 expect design(Curve { diameter: 150, focal_ratio: 8, tolerance: 2 }) == "150 mm f/8"
 expect design(Curve { diameter: 254, focal_ratio: 4.7, tolerance: 2 }) == "254 mm f/4.7"
 

@@ -6,6 +6,8 @@ import ./grit_ladder { GritLadder }
 import ./guidance { Guidance }
 import ./hollow { Hollow }
 import ./key_row { KeyRow }
+import ./log_table { LogTable }
+import ./pace_table { PaceTable }
 import ./pits_dialog { PitsDialog }
 import ./spell_key { SpellKey }
 import ./turn_dial { TurnDial }
@@ -23,6 +25,8 @@ pub view Bench(current: Mirror) {
     </div>
     <KeyRow current={current} estimate={@outlook.estimate}/>
     <Hollow current={current} outlook={@outlook}/>
+    <PaceTable current={current} progress={@outlook.progress}/>
+    <LogTable current={current} progress={@outlook.progress}/>
   </main>
   if commands.open_dialog == :pits {
     <PitsDialog current={current} on.close={commands.close_dialog()}/>
