@@ -21,8 +21,8 @@
 }
 
 /* Each grit keeps its color wherever it's drawn. */
-[data-grit=grit_60] { --grit: #f27e7e; }
-[data-grit=grit_80] { --grit: #f59a6b; }
+[data-grit=grit_60] { --grit: #ef6f8a; }
+[data-grit=grit_80] { --grit: #f7a35c; }
 [data-grit=grit_120] { --grit: #c5d86d; }
 [data-grit=grit_220] { --grit: #6fd39b; }
 [data-grit=grit_320] { --grit: #62c9e3; }
@@ -34,11 +34,7 @@
 
 .page { display: grid; grid-template-columns: minmax(0, 1fr); gap: .75rem; max-width: 84rem; margin: 0 auto; padding: .75rem clamp(.75rem, 2.5vw, 2rem) 4rem; }
 
-.masthead { display: flex; align-items: center; gap: .25rem; min-height: 2.75rem; }
-.wordmark { display: flex; align-items: center; gap: .6rem; margin: 0 auto 0 0; font: 1.15rem/1.1 var(--font-heading); }
-.wordmark img { width: 1.9rem; height: 1.9rem; }
-
-.panel { min-width: 0; padding: 1.25rem; border: 1px solid var(--border); border-radius: 18px; background: var(--card); }
+.panel { --background: var(--card); min-width: 0; padding: 1.25rem; border: 1px solid var(--border); border-radius: 18px; background: var(--card); }
 h2 { font: 600 1.5rem/1.2 var(--font-heading); }
 
 /* A button that looks and moves like a key. */

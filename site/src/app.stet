@@ -1,15 +1,17 @@
 import widgets/dialog
 import widgets/toasts
+import widgets/tooltips
 import ./commands
 import ./store
 import ./views/bench { Bench }
+import ./views/masthead { Masthead }
 import ./views/welcome { Welcome }
+
+claim before store.delete_mirror(_) { dialog.confirm returned true }
 
 view Page() {
   <div class="page dark" on.keydown={commands.press(event)}>
-    <header class="masthead">
-      <p class="wordmark"><img src="/icon.svg" alt=""/><span>"Mirror Grinding Companion"</span></p>
-    </header>
+    <Masthead/>
     <StorageProblems/>
     if store.on_bench is some(current) {
       <Bench current={current} key={current.id}/>
@@ -18,6 +20,7 @@ view Page() {
     }
     <dialog.ConfirmDialog/>
     <toasts.ToastList/>
+    <tooltips.Tooltips/>
   </div>
 }
 

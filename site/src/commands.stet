@@ -16,12 +16,13 @@ pub table Command | label: Str                      | keys: shortcuts.Keys {
   next_stroke     | "Change stroke"                 | "s"
   go_finer        | "Go finer, when that's advised" | "g"
   remove_tap      | "Remove last tap"               | "backspace"
+  show_mirrors    | "Your mirrors"                  | "m"
 }
 
 pub const with_keys =
   Command.all.map(it => shortcuts.Command { id: it, label: it.label, keys: it.keys })
 
-pub type DialogKind = depth | pits
+pub type DialogKind = depth | pits | mirrors
 
 pub var open_dialog: DialogKind? = none
 var listener = shortcuts.Listener()
@@ -41,7 +42,7 @@ pub fn close_dialog() { @open_dialog = none }
 pub fn press(event: KeyEvent) {
   if store.on_bench is none or @open_dialog is not none { return }
 
-  // The bench's only field is the log's page size, which mustn't swallow a tap.
+  // The bench's only fields are the tables' selects, which mustn't swallow a tap.
   command = @listener.press(KeyEvent { ..event, in_text_field: false }, with_keys) else return
 
   // An elbow that rests on a key is still one press.
@@ -59,6 +60,7 @@ pub fn run(command: Command) {
     :next_stroke => store.set_up(current.id, Setup { ..in_use, stroke: in_use.stroke.next() })
     :go_finer => if current.outlook().advice is :go_finer(next) { change_grit(next) }
     :remove_tap => remove_last_tap(current)
+    :show_mirrors => @open_dialog = :mirrors
   }
 }
 

@@ -11,6 +11,7 @@ import ./rules/shelf { Shelf }
 // This area keeps the latest taps even if the browser is killed.
 live saved = storage.slot("mirrors", Shelf {}, area: :unsent, shows_notice: false)
 
+pub live mirrors = @saved.value.mirrors
 pub live on_bench = @saved.value.on_bench()
 pub live has_save_failed = @saved.has_failed
 pub live is_unreadable = @saved.is_unreadable
@@ -51,4 +52,16 @@ pub fn set_up(id: Str, chosen: Setup) {
 pub fn record(id: Str, event: Event) {
   now = Clock.now()
   @saved.change(it => if edit it.find(id) is some(found) { found.journal.record(event, now) })
+}
+
+pub fn redesign(id: Str, name: Str, goal: Curve) {
+  @saved.change(it => if edit it.find(id) is some(found) {
+    (found.name, found.goal) = (name, goal)
+  })
+}
+
+pub fn choose(id: Str) { @saved.change(it => it.chosen_id = id) }
+
+pub fn delete_mirror(id: Str) {
+  @saved.change(it => it.mirrors.retain(other => other.id != id))
 }

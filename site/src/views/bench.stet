@@ -9,6 +9,7 @@ import ./key_row { KeyRow }
 import ./log_table { LogTable }
 import ./pace_table { PaceTable }
 import ./pits_dialog { PitsDialog }
+import ./shelf_dialog { ShelfDialog }
 import ./spell_key { SpellKey }
 import ./turn_dial { TurnDial }
 
@@ -28,10 +29,14 @@ pub view Bench(current: Mirror) {
     <PaceTable current={current} progress={@outlook.progress}/>
     <LogTable current={current} progress={@outlook.progress}/>
   </main>
-  if commands.open_dialog == :pits {
-    <PitsDialog current={current} on.close={commands.close_dialog()}/>
-  }
-  if commands.open_dialog == :depth {
-    <DepthDialog current={current} estimate={@outlook.estimate} on.close={commands.close_dialog()}/>
+  match commands.open_dialog {
+    some(:depth) => <DepthDialog
+      current={current}
+      estimate={@outlook.estimate}
+      on.close={commands.close_dialog()}
+    />
+    some(:pits) => <PitsDialog current={current} on.close={commands.close_dialog()}/>
+    some(:mirrors) => <ShelfDialog on.close={commands.close_dialog()}/>
+    none => {}
   }
 }

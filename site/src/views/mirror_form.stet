@@ -2,15 +2,16 @@
 import unicode
 import ../figures
 import ../rules/curve { Curve, Diameter, FocalRatio, Percent }
+import ../rules/mirror { Mirror }
 import ../store
 
 const usual_goal = Curve { diameter: 150, focal_ratio: 8, tolerance: 2 }
 
-pub view MirrorForm() {
-  var name = ""
-  var diameter: Diameter? = usual_goal.diameter
-  var focal_ratio: FocalRatio? = usual_goal.focal_ratio
-  var tolerance: Percent? = usual_goal.tolerance
+pub view MirrorForm(edited: Mirror? = none, can_cancel: Bool = false, on.done) {
+  var name: Text = edited?.name else ""
+  var diameter: Diameter? = (edited?.goal else usual_goal).diameter
+  var focal_ratio: FocalRatio? = (edited?.goal else usual_goal).focal_ratio
+  var tolerance: Percent? = (edited?.goal else usual_goal).tolerance
   var typed_depth = "0"
 
   live goal = goal_from(@diameter, @focal_ratio, @tolerance)
@@ -20,16 +21,26 @@ pub view MirrorForm() {
     chosen_goal = @goal else return
     trimmed = unicode.trim(@name)
     chosen_name = if trimmed.is_empty() { "My mirror" } else { trimmed }
-    store.start_mirror(chosen_name, chosen_goal, @depth else return)
+    match edited {
+      some(existing) => store.redesign(existing.id, chosen_name, chosen_goal)
+      none => store.start_mirror(chosen_name, chosen_goal, @depth else return)
+    }
+
+    on.done()
   }
 
   <form on.submit={submit()}>
-    <label>"Name" <input maxlength="40" placeholder="My mirror" value={edit @name}/></label>
+    <label>
+      "Name"
+      <input maxlength="40" placeholder="My mirror" autofocus={can_cancel} value={edit @name}/>
+    </label>
     <div class="fields">
       <label>"Diameter in mm" <input inputmode="numeric" value={edit @diameter}/></label>
       <label>"Focal ratio" <input inputmode="decimal" value={edit @focal_ratio}/></label>
       <label>"Tolerance in %" <input inputmode="numeric" value={edit @tolerance}/></label>
-      <label>"Depth now in mm" <input inputmode="decimal" value={edit @typed_depth}/></label>
+      if edited is none {
+        <label>"Depth now in mm" <input inputmode="decimal" value={edit @typed_depth}/></label>
+      }
     </div>
     <p class="summary" class.warning={@goal is none or @depth is none} role="status">
       if @diameter is none {
@@ -47,7 +58,12 @@ pub view MirrorForm() {
       }
     </p>
     <footer>
-      <button class="primary" disabled={@goal is none or @depth is none}>"Start grinding"</button>
+      if can_cancel {
+        <button type="button" on.click={on.done()}>"Cancel"</button>
+      }
+      <button class="primary" disabled={@goal is none or @depth is none}>
+        if edited is none { "Start grinding" } else { "Save changes" }
+      </button>
     </footer>
   </form>
 }

@@ -19,7 +19,7 @@
 
 .spell-key:active { translate: 0 8px; box-shadow: 0 2px 0 #96631a; }
 .spell-key:focus-visible { outline: 3px solid var(--foreground); outline-offset: 3px; }
-.count { display: block; font-size: clamp(6rem, 13vw, 11rem); font-weight: 800; line-height: 1; letter-spacing: -.04em; }
+.count { display: block; font-size: clamp(6rem, 13vw, 11rem); font-weight: 800; line-height: 1; }
 .stage { font-size: 1.35rem; }
 .hint { min-height: 1.5em; font-weight: 600; }
 .legend { display: flex; justify-content: center; align-items: center; gap: .9rem; width: 100%; padding-top: .9rem; border-top: 2px solid #1c140526; font-size: 2rem; font-weight: 800; }

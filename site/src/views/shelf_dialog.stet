@@ -1,0 +1,95 @@
+// All of her mirrors, to put one on the bench, change it, delete it or start another.
+import icons { Icon }
+import widgets/dialog
+import ../figures
+import ../rules/mirror { Mirror }
+import ../store
+import ./mirror_form { MirrorForm }
+
+type Mode = listing | adding | editing(Mirror)
+
+pub view ShelfDialog(on.close) {
+  var mode = Mode.listing
+
+  fn choose(id: Str) {
+    store.choose(id)
+    on.close()
+  }
+
+  <dialog.Dialog aria-label="Mirrors" on.close={on.close()}>
+    <div class="stack" tabindex="-1">
+      match @mode {
+        :listing => {
+          <h2>"Your mirrors"</h2>
+          <ul>
+            for listed in store.mirrors key listed.id {
+              <Row
+                listed={listed}
+                on.choose={choose(listed.id)}
+                on.change={@mode = :editing(listed)}
+              />
+            }
+          </ul>
+          <div class="big-buttons">
+            <button on.click={on.close()}>"Close"</button>
+            <button class="primary" on.click={@mode = :adding}>"New mirror"</button>
+          </div>
+        }
+        :adding => {
+          <h2>"A new mirror"</h2>
+          <MirrorForm can_cancel on.done={@mode = :listing}/>
+        }
+        :editing(edited) => {
+          <h2>"Change this mirror"</h2>
+          <MirrorForm edited={edited} can_cancel on.done={@mode = :listing}/>
+        }
+      }
+    </div>
+  </dialog.Dialog>
+}
+
+view Row(listed: Mirror, on.choose, on.change) {
+  <li>
+    <button
+      class="plain choice"
+      aria-label="Work on {listed.name}"
+      aria-current={store.on_bench?.id == listed.id}
+      on.click={on.choose()}
+    >
+      <strong>{listed.name}</strong>
+      <small>
+        "{figures.design(listed.goal)}, {listed.journal.spell_count().with_noun("spell", "spells")}"
+      </small>
+    </button>
+    <button
+      class="ghost icon"
+      aria-label="Edit {listed.name}"
+      data-tip="Edit"
+      on.click={on.change()}
+    >
+      <Icon name={icons.pencil}/>
+    </button>
+    <button
+      class="ghost icon"
+      aria-label="Delete {listed.name}"
+      data-tip="Delete"
+      on.click={ask_to_delete(listed.id, listed.name)}
+    >
+      <Icon name={icons.trash}/>
+    </button>
+  </li>
+}
+
+action ask_to_delete(id: Text, name: Text) {
+  skip if running
+
+  detail = "Its whole log goes with it, and this can't be undone."
+  if await dialog.confirm(
+    "Delete {name}?",
+    detail: detail,
+    accept: "Delete it",
+    is_destructive: true,
+  ) {
+    store.delete_mirror(id)
+  }
+}
