@@ -17,14 +17,15 @@ pub live has_save_failed = @saved.has_failed
 pub live is_unreadable = @saved.is_unreadable
 
 pub fn start_mirror(name: Str, goal: Curve, depth: Microns) {
-  started = Mirror(page.uuid(), name, goal, depth, Clock.now())
-  @saved.change(it => it.add(started))
+  add(Mirror(page.uuid(), name, goal, depth, Clock.now()))
 }
 
-pub fn start_example() {
-  started = example.example_mirror(page.uuid(), Clock.now())
-  @saved.change(it => it.add(started))
-}
+pub fn start_example() { add(example.example_mirror(page.uuid(), Clock.now())) }
+
+// The copy has an id of its own, so an old backup can't take the place of newer work.
+pub fn add_copy(original: Mirror) { add(Mirror { ..original, id: page.uuid() }) }
+
+fn add(added: Mirror) { @saved.change(it => it.add(added)) }
 
 // Each of these does nothing if another tab has deleted the mirror.
 

@@ -4,6 +4,7 @@ import widgets/dialog
 import ../figures
 import ../rules/mirror { Mirror }
 import ../store
+import ./backups { BackupOpener }
 import ./mirror_form { MirrorForm }
 
 type Mode = listing | adding | editing(Mirror)
@@ -30,6 +31,7 @@ pub view ShelfDialog(on.close) {
               />
             }
           </ul>
+          <BackupOpener/>
           <div class="big-buttons">
             <button on.click={on.close()}>"Close"</button>
             <button class="primary" on.click={@mode = :adding}>"New mirror"</button>
@@ -68,6 +70,14 @@ view Row(listed: Mirror, on.choose, on.change) {
       on.click={on.change()}
     >
       <Icon name={icons.pencil}/>
+    </button>
+    <button
+      class="ghost icon"
+      aria-label="Back up {listed.name}"
+      data-tip="Download a backup"
+      on.click={backups.download(listed)}
+    >
+      <Icon name={icons.download}/>
     </button>
     <button
       class="ghost icon"

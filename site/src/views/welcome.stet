@@ -1,6 +1,7 @@
 // The first screen, which shows until there's a mirror.
 import ../rules/curve { Curve }
 import ../store
+import ./backups { BackupOpener }
 import ./cross_section { CrossSection }
 import ./mirror_form { MirrorForm }
 
@@ -32,6 +33,7 @@ pub view Welcome() {
     <section class="panel stack">
       <h2>"What are you making?"</h2>
       <MirrorForm/>
+      <BackupOpener/>
     </section>
   </main>
 }
