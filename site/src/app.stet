@@ -6,6 +6,9 @@ import ./store
 import ./views/bench { Bench }
 import ./views/masthead { Masthead }
 import ./views/welcome { Welcome }
+import ./voice { BrowserSpeech, Speech }
+
+with Speech = BrowserSpeech {}
 
 claim before store.delete_mirror(_) { dialog.confirm returned true }
 

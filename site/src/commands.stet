@@ -6,7 +6,10 @@ import ./rules/inspections
 import ./rules/journal { Event }
 import ./rules/mirror { Mirror }
 import ./rules/setup { Grit, Setup }
+import ./screen
 import ./store
+import ./voice
+import ./wording
 
 pub table Command | label: Str                      | keys: shortcuts.Keys {
   count_spell     | "Spell done"                    | "space"
@@ -17,12 +20,14 @@ pub table Command | label: Str                      | keys: shortcuts.Keys {
   go_finer        | "Go finer, when that's advised" | "g"
   remove_tap      | "Remove last tap"               | "backspace"
   show_mirrors    | "Your mirrors"                  | "m"
+  toggle_voice    | "Spoken prompts"                | "v"
+  show_help       | "Help and keys"                 | "?"
 }
 
 pub const with_keys =
   Command.all.map(it => shortcuts.Command { id: it, label: it.label, keys: it.keys })
 
-pub type DialogKind = depth | pits | mirrors
+pub type DialogKind = depth | pits | mirrors | help
 
 pub var open_dialog: DialogKind? = none
 var listener = shortcuts.Listener()
@@ -53,7 +58,7 @@ pub fn run(command: Command) {
   current = store.on_bench else return
   in_use = current.in_use
   match command {
-    :count_spell => store.record_spell(current.id)
+    :count_spell => count_spell(current.id)
     :enter_depth => @open_dialog = :depth
     :enter_pits => @open_dialog = :pits
     :flip => store.set_up(current.id, in_use.flipped())
@@ -61,7 +66,15 @@ pub fn run(command: Command) {
     :go_finer => if current.outlook().advice is :go_finer(next) { change_grit(next) }
     :remove_tap => remove_last_tap(current)
     :show_mirrors => @open_dialog = :mirrors
+    :toggle_voice => voice.toggle()
+    :show_help => @open_dialog = :help
   }
+}
+
+fn count_spell(mirror_id: Str) {
+  store.record_spell(mirror_id)
+  if store.on_bench is some(counted) { voice.announce(wording.spoken_prompt(counted)) }
+  screen.keep_awake()
 }
 
 // The log has to say what she really did, so she may go finer against advice.

@@ -105,3 +105,9 @@ test "the stroke and the side are changed by their keys, and remembered" {
   for key in ["s", "s", "s", "f"] { tab.press(key) }
   expect shown(tab, "#detail-flip, #detail-next_stroke") == "Mirror on top | Chordal"
 }
+
+test "the help lists the keys" {
+  tab = open_bench()
+  tab.press("?")
+  expect tab.has_text(css("dl.shortcuts"), "Remove last tap")
+}

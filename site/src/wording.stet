@@ -2,7 +2,9 @@
 import ./figures
 import ./rules/advice { Advice, Doubt }
 import ./rules/forecast { Forecast }
+import ./rules/mirror { Mirror }
 import ./rules/setup { Setup }
+import ./rules/turns
 
 pub data Words { headline: Text, detail: Text }
 
@@ -35,6 +37,15 @@ pub fn of_advice(given: Advice, in_use: Setup) -> Words {
       Words("Go finer", "No pits are left. Wash everything before you open the {next.label}.")
     :polish => Words("Ready to polish", "The finest grit has left no pits. The grinding is done.")
   }
+}
+
+// What the voice says after a tap. It gives the advice only if that's more than to keep going.
+pub fn spoken_prompt(current: Mirror) -> Text {
+  count = current.journal.stage_count(current.in_use.grit)
+  prompt = "Spell {count}. Turn to {turns.hour_after(current.journal.spell_count())} o'clock."
+  given = current.outlook().advice
+  if given is :keep_shaping(_) | :keep_smoothing(_) { return prompt }
+  "{prompt} {of_advice(given, current.in_use).headline}."
 }
 
 table reason_to_measure(doubt: Doubt) -> Str {

@@ -4,6 +4,7 @@ import ../rules/mirror { Mirror }
 import ./depth_dialog { DepthDialog }
 import ./grit_ladder { GritLadder }
 import ./guidance { Guidance }
+import ./help_dialog { HelpDialog }
 import ./hollow { Hollow }
 import ./key_row { KeyRow }
 import ./log_table { LogTable }
@@ -37,6 +38,7 @@ pub view Bench(current: Mirror) {
     />
     some(:pits) => <PitsDialog current={current} on.close={commands.close_dialog()}/>
     some(:mirrors) => <ShelfDialog on.close={commands.close_dialog()}/>
+    some(:help) => <HelpDialog on.close={commands.close_dialog()}/>
     none => {}
   }
 }

@@ -3,6 +3,7 @@ import icons { Icon }
 import ../commands { Command }
 import ../figures
 import ../store
+import ../voice
 
 pub view Masthead() {
   <header class.at-work={store.on_bench is not none}>
@@ -17,6 +18,22 @@ pub view Masthead() {
         <span class="muted wide-only">{figures.design(current.goal)}</span>
         <Icon name={icons.chevron_down}/>
       </button>
+      <Tool command={:toggle_voice} aria-pressed={voice.is_on}>
+        <Icon name={if voice.is_on { icons.volume_2 } else { icons.volume_x }}/>
+      </Tool>
+      <Tool command={:show_help}><Icon name={icons.keyboard}/></Tool>
     }
   </header>
+}
+
+view Tool(command: Command, children: view(), ...button) {
+  <button
+    class="ghost icon"
+    aria-label={command.label}
+    data-tip={command.label}
+    on.click={commands.run(command)}
+    ...
+  >
+    children()
+  </button>
 }
