@@ -11,7 +11,7 @@ import ./store
 import ./voice
 import ./wording
 
-pub table Command | label: Str                      | keys: shortcuts.Keys {
+pub table Command | label: Str                      | shortcut: Str {
   count_spell     | "Spell done"                    | "space"
   enter_depth     | "Enter depth"                   | "d"
   enter_pits      | "Enter pits"                    | "p"
@@ -24,8 +24,12 @@ pub table Command | label: Str                      | keys: shortcuts.Keys {
   show_help       | "Help and keys"                 | "?"
 }
 
-pub const with_keys =
-  Command.all.map(it => shortcuts.Command { id: it, label: it.label, keys: it.keys })
+pub fn Command.keys(self) -> shortcuts.Keys {
+  shortcuts.Keys.of(@shortcut) else panic("the table has a shortcut that isn't a key")
+}
+
+pub live with_keys =
+  Command.all.map(it => shortcuts.Command { id: it, label: it.label, keys: it.keys() })
 
 pub type DialogKind = depth | pits | mirrors | help
 
@@ -48,7 +52,7 @@ pub fn press(event: KeyEvent) {
   if store.on_bench is none or @open_dialog is not none { return }
 
   // The bench's only fields are the tables' selects, which mustn't swallow a tap.
-  command = @listener.press(KeyEvent { ..event, in_text_field: false }, with_keys) else return
+  command = @listener.press(KeyEvent { ..event, in_text_field: false }, @with_keys) else return
 
   // An elbow that rests on a key is still one press.
   if not event.repeat { run(command) }

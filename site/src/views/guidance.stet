@@ -34,7 +34,7 @@ pub view Guidance(current: Mirror, outlook: Outlook) {
           on.click={commands.run(:go_finer)}
         >
           "Change to {next.label}"
-          <shortcuts.KeyCaps keys={Command.go_finer.keys}/>
+          <shortcuts.KeyCaps keys={Command.go_finer.keys()}/>
         </button>
       }
     </section>

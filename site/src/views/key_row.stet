@@ -49,7 +49,7 @@ view Key(command: Command, detail: Str, children: view(), ...button) {
     ...
   >
     <span class="picture">children()</span>
-    <shortcuts.KeyCaps keys={command.keys}/>
+    <shortcuts.KeyCaps keys={command.keys()}/>
     <strong>{command.label}</strong>
     <small id="detail-{command.name}">{detail}</small>
   </button>

@@ -26,7 +26,7 @@ pub view SpellKey(current: Mirror) {
     </span>
     <span class="legend">
       {Command.count_spell.label}
-      <shortcuts.KeyCaps keys={Command.count_spell.keys}/>
+      <shortcuts.KeyCaps keys={Command.count_spell.keys()}/>
     </span>
   </button>
 }
