@@ -1,4 +1,8 @@
+import json
 import test_tabs { css, open_tab, role }
+import ./rules/helpers { one_millimeter }
+import ./rules/mirror { Mirror }
+import ./rules/shelf { Shelf }
 
 with test_tabs
 
@@ -37,4 +41,37 @@ test "the page says so when it can't read what was saved" {
   tab = open_tab("/")
   tab.store(:unsent, "mirrors", "[damaged")
   expect tab.has_text(role(:alert), "couldn't be read")
+}
+
+test "the bench fits a phone, with the key, the turn and the advice all in sight" {
+  set_time_limit(120s)
+  tab = open_tab("/")
+  tab.resize(360, 740)
+  expect not tab.overflows_horizontally(css("html"))
+  tab.click("Look around with an example")
+  expect not tab.overflows_horizontally(css("html"))
+  expect tab.bounding_box("Spell done").y >= 0.0
+  advice = tab.bounding_box(css(".advice strong"))
+  expect advice.y + advice.height <= 740.0
+}
+
+test "a log of two thousand spells still takes a tap" {
+  set_time_limit(120s)
+  var long = Mirror("id", "Vega", one_millimeter, 0, Clock.now())
+  for spell in 1..=2000 {
+    long.record_spell(Clock.now())
+    if spell % 20 == 0 { long.journal.record(:reading(spell / 4), Clock.now()) }
+  }
+
+  tab = open_tab("/")
+  tab.store(:unsent, "mirrors", json.encode(Shelf { mirrors: [long] }))
+  tab.press("space")
+  expect tab.texts(css(".count, .forecast strong")) == ["2001", "1,999 spells to go"]
+}
+
+test "nothing that's pressed at random breaks the page" {
+  set_time_limit(120s)
+  tab = open_tab("/")
+  tab.click(each("Start grinding", "Look around with an example"))
+  tab.run_random_steps(80)
 }
