@@ -48,9 +48,9 @@ test "the bench fits a phone, with the key, the turn and the advice all in sight
   tab = open_tab("/")
   tab.resize(360, 740)
   expect not tab.overflows_horizontally(css("html"))
-  tab.click("Look around with an example")
+  tab.click(each("Start grinding", "Look around with an example"))
   expect not tab.overflows_horizontally(css("html"))
-  expect tab.bounding_box("Spell done").y >= 0.0
+  expect tab.bounding_box("Your mirrors").y >= 0.0
   advice = tab.bounding_box(css(".advice strong"))
   expect advice.y + advice.height <= 740.0
 }

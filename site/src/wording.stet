@@ -62,7 +62,7 @@ pub fn of_forecast(expected: Forecast, intended_depth: Int) -> Words {
     :unmeasured =>
       Words("No forecast yet", "It takes two readings, with a few spells between them.")
     :learning =>
-      Words("Learning your pace", "Grind a few spells this way, and then enter the depth.")
+      Words("Learning your pace", "Grind at least three spells this way, and then enter the depth.")
     :not_closing =>
       Words("Not getting closer", "Grinding this way won't bring the hollow to {goal}.")
     :spells_left(spells) =>

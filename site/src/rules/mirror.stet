@@ -22,6 +22,13 @@ pub fn Mirror.new(id: Str, name: Str, goal: Curve, depth: Microns, now: Moment) 
 pub fn Mirror.record_spell(edit self, now: Moment) { @journal.record(:spell(@in_use), now) }
 
 pub fn Mirror.outlook(self) -> Outlook {
+  // This is the brief's rule about pits, on the very value that the page shows.
+  claim if @journal.entries.find_last_where(entry => entry.event is :inspection(_)) is some(latest)
+      and @journal.entries[latest].event is :inspection(seen)
+      and seen.pits != :clean {
+    result.advice is not :go_finer(_) | :polish
+  }
+
   entries = @journal.entries
   progress = credit.progress_of(entries)
   estimate = forecast.estimate_of(entries, progress.paces)

@@ -1,7 +1,9 @@
 // Saves a mirror to a file and opens one, since a browser's storage may not last as long as the
 // work.
 import browser
+import icons { Icon }
 import json
+import uploads
 import widgets/toasts
 import ../rules/mirror { Mirror }
 import ../store
@@ -11,21 +13,15 @@ pub fn download(saved: Mirror) {
 }
 
 pub view BackupOpener() {
-  // A new key replaces the field, so that the same file can be chosen again.
-  var attempts = 0
-
-  <label>
+  <uploads.FileButton
+    class="ghost"
+    accept=".json"
+    multiple={false}
+    on.files={for file in value { open(file) }}
+  >
+    <Icon name={icons.folder_open}/>
     "Open a backup"
-    <input
-      type="file"
-      accept=".json"
-      key={@attempts}
-      on.change={
-        for file in event.files { open(file) }
-        @attempts += 1
-      }
-    />
-  </label>
+  </uploads.FileButton>
 }
 
 action open(file: File) {

@@ -17,6 +17,9 @@ import ./turn_dial { TurnDial }
 pub view Bench(current: Mirror) {
   live outlook = current.outlook()
 
+  // The form that started this mirror may have been far down the page.
+  task start_at_top { Window.scroll_into_view("masthead") }
+
   <main>
     <h1 class="sr-only">{current.name}</h1>
     <GritLadder current={current}/>

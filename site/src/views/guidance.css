@@ -1,5 +1,5 @@
-.guidance { display: grid; grid-auto-rows: 1fr; gap: 1rem; }
-section { display: grid; align-content: start; gap: .3rem; padding-block: 1rem; }
+.guidance { display: grid; gap: 1rem; }
+section { display: grid; align-content: center; gap: .3rem; padding-block: 1rem; }
 h2 { color: var(--muted-foreground); font: 600 .8rem var(--font-sans); letter-spacing: .12em; text-transform: uppercase; }
 strong { font: 700 clamp(1.7rem, 2.7vw, 2.2rem)/1.15 var(--font-heading); }
 p { margin: 0; font-size: 1.1rem; line-height: 1.35; }
@@ -18,5 +18,5 @@ button { min-height: 3rem; margin-top: .3rem; font-size: 1.1rem; }
 }
 
 @media (max-width: 40rem) {
-  .guidance { grid-auto-rows: auto; gap: .75rem; }
+  .guidance { gap: .75rem; }
 }

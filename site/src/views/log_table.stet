@@ -40,14 +40,6 @@ pub view LogTable(current: Mirror, progress: Progress) {
   live table =
     data_table.table(@wanted_rows, row => "{row.id}", @columns, @query, on.query: @query = value)
 
-  // The next row moves up under the pointer, where a double click would remove it too.
-  action remove(entry_id: Int) {
-    skip if running
-
-    commands.remove_entry(current.id, entry_id)
-    await sleep(400ms)
-  }
-
   <section class="panel stack log">
     <h2>"The log"</h2>
     <tabs.Tabs
@@ -63,7 +55,12 @@ pub view LogTable(current: Mirror, progress: Progress) {
       <data_table.Table table={@table} label="Log" empty="There's nothing here yet.">
         view cell(row, field) {
           entry = current.journal.entries.first_where(it => it.id == row.id) else return
-          <Cell entry={entry} row={row} field={field} on.remove={remove(row.id)}/>
+          <Cell
+            entry={entry}
+            row={row}
+            field={field}
+            on.remove={commands.remove_entry(current.id, row.id)}
+          />
         }
       </data_table.Table>
       <data_table.Footer table={@table}/>

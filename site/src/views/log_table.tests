@@ -1,4 +1,4 @@
-import test_tabs { BrowserTab, css, role, wait }
+import test_tabs { BrowserTab, css, role }
 import ../bench_helpers { grind, inspect, measure, open_bench, shown }
 
 with test_tabs
@@ -32,15 +32,11 @@ test "removing an old tap changes its own stage by one, and putting it back undo
   expect shown(tab, ".count, .forecast strong") == "6 | 19 spells to go"
 }
 
-test "a second click that lands on the next row at once removes nothing" {
+test "a double click doesn't also remove the row that moves up under the pointer" {
   tab = open_bench()
-  grind(tab, 3)
-  tab.click("Remove Spell 3 of 80 grit")
-  tab.click("Remove Spell 2 of 80 grit")
-  expect shown(tab, ".count") == "2"
-  wait(1s)
-  tab.click("Remove Spell 2 of 80 grit")
-  expect shown(tab, ".count") == "1"
+  grind(tab, 14)
+  tab.double_click("Remove Spell 12 of 80 grit")
+  expect shown(tab, ".count") == "13"
 }
 
 test "removing a clean inspection withdraws the advice to go finer" {

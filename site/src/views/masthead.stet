@@ -6,7 +6,7 @@ import ../store
 import ../voice
 
 pub view Masthead() {
-  <header class.at-work={store.on_bench is not none}>
+  <header id="masthead" class.at-work={store.on_bench is not none}>
     <p><img src="/icon.svg" alt=""/><span>"Mirror Grinding Companion"</span></p>
     if store.on_bench is some(current) {
       <button

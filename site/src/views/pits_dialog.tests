@@ -1,4 +1,4 @@
-import test_tabs
+import test_tabs { css }
 import ../bench_helpers { inspect, open_bench, shown }
 
 with test_tabs
@@ -25,8 +25,20 @@ test "going finer over leftover pits has to be confirmed, but going coarser does
   tab.click("Stay with 80 grit")
   expect shown(tab, ".stage") == "spells with 80 grit"
   tab.click("120 grit")
+  tab.press("space")
+  expect shown(tab, "#stage-count span") == "0 | spells with 80 grit"
+  tab.click("120 grit")
   tab.click("Go finer anyway")
   expect shown(tab, ".stage") == "spells with 120 grit"
   tab.click("60 grit")
   expect shown(tab, ".stage") == "spells with 60 grit"
+}
+
+test "a double tap that opens the dialog doesn't also answer it" {
+  tab = open_bench()
+  tab.resize(390, 1900)
+  tab.double_click("Enter pits")
+  expect tab.bounding_box("Many pits").overlaps(tab.bounding_box(css(".key-row > :nth-child(2)")))
+  tab.click("Cancel")
+  expect shown(tab, "#detail-enter_pits") == "Not inspected yet"
 }

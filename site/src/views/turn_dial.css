@@ -18,4 +18,6 @@ span { display: block; max-width: 15rem; margin-inline: auto; color: var(--muted
 @media (max-width: 40rem) {
   .turn { grid-template-columns: 7.5rem 1fr; align-items: center; padding: .5rem; text-align: left; }
   strong { font-size: 1.25rem; }
+  text { font-size: 17px; }
+  .wanted { font-size: 28px; }
 }
