@@ -86,6 +86,9 @@ test "a spell counts toward the grit in use, and a removed one leaves the grit t
   tab.click("120 grit")
   grind(tab, 2)
   expect shown(tab, "#stage-count span") == "2 | spells with 120 grit"
+
+  // The turns carry on from the earlier grit, so this is the fifth.
+  expect shown(tab, ".wanted") == "4"
   tab.click("80 grit")
   tab.press("backspace")
   expect tab.is_visible("Removed a spell from 120 grit.")
@@ -110,4 +113,15 @@ test "the help lists the keys" {
   tab = open_bench()
   tab.press("?")
   expect tab.has_text(css("dl.shortcuts"), "Remove last tap")
+}
+
+test "taps made while the browser can't save are still counted, and are saved once it can" {
+  tab = open_bench()
+  tab.set_storage_full(true)
+  grind(tab, 3)
+  expect shown(tab, ".count") == "3"
+  tab.set_storage_full(false)
+  grind(tab, 1)
+  tab.reload()
+  expect shown(tab, ".count") == "4"
 }

@@ -106,3 +106,15 @@ test "a mirror can be taken through every grit" {
   expect shown(tab, ".advice strong") == "Ready to polish"
   expect tab.texts(css(".ladder small"))[1..] == List.filled(7, "2 spells")
 }
+
+test "the curve is only probably there until a reading says so" {
+  tab = open_bench(depth: "0.7")
+  grind(tab, 4)
+  measure(tab, "0.9")
+  grind(tab, 2)
+  expect shown(tab, ".advice strong, .forecast strong") == "Measure the depth | Probably there"
+  measure(tab, "0.99")
+  expect forecast_on(tab) == "Curve reached"
+  grind(tab, 1)
+  expect forecast_on(tab) == "Drifting off the curve"
+}

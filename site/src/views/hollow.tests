@@ -21,6 +21,7 @@ test "the hollow's figures and its shape come from the readings" {
   expect shown(tab, ".hollow dd") == "0.200 mm | f/50.0 | 0.300 mm | f/33.3 | 1.000 mm | f/10.0"
   expect attributes(tab, ".intended", "d") == "M 10 16 q 190 112.0 380 0"
   expect attributes(tab, ".face", "d") == "M 10 16 q 190 22.4 380 0"
+  expect shown(tab, "#detail-enter_depth") == "Last 0.200 mm"
   tab.press("f")
   grind(tab, 1)
   expect tab.texts(css(".hollow dd"))[2] == "Unknown"
@@ -32,6 +33,7 @@ test "the chart runs through the readings, to now, and on to the forecast" {
   expect shown(tab, ".up") == "0 | 0.2 | 0.4 | 0.6 | 0.8 | 1 | 1.2"
   expect attributes(tab, ".leg", "data-grit x1 y1 x2 y2") == "grit_80 0.0% 100.0% 20.0% 83.3%"
   expect attributes(tab, "circle.reading:last-of-type", "cx cy") == "20.0% 83.3%"
+  expect attributes(tab, "line.estimated", "x1 y1 x2 y2") == "20.0% 83.3% 30.0% 75.0%"
   expect attributes(tab, "circle.now", "cx cy") == "30.0% 75.0%"
   expect attributes(tab, "line.ahead", "x1 y1 x2 y2") == "30.0% 75.0% 100.0% 16.7%"
   expect attributes(tab, "rect.band", "y height") == "15.0% 3.3%"

@@ -67,3 +67,12 @@ test "the space bar still counts while the table's page size has the focus" {
   tab.press_in(css(".log select"), "space")
   expect shown(tab, ".count") == "31"
 }
+
+test "each of the log's tabs opens at its newest entries" {
+  tab = open_bench()
+  for depth in 11..=22 { measure(tab, "0.{depth}") }
+  tab.click("Next page")
+  expect column(tab, 1) == "Depth 0.120 mm | Depth 0.110 mm | Depth 0.000 mm"
+  tab.click(role(:tab, "Readings"))
+  expect column(tab, 1).starts_with("Depth 0.220 mm")
+}
