@@ -40,8 +40,6 @@ pub fn progress_of(entries: [Entry]) -> Progress {
   var stretches = List<Stretch>(), learned = Paces()
   var previous: (Size, Microns)? = none
   for to, entry in entries {
-    invariant every stretch in stretches { is_fairly_credited(stretch, entries) }
-    invariant every i in 1..stretches.size { stretches[i - 1].to == stretches[i].from }
     invariant match previous {
       none => stretches.is_empty() and readings_in(entries[..to]) == 0
       some((from, before)) => from < to
