@@ -47,10 +47,11 @@ These are proved as well:
 - If you flip the pieces when you're told to, you aren't told to flip straight back.
 - The page's delete is called only after a yes to a question.
 
-The proofs are about calls that return, and don't cover what's drawn. The forecast as a whole, its
-dates, the rest of the advice, putting an entry back, the keys, saving, backups and all that the
-page shows are tested. In one test, a simulated maker follows the advice from flat glass to polish.
-The spoken words are tested, but not their sound, and keeping the screen awake isn't tested.
+The proofs are about calls that return, and don't cover what's drawn. The intended depth, the
+forecast as a whole, its dates, the rest of the advice, putting an entry back, the keys, saving,
+backups and all that the page shows are tested. In one test, a simulated maker follows the advice
+from flat glass to polish. The spoken words are tested, but not their sound, and keeping the screen
+awake isn't tested.
 
 ## What the brief left open
 

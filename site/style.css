@@ -34,7 +34,9 @@
 
 .page { display: grid; grid-template-columns: minmax(0, 1fr); gap: .75rem; max-width: 84rem; margin: 0 auto; padding: .75rem clamp(.75rem, 2.5vw, 2rem) 4rem; }
 
-.panel { --background: var(--card); min-width: 0; padding: 1.25rem; border: 1px solid var(--border); border-radius: 18px; background: var(--card); }
+.panel { min-width: 0; padding: 1.25rem; border: 1px solid var(--border); border-radius: 18px; background: var(--card); }
+.panel tr { --row-background: var(--card); }
+.panel thead, .panel th { background: var(--card); }
 h2 { font: 600 1.5rem/1.2 var(--font-heading); }
 
 /* A button that looks and moves like a key. */

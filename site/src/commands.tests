@@ -5,7 +5,7 @@ with test_tabs
 
 test "the big key and the space bar each count one spell, and prompt a turn" {
   tab = open_bench()
-  expect shown(tab, ".turn strong") == "Mark the mirror's edge"
+  expect shown(tab, ".turn strong") == "Mark the mirror"
   tab.click("Spell done")
   expect shown(tab, "#stage-count span") == "1 | spell with 80 grit"
   expect shown(tab, ".turn strong") == "Turn 90° clockwise"

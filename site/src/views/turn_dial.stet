@@ -33,8 +33,8 @@ pub view TurnDial(spells: Size, grit: Grit) {
     </svg>
     <p role="status">
       if spells == 0 {
-        <strong>"Mark the mirror's edge"</strong>
-        <span>"Start with the mark at 12 o'clock, away from you."</span>
+        <strong>"Mark the mirror"</strong>
+        <span>"Put a mark on its edge, and point that away from you."</span>
       } else {
         <strong>"Turn {@degrees}° clockwise"</strong>
         <span>"Mirror's mark to {@hour} o'clock. Nudge the tool the other way."</span>
