@@ -63,6 +63,9 @@ awake isn't tested.
   last three stretches between readings that taught it. In a mixed stretch, each spell gets its known
   pace, and the rest goes to those with none, or else to all. A stretch in which both sides were new
   teaches no pace.
+- A gauge may step by as much as 0.05 mm. So a pace that's zero, or that goes against the rule that
+  the disk on top becomes hollow, isn't trusted until it adds up to more than that, or has lasted
+  8 spells. Within a step of the tolerance, 120 grit gets 20 spells, 220 gets 40 and finer grits 60.
 - The forecast is for the curve, and not for the end of fine grinding. Up to two hours of work gets a
   time of day, and more gets a date, by your spells a day over the last four weeks.
 - Two quick taps both count, and the page asks whether that was a slip. A held key counts once.

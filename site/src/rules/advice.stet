@@ -1,8 +1,9 @@
 // What to do next: carry on, flip the pieces, go finer, or stop and check.
 import ./curve { Curve }
 import ./forecast { Estimate }
+import ./gauge
 import ./inspections
-import ./journal { Entry }
+import ./journal { Entry, Microns }
 import ./paces { Paces }
 import ./setup { Grit, Setup, Top }
 
@@ -54,8 +55,8 @@ pub fn advise(entries: [Entry], goal: Curve, in_use: Setup, known: Paces) -> Adv
   depth = forecast.estimate_of(entries, known) else return :measure(:no_reading)
   if doubt_about(depth, goal, in_use.grit) is some(doubt) { return :measure(doubt) }
   match goal.standing(depth.measured) {
-    :too_shallow => shape(:deepen, in_use, known)
-    :too_deep => shape(:flatten, in_use, known)
+    :too_shallow => shape(:deepen, depth.measured, goal, in_use, known)
+    :too_deep => shape(:flatten, depth.measured, goal, in_use, known)
     :on_curve if inspections.has_cleared(entries, in_use.grit) => move_on(in_use.grit)
     :on_curve => hold_curve(entries, depth, goal, in_use, known)
   }
@@ -82,14 +83,26 @@ fn doubt_about(depth: Estimate, goal: Curve, grit: Grit) -> Doubt? {
   if depth.spells_since >= spells_between_readings { :overdue } else { none }
 }
 
-fn shape(aim: Aim, in_use: Setup, known: Paces) -> Advice {
+// The rule of thumb stands until either side has clearly gone against it.
+fn shape(aim: Aim, measured: Microns, goal: Curve, in_use: Setup, known: Paces) -> Advice {
+  is_rule_broken = [in_use, in_use.flipped()].any(
+    side => gauge.trusted_pace(side, known, goal, measured) is some(pace)
+      and not gauge.is_usual(side, pace)
+  )
+  if not is_rule_broken {
+    return if usually_serves(in_use, aim) { :keep_shaping(aim) } else { :flip_to(aim) }
+  }
+
   if serves(in_use, aim, known) { return :keep_shaping(aim) }
   if serves(in_use.flipped(), aim, known) { :flip_to(aim) } else { :stalled(aim) }
 }
 
-// Until a set-up's pace is known, this goes by the rule that the disk on top becomes hollow.
+fn usually_serves(candidate: Setup, aim: Aim) -> Bool {
+  (candidate.top == :mirror) == (aim == :deepen)
+}
+
 fn serves(candidate: Setup, aim: Aim, known: Paces) -> Bool {
-  pace = known.of(candidate) else return (candidate.top == :mirror) == (aim == :deepen)
+  pace = known.of(candidate) else return usually_serves(candidate, aim)
   if aim == :deepen { pace > 0 } else { pace < 0 }
 }
 

@@ -32,6 +32,40 @@ test "what was measured outweighs the rule of thumb" {
   expect advice_after(stuck + [:grind(5, rough_flipped), :measure(520)]) == :flip_to(:deepen)
 }
 
+test "a grit isn't given up before it's had time to move a coarse gauge" {
+  (grit, depth, spells) = each(
+    (Grit.grit_60, 950, 8),
+    (Grit.grit_80, 950, 8),
+    (Grit.grit_120, 950, 20),
+    (Grit.grit_220, 950, 40),
+    (Grit.grit_320, 950, 60),
+    (Grit.micron_5, 930, 60),
+    (Grit.micron_5, 929, 8),
+  )
+  used = Setup { grit }
+
+  // She measures after every spell, so the trial outlasts the three stretches that set a pace.
+  var steps: List<Step> = [:measure(depth)]
+  for _ in 0..spells {
+    expect advice_after(steps, in_use: used) == :keep_shaping(:deepen)
+    steps += [:grind(1, used), :measure(depth)]
+  }
+
+  expect advice_after(steps, in_use: used) == :stalled(:deepen)
+}
+
+test "a trial starts again from the latest headway" {
+  still: List<Step> = [:grind(2, rough), :measure(100)]
+  expect advice_after(begun + still + still + still) == :keep_shaping(:deepen)
+  expect advice_after(begun + still + still + still + still) == :stalled(:deepen)
+}
+
+test "one step of the gauge the wrong way doesn't keep the wrong disk on top" {
+  tried: List<Step> = [:measure(500), :grind(3, rough_flipped)]
+  expect advice_after(tried + [:measure(550)], in_use: rough_flipped) == :flip_to(:deepen)
+  expect advice_after(tried + [:measure(551)], in_use: rough_flipped) == :keep_shaping(:deepen)
+}
+
 test "on the curve, the sides take turns" {
   pitted = shaped + [:inspect(:grit_80, :many)]
   expect advice_after(pitted) == :flip_to_hold

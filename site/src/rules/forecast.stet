@@ -1,8 +1,10 @@
 // Where the depth probably is now, and how many more spells it needs.
 import ./credit { nanometers_per_micron }
 import ./curve { Curve }
+import ./gauge
 import ./journal { Entry, Microns }
-import ./paces { Pace, Paces }
+import ./paces { Paces }
+import ./setup { Setup }
 
 // The latest reading, moved on by the spells since then. `unlearned` counts those among them that
 // moved it by nothing, because their pace isn't known, and `can_be_learned` says whether a reading
@@ -17,7 +19,7 @@ pub data Estimate {
 
 pub type Forecast =
   | unmeasured
-  | learning     // The set-up in use has no pace yet.
+  | learning     // The set-up in use has no pace yet that can be trusted.
   | not_closing  // Its pace is zero, or leads away from the curve.
   | spells_left(Int)
   | probably_there
@@ -49,14 +51,14 @@ pub fn estimate_of(entries: [Entry], known: Paces) -> Estimate? {
   }
 }
 
-// `pace` is that of the set-up in use.
-pub fn forecast_of(goal: Curve, estimate: Estimate?, pace: Pace?) -> Forecast {
+pub fn forecast_of(goal: Curve, estimate: Estimate?, in_use: Setup, known: Paces) -> Forecast {
   // Only a real reading can say that the curve is reached.
   claim if result == :reached {
     estimate is some(depth) and goal.standing(depth.measured) == :on_curve
   }
 
   depth = estimate else return :unmeasured
+  pace = gauge.trusted_pace(in_use, known, goal, depth.measured)
   gap = goal.depth() * nanometers_per_micron - depth.nanometers
   match goal.standing(depth.measured) {
     :on_curve if goal.standing(depth.microns()) == :on_curve => :reached

@@ -4,7 +4,7 @@ import ./setup { Setup }
 fn forecast_after(steps: [Step], in_use: Setup = rough) -> Forecast {
   entries = journal_of(steps).entries
   known = credit.progress_of(entries).paces
-  forecast_of(one_millimeter, estimate_of(entries, known), known.of(in_use))
+  forecast_of(one_millimeter, estimate_of(entries, known), in_use, known)
 }
 
 // This teaches a pace of 30 µm a spell, and leaves 700 µm to go.
@@ -30,4 +30,9 @@ test "a curve that was reached can be ground away again" {
   done = begun + [:grind(23, rough), :measure(990)]
   expect forecast_after(done + [:grind(1, rough)]) == :reached
   expect forecast_after(done + [:grind(2, rough)]) == :probably_drifted
+}
+
+test "a gauge that hasn't moved yet doesn't mean that the glass hasn't" {
+  expect forecast_after([:measure(500), :grind(7, rough), :measure(500)]) == :learning
+  expect forecast_after([:measure(500), :grind(8, rough), :measure(500)]) == :not_closing
 }

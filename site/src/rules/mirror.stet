@@ -34,7 +34,7 @@ pub fn Mirror.outlook(self) -> Outlook {
   estimate = forecast.estimate_of(entries, progress.paces)
 
   Outlook {
-    forecast: forecast.forecast_of(@goal, estimate, progress.paces.of(@in_use)),
+    forecast: forecast.forecast_of(@goal, estimate, @in_use, progress.paces),
     advice: advice.advise(entries, @goal, @in_use, progress.paces),
     estimate,
     progress,

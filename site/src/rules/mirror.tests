@@ -1,47 +1,122 @@
 // These tests put the rules together, with a make-believe maker who does just what she's advised.
+import random
 import ./helpers { Step, journal_of, one_millimeter }
 import ./journal { Inspection }
 import ./setup { Grit }
 
+// This is the mirror that the page first offers. Its depth is 1172 µm, give or take 23.
+const six_inch = Curve { diameter: 150, focal_ratio: 8, tolerance: 2 }
+
 // The glass as it really is. Each grit needs fifteen spells to clear the pits of the one before.
 type Glass { nanometers: Int = 0, spells_with_grit: Int = 0 }
 
+// `vigor` is the microns that a spell of 80 grit cuts.
 fn Glass.grind(edit self, used: Setup, vigor: Int) {
   cut = (vigor * 2000) >> Int(used.grit)
   @nanometers += if used.top == :mirror { cut } else { -cut * 2 / 3 }
   @spells_with_grit += 1
 }
 
-test "following the advice makes a finished mirror" {
-  set_time_limit(120s)
+// In microns. A reading is out by up to `error` either way, and is then taken to the nearest step,
+// or down to the thickest leaf that fits.
+type Gauge { step: Int, error: Int = 0, rounds_down: Bool = false }
 
-  // These are the microns that a spell of 80 grit cuts, and the least that her gauge can show.
-  (vigor, gauge_step) = (each(5..31), each(1..11))
+fn Gauge.reading(self, glass: Glass, edit luck: random.Rng) -> Microns {
+  felt = glass.nanometers + luck.below(@error * 2000 + 1) - @error * 1000
+  rounding = if @rounds_down { 0 } else { @step * 500 }
+  max(0, felt + rounding) / (@step * 1000) * @step
+}
+
+fn Gauge.worst_nanometers(self) -> Int {
+  @error * 1000 + @step * (if @rounds_down { 1000 } else { 500 })
+}
+
+type Outcome { work: Mirror, glass: Glass, setbacks: Int }
+
+// She gives up after taking `patience` pieces of advice.
+fn follow_advice(
+  goal: Curve,
+  vigor: Int,
+  her_gauge: Gauge,
+  seed: u64 = 0,
+  patience: Int = 1500,
+) -> Outcome {
   now = Moment.epoch()
-  var work = Mirror("id", "Vega", one_millimeter, 0, now), glass = Glass {}
-  for _ in 0..600 {
+  var work = Mirror("id", "Vega", goal, 0, now), glass = Glass {}
+  var luck = random.new(seed), setbacks = 0
+  for _ in 0..patience {
     match work.outlook().advice {
       :keep_shaping(_) | :keep_smoothing(_) => {
         glass.grind(work.in_use, vigor)
         work.record_spell(now)
       }
-      :measure(_) => {
-        steps = (glass.nanometers + gauge_step * 500) / (gauge_step * 1000)
-        work.journal.record(:reading(steps * gauge_step), now)
-      }
+      :measure(_) => work.journal.record(:reading(her_gauge.reading(glass, edit luck)), now)
       :inspect => {
         pits: journal.Pits = if glass.spells_with_grit < 15 { :few } else { :clean }
         work.journal.record(:inspection(Inspection { grit: work.in_use.grit, pits }), now)
       }
       :flip_to(_) | :flip_to_hold => work.in_use = work.in_use.flipped()
       :go_finer(next) => (work.in_use.grit, glass.spells_with_grit) = (next, 0)
-      :stalled(_) | :polish => break
+      :stalled(aim) => {
+        // This glass always yields, so she's rightly sent back only from a grit that's too fine to
+        // shape it, and that she's given a long try.
+        expect not work.in_use.grit.shapes_curve
+        needed = Setup { ..work.in_use, top: if aim == :deepen { :mirror } else { :tool } }
+        expect work.journal.entries.count(entry => entry.spell() == needed) >= 60
+        (work.in_use.grit, glass.spells_with_grit) = (Grit.all[Int(work.in_use.grit) - 1], 0)
+        setbacks += 1
+      }
+      :polish => break
     }
   }
 
-  expect work.outlook().advice == :polish
-  expect 975_000 <= glass.nanometers <= 1_025_000
-  expect Grit.all[1..].all(grit => work.journal.stage_count(grit) >= 15)
+  Outcome { work, glass, setbacks }
+}
+
+fn Outcome.is_finished(self) -> Bool {
+  @work.outlook().advice == :polish
+    and Grit.all[1..].all(grit => @work.journal.stage_count(grit) >= 15)
+}
+
+fn Outcome.nanometers_off(self) -> Int { (@glass.nanometers - @work.goal.depth() * 1000).abs() }
+
+test "following the advice makes a finished mirror" {
+  set_time_limit(120s)
+
+  made = follow_advice(one_millimeter, each(5..31), Gauge { step: each(1..11) }, patience: 600)
+  expect made.is_finished() and made.setbacks == 0
+  expect 975_000 <= made.glass.nanometers <= 1_025_000
+}
+
+test "a feeler gauge is enough to finish a mirror" {
+  set_time_limit(120s)
+
+  (goal, vigor) = (each(one_millimeter, six_inch), each(5..31))
+  feeler = Gauge { step: each(25, 50), rounds_down: each(false, true) }
+  made = follow_advice(goal, vigor, feeler)
+  expect made.is_finished() and made.setbacks == 0
+  expect made.nanometers_off() <= goal.leeway() * 1000 + feeler.worst_nanometers()
+}
+
+type Vigor = Int where 5 <= it <= 30
+type GaugeError = Int where 1 <= it <= 12
+
+test "a gauge that's misread a little is enough too" (
+  vigor: Vigor,
+  error: GaugeError,
+  rounds_down: Bool,
+  seed: u64,
+) {
+  set_time_limit(120s)
+
+  for goal in [one_millimeter, six_inch] {
+    for step in [10, 25, 50] {
+      unsteady = Gauge { step, error, rounds_down }
+      made = follow_advice(goal, vigor, unsteady, seed: seed)
+      expect made.is_finished()
+      expect made.nanometers_off() <= goal.leeway() * 1000 + unsteady.worst_nanometers()
+    }
+  }
 }
 
 test "a tap that's removed leaves no trace in the outlook" (steps: List<Step>, in_use: Setup) {

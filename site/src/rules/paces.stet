@@ -19,14 +19,23 @@ pub type Paces { tallies: Map<Setup, List<Tally>> }
 pub fn Paces.new() -> Paces { Paces { tallies: Map() } }
 
 pub fn Paces.learn(edit self, used: Setup, tally: Tally) {
-  edit recent = @tallies.get_or_insert(used, [])
-  recent.push(tally)
-  if recent.size > remembered_stretches { _ = recent.remove(0) }
+  @tallies.get_or_insert(used, []).push(tally)
+}
+
+// What each stretch taught about this set-up, oldest first.
+pub fn Paces.lessons(self, used: Setup) -> [Tally] {
+  taught = @tallies.get(used) else return []
+  taught
+}
+
+pub fn Paces.recent_lessons(self, used: Setup) -> [Tally] {
+  taught = @lessons(used)
+  taught[max(0, taught.size - remembered_stretches)..]
 }
 
 // This is none until there's enough to go on.
 pub fn Paces.of(self, used: Setup) -> Pace? {
-  recent = try @tallies.get(used)
+  recent = @recent_lessons(used)
   spells = recent.sum(tally => tally.spells)
   if spells < least_spells { return none }
   Pace.of(recent.sum(tally => tally.nanometers) / spells)

@@ -1,0 +1,44 @@
+// Allows for a gauge that reads in coarse steps. It can stand still while the glass moves, and jump
+// a whole step when the glass has hardly moved at all.
+import ./credit { nanometers_per_micron }
+import ./curve { Curve }
+import ./journal { Microns }
+import ./paces { Pace, Paces }
+import ./setup { Grit, Setup }
+
+// Feeler gauges commonly step by 0.025 or 0.05 mm.
+const coarsest_step_microns = 50
+
+// How many spells a set-up gets to show some headway. Near the curve it's worth waiting for a slow
+// grit, since going back to a coarser one undoes whole stages.
+table fair_trial(grit: Grit, is_near_curve: Bool) -> Int {
+  _                    | false => 8
+  :grit_60 or :grit_80 | true  => 8
+  :grit_120            | true  => 20
+  :grit_220            | true  => 40
+  _                    | true  => 60
+}
+
+// The rule of thumb is that the disk on top becomes hollow.
+pub fn is_usual(used: Setup, change: Int) -> Bool {
+  if used.top == :mirror { change > 0 } else { change < 0 }
+}
+
+// A pace that goes against the rule of thumb may be only the gauge's doing. It's trusted once it
+// adds up to more than a step, or has lasted for a fair trial.
+pub fn trusted_pace(used: Setup, known: Paces, goal: Curve, measured: Microns) -> Pace? {
+  pace = try known.of(used)
+  if is_usual(used, pace) { return pace }
+  change = known.recent_lessons(used).sum(tally => tally.nanometers)
+  if change.abs() > coarsest_step_microns * nanometers_per_micron { return pace }
+
+  is_near_curve = (measured - goal.depth()).abs() <= goal.leeway() + coarsest_step_microns
+  if spells_without_headway(used, known) < fair_trial(used.grit, is_near_curve) { return none }
+  pace
+}
+
+fn spells_without_headway(used: Setup, known: Paces) -> Int {
+  taught = known.lessons(used)
+  headway = taught.find_last_where(tally => is_usual(used, tally.nanometers)) else -1
+  taught[headway + 1..].sum(tally => tally.spells)
+}
