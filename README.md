@@ -66,6 +66,8 @@ awake isn't tested.
 - A gauge may step by as much as 0.05 mm. So a pace that's zero, or that goes against the rule that
   the disk on top becomes hollow, isn't trusted until it adds up to more than that, or has lasted
   8 spells. Within a step of the tolerance, 120 grit gets 20 spells, 220 gets 40 and finer grits 60.
+- A tolerance can lie between two steps of a gauge. After five jumps across it with no reading in
+  it, the page suggests a finer gauge, shorter spells or a wider tolerance.
 - The forecast is for the curve, and not for the end of fine grinding. Up to two hours of work gets a
   time of day, and more gets a date, by your spells a day over the last four weeks.
 - Two quick taps both count, and the page asks whether that was a slip. A held key counts once.

@@ -39,6 +39,11 @@ pub fn of_advice(given: Advice, in_use: Setup) -> Words {
   }
 }
 
+pub fn about_missed_tolerance(leeway: Int) -> Text {
+  "Your readings keep jumping over the tolerance of ±{figures.depth(leeway)}. "
+    + "Use a finer gauge or shorter spells, or widen the tolerance under Your mirrors."
+}
+
 // What the voice says after a tap. It gives the advice only if that's more than to keep going.
 pub fn spoken_prompt(current: Mirror) -> Text {
   count = current.journal.stage_count(current.in_use.grit)

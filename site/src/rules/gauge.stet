@@ -2,12 +2,15 @@
 // a whole step when the glass has hardly moved at all.
 import ./credit { nanometers_per_micron }
 import ./curve { Curve }
-import ./journal { Microns }
+import ./journal { Entry, Microns }
 import ./paces { Pace, Paces }
 import ./setup { Grit, Setup }
 
 // Feeler gauges commonly step by 0.025 or 0.05 mm.
 const coarsest_step_microns = 50
+
+// A vigorous maker may overshoot and overcorrect twice, and still land on the curve.
+const telltale_jumps = 5
 
 // How many spells a set-up gets to show some headway. Near the curve it's worth waiting for a slow
 // grit, since going back to a coarser one undoes whole stages.
@@ -41,4 +44,20 @@ fn spells_without_headway(used: Setup, known: Paces) -> Int {
   taught = known.lessons(used)
   headway = taught.find_last_where(tally => is_usual(used, tally.nanometers)) else -1
   taught[headway + 1..].sum(tally => tally.spells)
+}
+
+// If none of a gauge's steps lies within the tolerance, its readings go from too shallow to too
+// deep and back for ever, however well she grinds.
+pub fn keeps_missing(entries: [Entry], goal: Curve) -> Bool {
+  standings = entries.filter_map(entry => entry.depth()).map(depth => goal.standing(depth))
+  var jumps = 0
+  for i in 1..standings.size {
+    if standings[i - 1] == :on_curve or standings[i] == :on_curve {
+      jumps = 0
+    } else if standings[i - 1] != standings[i] {
+      jumps += 1
+    }
+  }
+
+  jumps >= telltale_jumps
 }

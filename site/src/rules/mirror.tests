@@ -3,6 +3,7 @@ import random
 import ./helpers { Step, journal_of, one_millimeter }
 import ./journal { Inspection }
 import ./setup { Grit }
+import ./gauge
 
 // This is the mirror that the page first offers. Its depth is 1172 µm, give or take 23.
 const six_inch = Curve { diameter: 150, focal_ratio: 8, tolerance: 2 }
@@ -50,7 +51,10 @@ fn follow_advice(
         glass.grind(work.in_use, vigor)
         work.record_spell(now)
       }
-      :measure(_) => work.journal.record(:reading(her_gauge.reading(glass, edit luck)), now)
+      :measure(_) => {
+        work.journal.record(:reading(her_gauge.reading(glass, edit luck)), now)
+        while gauge.keeps_missing(work.journal.entries, work.goal) { work.goal.tolerance += 1 }
+      }
       :inspect => {
         pits: journal.Pits = if glass.spells_with_grit < 15 { :few } else { :clean }
         work.journal.record(:inspection(Inspection { grit: work.in_use.grit, pits }), now)
@@ -84,7 +88,7 @@ test "following the advice makes a finished mirror" {
   set_time_limit(120s)
 
   made = follow_advice(one_millimeter, each(5..31), Gauge { step: each(1..11) }, patience: 600)
-  expect made.is_finished() and made.setbacks == 0
+  expect made.is_finished() and made.setbacks == 0 and made.work.goal == one_millimeter
   expect 975_000 <= made.glass.nanometers <= 1_025_000
 }
 
@@ -94,8 +98,18 @@ test "a feeler gauge is enough to finish a mirror" {
   (goal, vigor) = (each(one_millimeter, six_inch), each(5..31))
   feeler = Gauge { step: each(25, 50), rounds_down: each(false, true) }
   made = follow_advice(goal, vigor, feeler)
-  expect made.is_finished() and made.setbacks == 0
+  expect made.is_finished() and made.setbacks == 0 and made.work.goal == goal
   expect made.nanometers_off() <= goal.leeway() * 1000 + feeler.worst_nanometers()
+}
+
+test "she's told to widen a tolerance that lies between two steps of her gauge" {
+  set_time_limit(120s)
+
+  // Only 1161 to 1183 µm will do, and her gauge goes from 1150 to 1200.
+  feeler = Gauge { step: 50, rounds_down: each(false, true) }
+  made = follow_advice(Curve { ..six_inch, tolerance: 1 }, each(5..31), feeler)
+  expect made.is_finished() and made.work.goal == six_inch
+  expect made.nanometers_off() <= six_inch.leeway() * 1000 + feeler.worst_nanometers()
 }
 
 type Vigor = Int where 5 <= it <= 30

@@ -5,6 +5,7 @@ import widgets/shortcuts
 import ../commands { Command }
 import ../figures
 import ../rules/advice { Advice }
+import ../rules/gauge
 import ../rules/journal { Entry }
 import ../rules/mirror { Mirror, Outlook }
 import ../rules/rhythm
@@ -27,6 +28,9 @@ pub view Guidance(current: Mirror, outlook: Outlook) {
       <h2>"Advice"</h2>
       <strong>{@advised.headline}</strong>
       <p>{@advised.detail}</p>
+      if gauge.keeps_missing(current.journal.entries, current.goal) {
+        <p class="alert warning">{wording.about_missed_tolerance(current.goal.leeway())}</p>
+      }
       if outlook.advice is :go_finer(next) {
         <button
           class="primary"

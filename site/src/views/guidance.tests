@@ -118,3 +118,17 @@ test "the curve is only probably there until a reading says so" {
   grind(tab, 1)
   expect forecast_on(tab) == "Drifting off the curve"
 }
+
+test "readings that keep jumping over the tolerance are pointed out, until one lands in it" {
+  tab = open_bench(depth: "0.975")
+  for depth in ["1.025", "0.975", "1.025", "0.975", "1.025"] {
+    expect shown(tab, ".advice .alert") == ""
+    grind(tab, 3)
+    measure(tab, depth)
+    tab.press("f")
+  }
+
+  expect tab.has_text(css(".advice .alert"), "keep jumping over the tolerance of ±0.020 mm")
+  measure(tab, "1.01")
+  expect shown(tab, ".advice .alert") == ""
+}
