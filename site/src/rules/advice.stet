@@ -28,6 +28,20 @@ pub type Advice =
   | go_finer(Grit)
   | polish
 
+pub spec fn is_due_to_go_finer(entries: [Entry], goal: Curve, grit: Grit) -> Bool {
+  inspections.is_vouched_for(entries, grit)
+    and entries.find_last_where(entry => entry.event is :reading(_)) is some(latest)
+    and entries[latest].event is :reading(measured)
+    and (measured - goal.depth()).abs() <= goal.leeway()
+}
+
+pub spec fn has_unmeasured_spell(entries: [Entry]) -> Bool {
+  any i in 0..entries.size {
+    entries[i].event is :spell(_)
+      and every later in i + 1..entries.size { entries[later].event is not :reading(_) }
+  }
+}
+
 pub fn advise(entries: [Entry], goal: Curve, in_use: Setup, known: Paces) -> Advice {
   // Nothing finer is advised while an inspection that showed pits has no later one.
   claim if result is :go_finer(_) | :polish {
@@ -46,6 +60,15 @@ pub fn advise(entries: [Entry], goal: Curve, in_use: Setup, known: Paces) -> Adv
       and entries.find_last_where(entry => entry.is_reading()) is some(latest)
       and entries[latest].event is :reading(measured)
       and goal.standing(measured) == :on_curve
+  }
+
+  // That inspection is the latest, and is of the surface that the glass still has.
+  claim if result is :go_finer(_) | :polish { inspections.is_vouched_for(entries, in_use.grit) }
+
+  // Once it's due, it's advised. All that can come first is a reading, and only if spells were
+  // ground since the last one.
+  claim if is_due_to_go_finer(entries, goal, in_use.grit) {
+    result is :go_finer(_) | :polish or (result is :measure(_) and has_unmeasured_spell(entries))
   }
 
   // No grit is skipped.

@@ -99,6 +99,18 @@ test "a clean inspection clears only the grit that made the surface" {
   expect advice_after(cleared + [:grind(1, Setup { grit: :grit_60 })]) == :keep_smoothing(10)
 }
 
+test "more spells with a cleared grit hold her back only if they put the depth in doubt" {
+  steady: List<Step> = [
+    :measure(1000),
+    :grind(3, rough),
+    :measure(1000),
+    :inspect(:grit_80, :clean),
+  ]
+  expect advice_after(steady + [:grind(19, rough)]) == :go_finer(:grit_120)
+  expect advice_after(steady + [:grind(20, rough)]) == :measure(:overdue)
+  expect advice_after(steady + [:grind(20, rough), :measure(1000)]) == :go_finer(:grit_120)
+}
+
 test "polishing follows the finest grit" {
   finest = Setup { grit: :micron_5 }
   steps = shaped + [:grind(10, finest), :inspect(:micron_5, :clean)]

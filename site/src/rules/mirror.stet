@@ -29,6 +29,13 @@ pub fn Mirror.outlook(self) -> Outlook {
     result.advice is not :go_finer(_) | :polish
   }
 
+  // Going finer is advised only when it's due, and always then if every spell has been measured.
+  spec is_due = advice.is_due_to_go_finer(@journal.entries, @goal, @in_use.grit)
+  claim if result.advice is :go_finer(_) | :polish { is_due }
+  claim if is_due and not advice.has_unmeasured_spell(@journal.entries) {
+    result.advice is :go_finer(_) | :polish
+  }
+
   entries = @journal.entries
   progress = credit.progress_of(entries)
   estimate = forecast.estimate_of(entries, progress.paces)
