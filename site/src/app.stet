@@ -12,6 +12,11 @@ with Speech = BrowserSpeech {}
 
 claim before store.delete_mirror(_) { dialog.confirm returned true }
 
+// All that's ever put back in a mirror's log is an entry that was removed from it.
+claim before store.restore_entry(id, entry) {
+  store.remove_entry(id, _) returned some(entry) or store.remove_last_tap(id) returned some(entry)
+}
+
 view Page() {
   <div class="page dark" on.keydown={commands.press(event)}>
     <Masthead/>

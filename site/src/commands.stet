@@ -3,7 +3,7 @@ import widgets/dialog
 import widgets/shortcuts
 import widgets/toasts
 import ./rules/inspections
-import ./rules/journal { Event }
+import ./rules/journal { Entry, Event }
 import ./rules/mirror { Mirror }
 import ./rules/setup { Grit, Setup }
 import ./screen
@@ -68,7 +68,7 @@ pub fn run(command: Command) {
     :flip => store.set_up(current.id, in_use.flipped())
     :next_stroke => store.set_up(current.id, Setup { ..in_use, stroke: in_use.stroke.next() })
     :go_finer => if current.outlook().advice is :go_finer(next) { change_grit(next) }
-    :remove_tap => remove_last_tap(current)
+    :remove_tap => remove_last_tap(current.id)
     :show_mirrors => @open_dialog = :mirrors
     :toggle_voice => voice.toggle()
     :show_help => @open_dialog = :help
@@ -101,15 +101,17 @@ pub action change_grit(grit: Grit) {
   store.set_up(current.id, Setup { ..current.in_use, grit })
 }
 
-fn remove_last_tap(current: Mirror) {
-  tap = current.journal.entries.last_where(entry => entry.is_spell()) else return
-  remove_entry(current.id, tap.id)
+fn remove_last_tap(mirror_id: Str) {
+  offer_to_put_back(mirror_id, store.remove_last_tap(mirror_id) else return)
 }
 
-pub action remove_entry(mirror_id: Text, entry_id: Int) {
+pub fn remove_entry(mirror_id: Str, entry_id: Int) {
+  offer_to_put_back(mirror_id, store.remove_entry(mirror_id, entry_id) else return)
+}
+
+action offer_to_put_back(mirror_id: Text, removed: Entry) {
   overlap if running
 
-  removed = store.remove_entry(mirror_id, entry_id) else return
   if await toasts.show_with_button(removal_notice(removed.event), "Put it back") {
     store.restore_entry(mirror_id, removed)
   }

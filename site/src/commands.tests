@@ -1,5 +1,5 @@
 import test_tabs { css, open_tab }
-import ./bench_helpers { grind, open_bench, shown }
+import ./bench_helpers { grind, inspect, measure, open_bench, shown }
 
 with test_tabs
 
@@ -59,6 +59,19 @@ test "a double tap is pointed out, and can be removed and put back" {
   expect shown(tab, ".count") == "2" and shown(tab, ".wanted") == "5"
   tab.click("Put it back")
   expect shown(tab, ".count") == "3"
+}
+
+test "Backspace passes over a reading and an inspection, and the tap goes back before them" {
+  tab = open_bench()
+  grind(tab, 5)
+  measure(tab, "0.2")
+  inspect(tab, "Many pits")
+  tab.press("backspace")
+  expect shown(tab, ".count, .forecast strong") == "4 | 16 spells to go"
+  expect shown(tab, "#detail-enter_pits") == "Many pits at 80 grit"
+  tab.press("space")
+  tab.click("Put it back")
+  expect shown(tab, ".count, .forecast strong") == "6 | 19 spells to go"
 }
 
 test "there's no tap to remove before the first" {

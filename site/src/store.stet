@@ -42,6 +42,14 @@ pub fn remove_entry(id: Str, entry_id: Int) -> Entry? {
   })
 }
 
+pub fn remove_last_tap(id: Str) -> Entry? {
+  @saved.change(it => if edit it.find(id) is some(found) {
+    found.journal.remove_last_tap()
+  } else {
+    none
+  })
+}
+
 pub fn restore_entry(id: Str, entry: Entry) {
   @saved.change(it => if edit it.find(id) is some(found) { found.journal.restore(entry) })
 }

@@ -73,6 +73,11 @@ pub fn Journal.remove(edit self, id: Int) -> Entry? {
     result == (old @entries)[at] and @entries == (old @entries)[..at] + (old @entries)[at + 1..]
   }
 
+  // No other entry has the same id, and could go in its place.
+  claim every entry in old @entries {
+    if entry.id == id { result == entry }
+  }
+
   // Removing a tap takes exactly one from its own stage, and nothing from any other.
   claim every grit: Grit {
     lost = if result is some(removed) and removed.is_spell_with(grit) { 1 } else { 0 }
@@ -83,9 +88,63 @@ pub fn Journal.remove(edit self, id: Int) -> Entry? {
   @entries.remove(position)
 }
 
+// This is what Backspace does. Any readings and inspections that followed the tap stay.
+pub fn Journal.remove_last_tap(edit self) -> Entry? {
+  claim match (old @entries).find_last_where(entry => entry.event is :spell(_)) {
+    some(at) =>
+      result == (old @entries)[at] and @entries == (old @entries)[..at] + (old @entries)[at + 1..]
+    none => result is none and identical(self, old self)
+  }
+
+  claim every grit: Grit {
+    lost = if result?.event is some(:spell(used)) and used.grit == grit { 1 } else { 0 }
+    @stage_count(grit) == (old self).stage_count(grit) - lost
+  }
+
+  tap = try @entries.last_where(entry => entry.is_spell())
+  @remove(tap.id)
+}
+
 // Puts a removed entry back where it was, so that a spell lies between the same readings again.
 pub fn Journal.restore(edit self, entry: Entry) {
+  spec is_missing = entry.id < old @next_id and (old @entries).all(other => other.id != entry.id)
+  claim if is_missing {
+    any at in 0..=(old @entries).size {
+      @entries == (old @entries)[..at] + [entry] + (old @entries)[at..]
+    }
+  } else {
+    identical(self, old self)
+  }
+
+  claim every grit: Grit {
+    regained = if is_missing and entry.is_spell_with(grit) { 1 } else { 0 }
+    @stage_count(grit) == (old self).stage_count(grit) + regained
+  }
+
   if entry.id >= @next_id or @entries.any(other => other.id == entry.id) { return }
   position = @entries.find_where(other => other.id > entry.id) else @entries.size
   @entries.insert(position, entry)
+}
+
+// A claim can't make calls that edit, so this function makes them for it. An entry that's put back
+// leaves the journal as if it had never been removed, even if she has recorded something meanwhile.
+pub fn putting_back_undoes_removal(start: Journal, id: Int, meanwhile: Event?, at: Moment) -> Bool {
+  claim result
+
+  var untouched = copy start, mended = copy start
+  removed = mended.remove(id) else return true
+  if meanwhile is some(event) {
+    untouched.record(event, at)
+    mended.record(event, at)
+  }
+
+  spec place = start.entries.find_where(entry => entry.id == id) else 0
+  prove untouched.entries[place] == removed
+  prove mended.entries == untouched.entries[..place] + untouched.entries[place + 1..]
+  prove every i in 0..mended.entries.size {
+    if i < place { mended.entries[i].id < id } else { mended.entries[i].id > id }
+  }
+
+  mended.restore(removed)
+  mended == untouched
 }
