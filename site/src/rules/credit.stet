@@ -7,8 +7,9 @@ pub const nanometers_per_micron = 1000
 
 pub data Credit { spell: Entry, nanometers: Int }
 
-// The work between one reading and the next. `from` and `to` are their positions in the journal.
-pub data Stretch { from: Size, to: Size, credits: List<Credit> }
+// The work between one reading and the next. `from` and `to` are their positions in the journal,
+// and `teaches` says whether the paces learn from it.
+pub data Stretch { from: Size, to: Size, credits: List<Credit>, teaches: Bool }
 
 pub data Progress { stretches: List<Stretch>, paces: Paces }
 
@@ -28,6 +29,44 @@ spec fn is_fairly_credited(stretch: Stretch, entries: [Entry]) -> Bool {
 
 spec fn readings_in(entries: [Entry]) -> Int { entries.count(entry => entry.is_reading()) }
 
+spec fn spells_with(used: Setup, credits: [Credit]) -> Int {
+  credits.count(credit => credit.spell.event == :spell(used))
+}
+
+spec fn earned_by(used: Setup, credits: [Credit]) -> Int {
+  credits.sum(credit => if credit.spell.event == :spell(used) { credit.nanometers } else { 0 })
+}
+
+spec fn teaching(used: Setup, stretches: [Stretch]) -> [Stretch] {
+  stretches.filter(stretch => stretch.teaches and spells_with(used, stretch.credits) > 0)
+}
+
+// The rule for a pace. It's the average credit of a set-up's own spells, over the last three
+// stretches that taught it. It takes three such spells, and nothing else has any part in it.
+pub spec fn pace_from(stretches: [Stretch], used: Setup) -> Int? {
+  taught = teaching(used, stretches)
+  recent = taught[max(0, taught.size - 3)..]
+  spells = recent.sum(stretch => spells_with(used, stretch.credits))
+  if spells < 3 { return none }
+  pace = recent.sum(stretch => earned_by(used, stretch.credits)) / spells
+  if -50_000_000 <= pace <= 50_000_000 { pace } else { none }
+}
+
+spec fn has_learned(known: Paces, used: Setup, stretches: [Stretch]) -> Bool {
+  (lessons, taught) = (known.lessons(used), teaching(used, stretches))
+  lessons.size == taught.size
+    and every i in 0..lessons.size { is_tally_of(lessons[i], used, taught[i].credits) }
+}
+
+spec fn is_tally_of(tally: Tally, used: Setup, credits: [Credit]) -> Bool {
+  tally.spells == spells_with(used, credits) and tally.nanometers == earned_by(used, credits)
+}
+
+proof fn pace_follows_lessons(known: Paces, used: Setup, stretches: [Stretch]) {
+  require has_learned(known, used, stretches)
+  claim known.exact(used) == pace_from(stretches, used)
+}
+
 pub fn progress_of(entries: [Entry]) -> Progress {
   claim every stretch in result.stretches { is_fairly_credited(stretch, entries) }
 
@@ -37,9 +76,14 @@ pub fn progress_of(entries: [Entry]) -> Progress {
     result.stretches[i - 1].to == result.stretches[i].from
   }
 
+  claim every used: Setup {
+    result.paces.exact(used) == pace_from(result.stretches, used)
+  }
+
   var stretches = List<Stretch>(), learned = Paces()
   var previous: (Size, Microns)? = none
   for to, entry in entries {
+    invariant every used: Setup { has_learned(learned, used, stretches) }
     invariant match previous {
       none => stretches.is_empty() and readings_in(entries[..to]) == 0
       some((from, before)) => from < to
@@ -53,22 +97,45 @@ pub fn progress_of(entries: [Entry]) -> Progress {
     if previous is some((from, before)) {
       spells = entries[from + 1..to].filter(other => other.is_spell())
       credits = share_out((after - before) * nanometers_per_micron, spells, learned)
-      learn_from(credits, edit learned)
-      stretches.push(Stretch { from, to, credits })
+      teaches = learned.can_learn_from(spells.filter_map(spell => spell.spell()))
+      if teaches { learn_from(credits, edit learned) }
+      stretches.push(Stretch { from, to, credits, teaches })
     }
 
     previous = (to, after)
+  }
+
+  prove every used: Setup { learned.exact(used) == pace_from(stretches, used) } by {
+    pace_follows_lessons(learned, used, stretches)
   }
 
   Progress { stretches, paces: learned }
 }
 
 fn learn_from(credits: [Credit], edit known: Paces) {
-  if not known.can_learn_from(credits.filter_map(credit => credit.spell.spell())) { return }
+  claim every used: Setup {
+    (before, after) = ((old known).lessons(used), known.lessons(used))
+    if spells_with(used, credits) == 0 {
+      after == before
+    } else {
+      after.size == before.size + 1
+        and after[..before.size] == before
+        and is_tally_of(after[before.size], used, credits)
+    }
+  }
+
   for used, tally in tallies_of(credits) { known.learn(used, tally) }
 }
 
 pub fn tallies_of(credits: [Credit]) -> Map<Setup, Tally> {
+  claim every used: Setup {
+    if result.get(used) is some(tally) {
+      tally.spells > 0 and is_tally_of(tally, used, credits)
+    } else {
+      spells_with(used, credits) == 0
+    }
+  }
+
   var tallies = Map<Setup, Tally>()
   for credit in credits {
     used = credit.spell.spell() else continue

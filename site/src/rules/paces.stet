@@ -19,6 +19,10 @@ pub type Paces { tallies: Map<Setup, List<Tally>> }
 pub fn Paces.new() -> Paces { Paces { tallies: Map() } }
 
 pub fn Paces.learn(edit self, used: Setup, tally: Tally) {
+  claim every other: Setup {
+    @lessons(other) == (old self).lessons(other) + if other == used { [tally] } else { [] }
+  }
+
   @tallies.get_or_insert(used, []).push(tally)
 }
 
@@ -33,8 +37,19 @@ pub fn Paces.recent_lessons(self, used: Setup) -> [Tally] {
   taught[max(0, taught.size - remembered_stretches)..]
 }
 
+// This is `of` for claims to use, since its sums can't overflow.
+pub spec fn Paces.exact(self, used: Setup) -> Int? {
+  recent = @recent_lessons(used)
+  spells = recent.sum(tally => tally.spells)
+  if spells < least_spells { return none }
+  pace = recent.sum(tally => tally.nanometers) / spells
+  if -50_000_000 <= pace <= 50_000_000 { pace } else { none }
+}
+
 // This is none until there's enough to go on.
 pub fn Paces.of(self, used: Setup) -> Pace? {
+  claim result == @exact(used)
+
   recent = @recent_lessons(used)
   spells = recent.sum(tally => tally.spells)
   if spells < least_spells { return none }
