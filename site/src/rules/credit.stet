@@ -1,7 +1,7 @@
 // Decides which spells get the credit for each change in depth.
 import ./journal { Entry, Microns }
 import ./paces { Pace, Paces, Tally }
-import ./setup { Setup }
+import ./setup { Setup, Top }
 
 pub const nanometers_per_micron = 1000
 
@@ -52,6 +52,43 @@ pub spec fn pace_from(stretches: [Stretch], used: Setup) -> Int? {
   if -50_000_000 <= pace <= 50_000_000 { pace } else { none }
 }
 
+// The pace that each of a stretch's spells had, by the stretches before it.
+spec fn paces_before(credits: [Credit], earlier: [Stretch]) -> [Int?] {
+  credits.map(credit => if credit.spell.event is :spell(used) {
+    pace_from(earlier, used)
+  } else {
+    none
+  })
+}
+
+// The rule for sharing. Each spell gets its pace, and the rest is split evenly among those that
+// have none, or else among all. The first spell takes what's left after rounding.
+spec fn is_shared_by(credits: [Credit], usual: [Int?]) -> Bool {
+  rest = credits.sum(credit => credit.nanometers) - usual.sum(pace => pace else 0)
+  newcomers = usual.count(pace => pace is none)
+  usual.size == credits.size and every i in 1..credits.size {
+    credits[i].nanometers == match usual[i] {
+      none => rest / max(1, newcomers)
+      some(pace) => if newcomers > 0 { pace } else { pace + rest / credits.size }
+    }
+  }
+}
+
+spec fn has_new_side(top: Top, credits: [Credit], earlier: [Stretch]) -> Bool {
+  credits.any(
+    credit => credit.spell.event is :spell(used)
+      and used.top == top
+      and pace_from(earlier, used) is none
+  )
+}
+
+spec fn follows_from(stretch: Stretch, earlier: [Stretch]) -> Bool {
+  is_shared_by(stretch.credits, paces_before(stretch.credits, earlier))
+    and stretch.teaches
+      == not (has_new_side(:mirror, stretch.credits, earlier)
+        and has_new_side(:tool, stretch.credits, earlier))
+}
+
 spec fn has_learned(known: Paces, used: Setup, stretches: [Stretch]) -> Bool {
   (lessons, taught) = (known.lessons(used), teaching(used, stretches))
   lessons.size == taught.size
@@ -76,14 +113,21 @@ pub fn progress_of(entries: [Entry]) -> Progress {
     result.stretches[i - 1].to == result.stretches[i].from
   }
 
+  // The paces come from those credits alone, so a spell outside the readings teaches nothing.
   claim every used: Setup {
     result.paces.exact(used) == pace_from(result.stretches, used)
+  }
+
+  // Nor can such a spell sway how a stretch is shared out, or whether it teaches.
+  claim every i in 0..result.stretches.size {
+    follows_from(result.stretches[i], result.stretches[..i])
   }
 
   var stretches = List<Stretch>(), learned = Paces()
   var previous: (Size, Microns)? = none
   for to, entry in entries {
     invariant every used: Setup { has_learned(learned, used, stretches) }
+    invariant every i in 0..stretches.size { follows_from(stretches[i], stretches[..i]) }
     invariant match previous {
       none => stretches.is_empty() and readings_in(entries[..to]) == 0
       some((from, before)) => from < to
@@ -96,8 +140,16 @@ pub fn progress_of(entries: [Entry]) -> Progress {
     after = entry.depth() else continue
     if previous is some((from, before)) {
       spells = entries[from + 1..to].filter(other => other.is_spell())
+      prove every used: Setup { learned.exact(used) == pace_from(stretches, used) } by {
+        pace_follows_lessons(learned, used, stretches)
+      }
+
       credits = share_out((after - before) * nanometers_per_micron, spells, learned)
       teaches = learned.can_learn_from(spells.filter_map(spell => spell.spell()))
+      prove paces_before(credits, stretches) == spells.map(spell => exact_pace_of(spell, learned))
+      prove teaches
+        == not (has_new_side(:mirror, credits, stretches)
+          and has_new_side(:tool, credits, stretches))
       if teaches { learn_from(credits, edit learned) }
       stretches.push(Stretch { from, to, credits, teaches })
     }
@@ -153,6 +205,7 @@ pub fn tallies_of(credits: [Credit]) -> Map<Setup, Tally> {
 fn share_out(change: Int, spells: [Entry], known: Paces) -> List<Credit> {
   claim result.map(credit => credit.spell) == spells
   claim spells.is_empty() or result.sum(credit => credit.nanometers) == change
+  claim is_shared_by(result, spells.map(spell => exact_pace_of(spell, known)))
 
   if spells.is_empty() { return [] }
   unexplained = change - spells.sum(spell => pace_of(spell, known) else 0)
@@ -172,3 +225,5 @@ fn share_out(change: Int, spells: [Entry], known: Paces) -> List<Credit> {
 }
 
 fn pace_of(spell: Entry, known: Paces) -> Pace? { known.of(try spell.spell()) }
+
+spec fn exact_pace_of(spell: Entry, known: Paces) -> Int? { known.exact(try spell.spell()) }

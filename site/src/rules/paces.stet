@@ -59,6 +59,10 @@ pub fn Paces.of(self, used: Setup) -> Pace? {
 // The two sides pull the curve opposite ways. So if both were used at paces that aren't known, one
 // reading can't tell what either did.
 pub fn Paces.can_learn_from(self, spells: [Setup]) -> Bool {
+  claim result
+    == not (spells.any(used => used.top == :mirror and @exact(used) is none)
+      and spells.any(used => used.top == :tool and @exact(used) is none))
+
   unknown = spells.filter(used => @of(used) is none)
   unknown.all(used => used.top == :mirror) or unknown.all(used => used.top == :tool)
 }
