@@ -1,10 +1,10 @@
 // Where the depth probably is now, and how many more spells it needs.
 import ./credit { nanometers_per_micron }
-import ./curve { Curve }
+import ./curve { Curve, Standing }
 import ./gauge
 import ./journal { Entry, Microns }
 import ./paces { Paces }
-import ./setup { Setup }
+import ./setup { Setup, Top }
 
 // The latest reading, moved on by the spells since then. `unlearned` counts those among them that
 // moved it by nothing, because their pace isn't known, and `can_be_learned` says whether a reading
@@ -36,7 +36,40 @@ pub fn Estimate.is_far_from(self, reading: Int, goal: Curve) -> Bool {
   (reading - @microns()).abs() > believable
 }
 
+pub spec fn spells_in(entries: [Entry]) -> [Setup] {
+  entries.filter_map(entry => if entry.event is :spell(used) { some(used) } else { none })
+}
+
+spec fn moved_by(entries: [Entry], known: Paces) -> Int {
+  spells_in(entries).sum(used => known.exact(used) else 0)
+}
+
+// Whether `count` is the fewest spells that close the gap, from either side.
+pub spec fn just_closes(count: Int, gap: Int, pace: Int) -> Bool {
+  if gap > 0 {
+    pace > 0 and (count - 1) * pace < gap <= count * pace
+  } else {
+    gap < 0 and pace < 0 and count * pace <= gap < (count - 1) * pace
+  }
+}
+
+// Whether the hollow is off the curve, and the side that usually mends that is doing so.
+pub spec fn is_closing(measured: Standing, top: Top, gap: Int, pace: Int) -> Bool {
+  match top {
+    :mirror => measured == :too_shallow and gap > 0 and pace > 0
+    :tool => measured == :too_deep and gap < 0 and pace < 0
+  }
+}
+
 pub fn estimate_of(entries: [Entry], known: Paces) -> Estimate? {
+  claim match entries.find_last_where(entry => entry.event is :reading(_)) {
+    none => result is none
+    some(at) => result is some(depth)
+      and entries[at].event == :reading(depth.measured)
+      and depth.spells_since == spells_in(entries[at..]).size
+      and depth.nanometers == max(0, depth.measured * 1000 + moved_by(entries[at..], known))
+  }
+
   latest = try entries.find_last_where(entry => entry.is_reading())
   measured = try entries[latest].depth()
   since = entries[latest..].filter_map(entry => entry.spell())
@@ -55,6 +88,16 @@ pub fn forecast_of(goal: Curve, estimate: Estimate?, in_use: Setup, known: Paces
   // Only a real reading can say that the curve is reached.
   claim if result == :reached {
     estimate is some(depth) and goal.standing(depth.measured) == :on_curve
+  }
+
+  claim if estimate is some(depth) and known.exact(in_use) is some(pace) {
+    gap = goal.depth() * 1000 - depth.nanometers
+    match result {
+      :spells_left(count) => just_closes(count, gap, pace)
+      else => not is_closing(goal.standing(depth.measured), in_use.top, gap, pace)
+    }
+  } else {
+    result is not :spells_left(_)
   }
 
   depth = estimate else return :unmeasured

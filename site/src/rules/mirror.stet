@@ -1,7 +1,7 @@
 // One mirror, and all that follows from its journal.
 import json { Json }
 import ./advice { Advice }
-import ./credit { Progress }
+import ./credit { Progress, Stretch }
 import ./curve { Curve }
 import ./forecast { Estimate, Forecast }
 import ./journal { Journal, Microns }
@@ -21,6 +21,16 @@ pub fn Mirror.new(id: Str, name: Str, goal: Curve, depth: Microns, now: Moment) 
 
 pub fn Mirror.record_spell(edit self, now: Moment) { @journal.record(:spell(@in_use), now) }
 
+// The nanometers from the latest reading, moved on by each spell since, to the intended depth.
+spec fn Mirror.gap(self, stretches: [Stretch]) -> Int? {
+  entries = @journal.entries
+  latest = try entries.find_last_where(entry => entry.event is :reading(_))
+  :reading(measured) = entries[latest].event else return none
+  since = forecast.spells_in(entries[latest..])
+  moved = since.sum(used => credit.pace_from(stretches, used) else 0)
+  @goal.depth() * 1000 - max(0, measured * 1000 + moved)
+}
+
 pub fn Mirror.outlook(self) -> Outlook {
   // This is the brief's rule about pits, on the very value that the page shows.
   claim if @journal.entries.find_last_where(entry => entry.event is :inspection(_)) is some(latest)
@@ -36,6 +46,23 @@ pub fn Mirror.outlook(self) -> Outlook {
     result.advice is :go_finer(_) | :polish
   }
 
+  // The estimate and the advice go by the paces that the journal teaches, and by no others.
+  claim identical(result.progress, credit.progress_of(@journal.entries))
+  claim result.estimate == forecast.estimate_of(@journal.entries, result.progress.paces)
+  claim result.advice == advice.advise(@journal.entries, @goal, @in_use, result.progress.paces)
+
+  // So does the forecast. Its count is right, and there is one whenever she's closing the gap.
+  claim if result.estimate is some(depth)
+      and @gap(result.progress.stretches) is some(gap)
+      and credit.pace_from(result.progress.stretches, @in_use) is some(pace) {
+    match result.forecast {
+      :spells_left(count) => forecast.just_closes(count, gap, pace)
+      else => not forecast.is_closing(@goal.standing(depth.measured), @in_use.top, gap, pace)
+    }
+  } else {
+    result.forecast is not :spells_left(_)
+  }
+
   entries = @journal.entries
   progress = credit.progress_of(entries)
   estimate = forecast.estimate_of(entries, progress.paces)
@@ -46,4 +73,11 @@ pub fn Mirror.outlook(self) -> Outlook {
     estimate,
     progress,
   }
+}
+
+// Nothing is remembered of an entry that's gone, so removing one refreshes the forecast.
+pub proof fn outlook_is_never_stale(one: Mirror, other: Mirror) {
+  require one.journal.entries == other.journal.entries
+  require one.goal == other.goal and one.in_use == other.in_use
+  claim identical(one.outlook(), other.outlook())
 }
