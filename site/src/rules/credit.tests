@@ -1,4 +1,4 @@
-import ./helpers { Step, journal_of, rough, rough_flipped, smooth }
+import ./helpers { Rounds, Step, Way, journal_of, rough, rough_flipped, smooth, steps_of }
 
 fn progress_after(steps: [Step]) -> Progress { progress_of(journal_of(steps).entries) }
 
@@ -62,4 +62,16 @@ test "a pace follows the latest three stretches" {
 test "later work never changes earlier credit" (earlier: List<Step>, later: List<Step>) {
   settled = progress_after(earlier).stretches
   expect progress_after(earlier + later).stretches[..settled.size] == settled
+}
+
+test "spells outside the readings change no pace" (
+  rounds: Rounds,
+  before: List<Way>,
+  after: List<Way>,
+) {
+  measured = steps_of(rounds)
+  padded = before.map(way => Step.grind(1, way.setup))
+    + measured
+    + after.map(way => Step.grind(1, way.setup))
+  expect progress_after(padded).paces == progress_after(measured).paces
 }

@@ -1,6 +1,7 @@
 // Short ways to write a journal in a test.
 import ./curve { Curve }
 import ./journal { Event, Journal, Microns, Pits }
+import ./mirror { Mirror }
 import ./setup { Grit, Setup }
 
 // Its intended depth is 1000 µm, give or take 20.
@@ -20,10 +21,40 @@ pub fn journal_of(steps: [Step]) -> Journal {
   written
 }
 
-fn events_of(step: Step) -> List<Event> {
+pub fn events_of(step: Step) -> List<Event> {
   match step {
     :grind(spells, used) => List.filled(spells, Event.spell(used))
     :measure(depth) => [:reading(depth)]
     :inspect(grit, pits) => [:inspection(journal.Inspection { grit, pits })]
   }
+}
+
+// Drawn steps seldom use a set-up twice, or have a depth that leads anywhere. Drawn rounds do.
+pub table Way | setup: Setup {
+  deepening   | rough
+  flattening  | rough_flipped
+  smoothing   | smooth
+}
+
+pub type Few = Int where 1 <= it <= 6
+pub type Headway = Int where 0 <= it <= 150
+pub data Round { way: Way, spells: Few, microns: Headway }
+pub type Rounds = List<Round> where it.size <= 10
+
+// These begin and end with a reading.
+pub fn steps_of(rounds: [Round]) -> List<Step> {
+  var depth = 500
+  var steps: List<Step> = [:measure(depth)]
+  for round in rounds {
+    depth = max(0, depth + if round.way == :flattening { -round.microns } else { round.microns })
+    steps += [:grind(round.spells, round.way.setup), :measure(depth)]
+  }
+
+  steps
+}
+
+pub fn mirror_of(events: [Event], in_use: Setup) -> Mirror {
+  var written = Journal()
+  for event in events { written.record(event, Moment.epoch()) }
+  Mirror { id: "id", name: "Vega", goal: one_millimeter, in_use, journal: written }
 }

@@ -1,6 +1,8 @@
 // These tests put the rules together, with a make-believe maker who does just what she's advised.
 import random
-import ./helpers { Step, journal_of, one_millimeter }
+import ./helpers {
+  Few, Rounds, Step, Way, events_of, journal_of, mirror_of, one_millimeter, rough, steps_of,
+}
 import ./journal { Inspection }
 import ./setup { Grit }
 import ./gauge
@@ -146,4 +148,45 @@ test "a tap that's removed leaves no trace in the outlook" (steps: List<Step>, i
   after.record_spell(Moment.epoch())
   _ = after.journal.remove(before.journal.entries.size)
   expect after.outlook() == before.outlook()
+}
+
+test "any tap that's removed is as if it was never made, until it's put back" (
+  rounds: Rounds,
+  way: Way,
+  unmeasured: Few,
+) {
+  outside: List<Step> = [:grind(unmeasured, way.setup)]
+  events = (outside + steps_of(rounds) + outside).flat_map(events_of)
+  before = mirror_of(events, way.setup)
+  for at, entry in before.journal.entries {
+    if not entry.is_spell() { continue }
+    var after = copy before
+    expect after.journal.remove(entry.id) == entry
+    (seen, wanted) =
+      (after.outlook(), mirror_of(events[..at] + events[at + 1..], way.setup).outlook())
+    expect (seen.forecast, seen.advice, seen.estimate)
+      == (wanted.forecast, wanted.advice, wanted.estimate)
+    expect seen.progress.paces == wanted.progress.paces
+    after.journal.restore(entry)
+    expect after == before
+  }
+}
+
+test "with a tap gone from between two readings, the others did all the work" {
+  // Ten spells made 180 µm and three have followed. That leaves 766 µm, at 18 µm a spell.
+  steps: List<Step> = [
+    :measure(0),
+    :grind(4, rough),
+    :measure(80),
+    :grind(6, rough),
+    :measure(180),
+    :grind(3, rough),
+  ]
+  var work = mirror_of(steps.flat_map(events_of), rough)
+  expect work.outlook().forecast == :spells_left(43)
+
+  // If it was nine, 760 µm are left, at 20 µm a spell.
+  tap = work.journal.entries.filter(entry => entry.is_spell())[each(0..10)]
+  _ = work.journal.remove(tap.id)
+  expect work.outlook().forecast == :spells_left(38)
 }

@@ -1,5 +1,10 @@
-import test_tabs { BrowserTab, css, role }
+import random
+import test_tabs { BrowserTab, css, role, wait }
 import ../bench_helpers { grind, inspect, measure, open_bench, shown }
+import ../rules/helpers { Headway, mirror_of, rough }
+import ../rules/journal { Event }
+import ../rules/setup { Grit }
+import ../wording
 
 with test_tabs
 
@@ -75,4 +80,89 @@ test "each of the log's tabs opens at its newest entries" {
   expect column(tab, 1) == "Depth 0.120 mm | Depth 0.110 mm | Depth 0.000 mm"
   tab.click(role(:tab, "Readings"))
   expect column(tab, 1).starts_with("Depth 0.220 mm")
+}
+
+// The log's first page has the ten newest entries.
+type RowNumber = Int where 1 <= it <= 10
+type Removal = backspace | from_log(RowNumber)
+type Deed = tap | flip | swap_grit | gauge(Headway) | remove(Removal) | put_back
+
+// A few long sessions cost far less than the hundreds of short ones that a parameter would draw.
+fn draw_deed(edit luck: random.Rng) -> Deed {
+  match luck.below(12) {
+    0 => :flip
+    1 => :swap_grit
+    2 => :gauge(luck.below(151))
+    3 => :remove(:backspace)
+    4 | 5 => :remove(:from_log(1 + luck.below(10)))
+    6 | 7 => :put_back
+    else => :tap
+  }
+}
+
+fn spells_with(grit: Grit, events: [Event]) -> Int {
+  events.count(event => event is :spell(used) and used.grit == grit)
+}
+
+// Returns the position of the tap that should have gone, if there's one to remove.
+fn remove_tap(tab: BrowserTab, how: Removal, events: [Event]) -> Int? {
+  match how {
+    :backspace => {
+      tab.press("backspace")
+      try events.find_last_where(event => event is :spell(_))
+    }
+    :from_log(row) => {
+      at = events.size - row
+      some(:spell(used)) = events.get(at) else return none
+      tab.click("Remove Spell {spells_with(used.grit, events[..at + 1])} of {used.grit.label}")
+      at
+    }
+  }
+}
+
+test "the counts, the forecast and the advice follow a plain list of what was done" {
+  set_time_limit(120s)
+  tab = open_bench()
+  grind(tab, 6)
+  measure(tab, "0.12")
+
+  var events = [Event.reading(0)] + List.filled(6, Event.spell(rough)) + [Event.reading(120)]
+  var in_use = rough, depth = 120, luck = random.new(u64(each(0..5)))
+  var removed: (Int, Event)? = none
+  for _ in 0..40 {
+    match draw_deed(edit luck) {
+      :tap => {
+        tab.press("space")
+        events.push(:spell(in_use))
+      }
+      :flip => {
+        tab.press("f")
+        in_use.top = if in_use.top == :mirror { :tool } else { :mirror }
+      }
+      :swap_grit => {
+        in_use.grit = if in_use.grit == :grit_80 { :grit_120 } else { :grit_80 }
+        tab.click(in_use.grit.label)
+      }
+      :gauge(headway) => {
+        depth += headway
+        measure(tab, "{depth / 1000}.{(depth % 1000).zero_pad(3)}")
+        events.push(:reading(depth))
+      }
+      :remove(how) => {
+        wait(1m)  // Any earlier offer to put a tap back runs out.
+        removed = none
+        if remove_tap(tab, how, events) is some(at) { removed = (at, events.remove(at)) }
+      }
+      :put_back => if removed.take() is some((at, event)) {
+        tab.click("Put it back")
+        events.insert(at, event)
+      }
+    }
+
+    counts = Grit.all.map(grit => spells_with(grit, events).with_noun("spell", "spells"))
+    expect tab.texts(css(".ladder small")) == counts
+    fresh = mirror_of(events, in_use).outlook()
+    expect shown(tab, ".forecast strong") == wording.of_forecast(fresh.forecast, 1000).headline
+    expect shown(tab, ".advice strong") == wording.of_advice(fresh.advice, in_use).headline
+  }
 }
