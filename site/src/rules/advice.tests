@@ -20,6 +20,14 @@ test "a reading is asked for when the depth is in doubt" {
   expect advice_after(shaped + [:grind(3, rough)]) == :measure(:drifting)
 }
 
+test "a new set-up is measured early only if its pace matters, and can be learned" {
+  fine = Setup { grit: :grit_320 }
+  expect advice_after([:measure(900), :grind(6, fine)], in_use: fine) == :measure(:new_setup)
+  expect advice_after([:measure(1000), :grind(6, fine)], in_use: fine) == :flip_to_hold
+  expect advice_after([:measure(0), :grind(3, rough_flipped), :grind(3, rough)])
+    == :keep_shaping(:deepen)
+}
+
 test "the pieces are flipped when the wrong one is on top" {
   expect advice_after(begun, in_use: rough_flipped) == :flip_to(:deepen)
   expect advice_after(begun + [:measure(1100)]) == :flip_to(:flatten)
@@ -33,25 +41,28 @@ test "what was measured outweighs the rule of thumb" {
 }
 
 test "a grit isn't given up before it's had time to move a coarse gauge" {
-  (grit, depth, spells) = each(
-    (Grit.grit_60, 950, 8),
-    (Grit.grit_80, 950, 8),
-    (Grit.grit_120, 950, 20),
-    (Grit.grit_220, 950, 40),
-    (Grit.grit_320, 950, 60),
-    (Grit.micron_5, 930, 60),
-    (Grit.micron_5, 929, 8),
+  (grit, microns_off, spells) = each(
+    (Grit.grit_60, 50, 8),
+    (Grit.grit_80, 50, 8),
+    (Grit.grit_120, 50, 20),
+    (Grit.grit_220, 50, 40),
+    (Grit.grit_320, 50, 60),
+    (Grit.micron_5, 70, 60),
+    (Grit.micron_5, 71, 8),
   )
-  used = Setup { grit }
+  (aim, top, depth) =
+    each((Aim.deepen, Top.mirror, 1000 - microns_off), (Aim.flatten, Top.tool, 1000 + microns_off))
+  used = Setup { grit, top }
 
   // She measures after every spell, so the trial outlasts the three stretches that set a pace.
   var steps: List<Step> = [:measure(depth)]
   for _ in 0..spells {
-    expect advice_after(steps, in_use: used) == :keep_shaping(:deepen)
+    expect advice_after(steps, in_use: used) == :keep_shaping(aim)
     steps += [:grind(1, used), :measure(depth)]
   }
 
-  expect advice_after(steps, in_use: used) == :stalled(:deepen)
+  expect advice_after(steps, in_use: used) == :stalled(aim)
+  expect advice_after(steps, in_use: used.flipped()) == :stalled(aim)
 }
 
 test "a trial starts again from the latest headway" {
@@ -66,6 +77,12 @@ test "one step of the gauge the wrong way doesn't keep the wrong disk on top" {
   expect advice_after(tried + [:measure(551)], in_use: rough_flipped) == :keep_shaping(:deepen)
 }
 
+test "losing more than a step of the gauge needs no further trial" {
+  tried: List<Step> = [:measure(500), :grind(3, rough)]
+  expect advice_after(tried + [:measure(450)]) == :keep_shaping(:deepen)
+  expect advice_after(tried + [:measure(449)]) == :stalled(:deepen)
+}
+
 test "on the curve, the sides take turns" {
   pitted = shaped + [:inspect(:grit_80, :many)]
   expect advice_after(pitted) == :flip_to_hold
@@ -76,6 +93,12 @@ test "on the curve, the sides take turns" {
   turn_over = pitted + [:grind(6, rough_flipped)]
   expect advice_after(turn_over, in_use: rough_flipped) == :measure(:new_setup)
   expect advice_after(turn_over + [:measure(985)], in_use: rough_flipped) == :flip_to_hold
+}
+
+test "the side that leads away from the middle of the tolerance gets a short turn" {
+  expect advice_after([:measure(1001), :grind(2, rough)]) == :keep_smoothing(8)
+  expect advice_after([:measure(1001), :grind(3, rough)]) == :flip_to_hold
+  expect advice_after([:measure(1000), :grind(3, rough)]) == :keep_smoothing(7)
 }
 
 test "a side's turn ends early if its next spell would spoil the curve" {
