@@ -3,6 +3,7 @@ import json { Json }
 import ./advice { Advice }
 import ./credit { Progress, Stretch }
 import ./curve { Curve }
+import ./fairness { pace_from }
 import ./forecast { Estimate, Forecast }
 import ./journal { Journal, Microns }
 import ./setup { Setup }
@@ -27,7 +28,7 @@ spec fn Mirror.gap(self, stretches: [Stretch]) -> Int? {
   latest = try entries.find_last_where(entry => entry.event is :reading(_))
   :reading(measured) = entries[latest].event else return none
   since = forecast.spells_in(entries[latest..])
-  moved = since.sum(used => credit.pace_from(stretches, used) else 0)
+  moved = since.sum(used => pace_from(stretches, used) else 0)
   @goal.depth() * 1000 - max(0, measured * 1000 + moved)
 }
 
@@ -54,7 +55,7 @@ pub fn Mirror.outlook(self) -> Outlook {
   // So does the forecast. Its count is right, and there is one whenever she's closing the gap.
   claim if result.estimate is some(depth)
       and @gap(result.progress.stretches) is some(gap)
-      and credit.pace_from(result.progress.stretches, @in_use) is some(pace) {
+      and pace_from(result.progress.stretches, @in_use) is some(pace) {
     match result.forecast {
       :spells_left(count) => forecast.just_closes(count, gap, pace)
       else => not forecast.is_closing(@goal.standing(depth.measured), @in_use.top, gap, pace)
