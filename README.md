@@ -27,31 +27,55 @@ At the bench, Space always counts a spell, so use Enter to press a button that h
 ## The rules that it keeps
 
 **Progress between two measurements is credited only to spells recorded between them.** It's proved
-that each pair of neighboring readings credits each spell between them once, and no other, and that
-those credits add up to the change in depth. With no spells between them, nothing is credited. How
-the change is divided among the spells, and the paces learned from that, are only tested.
+that:
+
+- Each pair of neighboring readings credits each spell between them once, and no other, and those
+  credits add up to the change in depth. With no spells between them, nothing is credited.
+- The change is divided, and each pace is learned, as described below and from those credits alone.
+  So a spell before the first reading or after the last has no part in any pace.
+- The forecast and the advice use those paces. The spells to go are the fewest that close the gap,
+  and they're given whenever the last reading is off the curve and the usual side is closing a gap.
+
+When a pace of zero, or one that goes the unusual way, is trusted is only tested.
 
 **A finer grit is never advised while the latest inspection shows leftover pits.** This is proved,
-for polishing too. So is that going finer needs a clean inspection at the grit in use and a latest
-reading within tolerance, and that it never skips a grit. That it *is* advised once it's due is only
-tested.
+for polishing too. So is that no grit is skipped, and that going finer is advised only when it's
+due: the latest reading is within tolerance, the latest inspection is clean and at the grit in use,
+that grit made the surface, and no other has touched it since. It's also proved that once it's due,
+it *is* advised, unless there are spells since the last reading and the page asks for another first.
+Just when it asks is only tested.
 
 **Removing a mistaken tap changes that stage's count by exactly one and refreshes the forecast.**
-It's proved that the tap's stage loses one, and that every other count and entry stays as it was.
-The forecast is never stored, but is worked out from the log. That it refreshes is only tested.
+It's proved that:
+
+- The tap's stage loses one, and every other count and entry stays as it was.
+- "Remove last tap" takes the latest spell, whatever readings and inspections have followed it.
+- Putting an entry back returns it to its place, once, even if more was recorded meanwhile. The page
+  only ever puts back an entry that it removed from that mirror.
+- The forecast and the advice depend only on the log as it stands, the intended curve and the set-up
+  in use, so they keep nothing of a removed tap.
+
+That Backspace and the log's buttons reach those rules, on the right mirror, and that the screen is
+then redrawn, is only tested. One test compares the page with a plain list after each random step.
 
 These are proved as well:
 
 - Any twelve spells in a row send the mirror's mark to all twelve hours of the clock, and the angle
   that's prompted is the one that gets it there.
 - If you flip the pieces when you're told to, you aren't told to flip straight back.
+- The curve is called reached only if the latest reading is within tolerance.
 - The page's delete is called only after a yes to a question.
 
-The proofs are about calls that return, and don't cover what's drawn. The intended depth, the
-forecast as a whole, its dates, the rest of the advice, putting an entry back, the keys, saving,
-backups and all that the page shows are tested. In one test, a simulated maker follows the advice
-from flat glass to polish. The spoken words are tested, but not their sound, and keeping the screen
-awake isn't tested.
+The proofs are about calls that return, and don't cover what's drawn. They take the intended depth
+and its tolerance as given. Those, the forecast's other messages, its dates, the rest of the advice,
+the keys, saving, backups and all that the page shows are tested. The spoken words are tested, but
+not their sound, and keeping the screen awake isn't tested. That a saved log or a backup is in order
+is checked each time that it's read.
+
+A simulated maker follows the advice from flat glass to polish, on two mirrors of about 150 mm. Her
+gauges step by 0.001 to 0.05 mm, round to the nearest step or down, and are misread by up to
+0.012 mm. She has to finish within the tolerance plus her gauge's own error. Her glass is a simple
+model, and no real maker has tried the advice.
 
 ## What the brief left open
 
@@ -75,8 +99,9 @@ awake isn't tested.
 
 ## The code
 
-site/src/rules has the rules and their claims, with no vars or views. store.stet saves the mirrors,
-commands.stet is what the keys do, and site/src/views draws the page.
+site/src/rules has the rules and their claims, with no vars or views. There, fairness.stet defines
+credit and paces for the claims, and mirror.stet has the claims about what the page is given to show.
+store.stet saves the mirrors, commands.stet is what the keys do, and site/src/views draws the page.
 
 It uses Stet's look, data table, dialogs, toasts, tabs, tooltips, shortcuts, file button and icons.
 Two parts that might fit were left. The mirrors are in a dialog and not a menu, because each has

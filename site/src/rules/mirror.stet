@@ -64,6 +64,10 @@ pub fn Mirror.outlook(self) -> Outlook {
     result.forecast is not :spells_left(_)
   }
 
+  claim if result.forecast == :reached {
+    result.estimate is some(depth) and @goal.standing(depth.measured) == :on_curve
+  }
+
   entries = @journal.entries
   progress = credit.progress_of(entries)
   estimate = forecast.estimate_of(entries, progress.paces)
