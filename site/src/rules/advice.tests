@@ -77,6 +77,16 @@ test "one step of the gauge the wrong way doesn't keep the wrong disk on top" {
   expect advice_after(tried + [:measure(551)], in_use: rough_flipped) == :keep_shaping(:deepen)
 }
 
+test "one side's stall doesn't cut short the other side's trial" {
+  tool_stuck: List<Step> = [:measure(500), :grind(8, rough_flipped), :measure(500)]
+  expect advice_after(tool_stuck + [:grind(3, rough), :measure(500)]) == :keep_shaping(:deepen)
+}
+
+test "a gauge that hasn't moved yet doesn't put off the next reading" {
+  unmoved: List<Step> = [:measure(950), :grind(3, rough), :measure(950)]
+  expect advice_after(unmoved + [:grind(6, rough)]) == :measure(:new_setup)
+}
+
 test "losing more than a step of the gauge needs no further trial" {
   tried: List<Step> = [:measure(500), :grind(3, rough)]
   expect advice_after(tried + [:measure(450)]) == :keep_shaping(:deepen)

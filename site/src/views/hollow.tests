@@ -48,3 +48,11 @@ test "the example mirror is well on its way" {
   // It has 333 µm to go, at 420 µm in 30 spells.
   expect shown(tab, ".forecast strong") == "24 spells to go"
 }
+
+test "one step of the gauge the wrong way isn't carried on into the likely depth" {
+  tab = open_bench(depth: "0.95")
+  grind(tab, 3)
+  measure(tab, "0.9")
+  grind(tab, 5)
+  expect tab.texts(css(".hollow dd"))[2] == "Unknown"
+}
