@@ -53,6 +53,21 @@ pub fn steps_of(rounds: [Round]) -> List<Step> {
   steps
 }
 
+// Near the curve, a feeler gauge can show either side moving the depth either way, or not at all.
+pub type Burst = Int where 1 <= it <= 10
+pub type Leaves = Int where -3 <= it <= 3
+pub data Wobble { way: Way, spells: Burst, leaves_off: Leaves }
+pub type Wobbles = List<Wobble> where it.size <= 8
+
+pub fn steps_near_curve(wobbles: [Wobble]) -> List<Step> {
+  var steps: List<Step> = [:measure(1000)]
+  for wobble in wobbles {
+    steps += [:grind(wobble.spells, wobble.way.setup), :measure(1000 + 25 * wobble.leaves_off)]
+  }
+
+  steps
+}
+
 pub fn mirror_of(events: [Event], in_use: Setup) -> Mirror {
   var written = Journal()
   for event in events { written.record(event, Moment.epoch()) }

@@ -1,9 +1,11 @@
 // These tests put the rules together, with a make-believe maker who does just what she's advised.
 import random
 import ./helpers {
-  Few, Rounds, Step, Way, events_of, journal_of, mirror_of, one_millimeter, rough, steps_of,
+  Few, Rounds, Step, Way, Wobbles, events_of, journal_of, mirror_of, one_millimeter, rough,
+  steps_near_curve, steps_of,
 }
 import ./journal { Inspection }
+import ./paces { Paces }
 import ./setup { Grit }
 import ./gauge
 
@@ -133,6 +135,27 @@ test "a gauge that's misread a little is enough too" (
       expect made.nanometers_off() <= goal.leeway() * 1000 + unsteady.worst_nanometers()
     }
   }
+}
+
+test "a pace that isn't trusted counts for no more than one that was never learned" (
+  wobbles: Wobbles,
+  unmeasured: Few,
+) {
+  in_use = each(Way.all).setup
+  steps = steps_near_curve(wobbles) + [Step.grind(unmeasured, each(Way.all).setup)]
+  work = mirror_of(steps.flat_map(events_of), in_use)
+  seen = work.outlook()
+  measured = seen.estimate?.measured else panic("the steps have a reading")
+
+  var trusted = Paces()
+  for way in Way.all {
+    if gauge.trusted_pace(way.setup, seen.progress.paces, work.goal, measured) is none { continue }
+    for tally in seen.progress.paces.lessons(way.setup) { trusted.learn(way.setup, tally) }
+  }
+
+  expect seen.advice == advice.advise(work.journal.entries, work.goal, in_use, trusted)
+  expect seen.estimate == forecast.estimate_of(work.journal.entries, trusted)
+  expect seen.forecast == forecast.forecast_of(work.goal, seen.estimate, in_use, trusted)
 }
 
 test "a tap that's removed leaves no trace in the outlook" (steps: List<Step>, in_use: Setup) {
