@@ -1,10 +1,10 @@
 // What to do next: carry on, flip the pieces, go finer, or stop and check.
 import ./curve { Curve }
 import ./forecast { Estimate }
-import ./gauge
+import ./gauge { TrustedPaces }
 import ./inspections
-import ./journal { Entry, Microns }
-import ./paces { Paces }
+import ./journal { Entry }
+import ./paces { Pace }
 import ./setup { Grit, Setup, Top }
 
 const spells_to_learn = 6
@@ -42,7 +42,7 @@ pub spec fn has_unmeasured_spell(entries: [Entry]) -> Bool {
   }
 }
 
-pub fn advise(entries: [Entry], goal: Curve, in_use: Setup, known: Paces) -> Advice {
+pub fn advise(entries: [Entry], goal: Curve, in_use: Setup, known: TrustedPaces) -> Advice {
   // Nothing finer is advised while an inspection that showed pits has no later one.
   claim if result is :go_finer(_) | :polish {
     every i in 0..entries.size {
@@ -78,15 +78,15 @@ pub fn advise(entries: [Entry], goal: Curve, in_use: Setup, known: Paces) -> Adv
   depth = forecast.estimate_of(entries, known) else return :measure(:no_reading)
   if doubt_about(depth, goal, in_use.grit) is some(doubt) { return :measure(doubt) }
   match goal.standing(depth.measured) {
-    :too_shallow => shape(:deepen, depth.measured, goal, in_use, known)
-    :too_deep => shape(:flatten, depth.measured, goal, in_use, known)
+    :too_shallow => shape(:deepen, in_use, known)
+    :too_deep => shape(:flatten, in_use, known)
     :on_curve if inspections.has_cleared(entries, in_use.grit) => move_on(in_use.grit)
     :on_curve => hold_curve(entries, depth, goal, in_use, known)
   }
 }
 
 // Someone who flips when she's told to isn't told to flip straight back.
-pub proof fn flips_settle(entries: [Entry], goal: Curve, in_use: Setup, known: Paces) {
+pub proof fn flips_settle(entries: [Entry], goal: Curve, in_use: Setup, known: TrustedPaces) {
   claim if advise(entries, goal, in_use, known) is :flip_to(_) | :flip_to_hold {
     advise(entries, goal, in_use.flipped(), known) is not :flip_to(_) | :flip_to_hold
   }
@@ -106,26 +106,14 @@ fn doubt_about(depth: Estimate, goal: Curve, grit: Grit) -> Doubt? {
   if depth.spells_since >= spells_between_readings { :overdue } else { none }
 }
 
-// The rule of thumb stands until either side has clearly gone against it.
-fn shape(aim: Aim, measured: Microns, goal: Curve, in_use: Setup, known: Paces) -> Advice {
-  is_rule_broken = [in_use, in_use.flipped()].any(
-    side => gauge.trusted_pace(side, known, goal, measured) is some(pace)
-      and not gauge.is_usual(side, pace)
-  )
-  if not is_rule_broken {
-    return if usually_serves(in_use, aim) { :keep_shaping(aim) } else { :flip_to(aim) }
-  }
-
+fn shape(aim: Aim, in_use: Setup, known: TrustedPaces) -> Advice {
   if serves(in_use, aim, known) { return :keep_shaping(aim) }
   if serves(in_use.flipped(), aim, known) { :flip_to(aim) } else { :stalled(aim) }
 }
 
-fn usually_serves(candidate: Setup, aim: Aim) -> Bool {
-  (candidate.top == :mirror) == (aim == :deepen)
-}
-
-fn serves(candidate: Setup, aim: Aim, known: Paces) -> Bool {
-  pace = known.of(candidate) else return usually_serves(candidate, aim)
+// The rule of thumb stands for each side until that side has a pace to go by.
+fn serves(candidate: Setup, aim: Aim, known: TrustedPaces) -> Bool {
+  pace = known.of(candidate) else return (candidate.top == :mirror) == (aim == :deepen)
   if aim == :deepen { pace > 0 } else { pace < 0 }
 }
 
@@ -134,7 +122,7 @@ fn hold_curve(
   depth: Estimate,
   goal: Curve,
   in_use: Setup,
-  known: Paces,
+  known: TrustedPaces,
 ) -> Advice {
   spells = inspections.spells_until_next(entries, in_use.grit)
   if spells <= 0 { return :inspect }
@@ -149,7 +137,7 @@ fn move_on(grit: Grit) -> Advice {
 }
 
 // Whether one more spell at this pace would take the depth off the curve.
-fn would_stray(depth: Estimate, goal: Curve, pace: paces.Pace?) -> Bool {
+fn would_stray(depth: Estimate, goal: Curve, pace: Pace?) -> Bool {
   next = Estimate { ..depth, nanometers: depth.nanometers + (pace else 0) }
   goal.standing(next.microns()) != :on_curve
 }

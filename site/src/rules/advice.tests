@@ -3,7 +3,8 @@ import ./helpers { Step, journal_of, one_millimeter, rough, rough_flipped, smoot
 
 fn advice_after(steps: [Step], in_use: Setup = rough) -> Advice {
   entries = journal_of(steps).entries
-  advise(entries, one_millimeter, in_use, credit.progress_of(entries).paces)
+  known = TrustedPaces(credit.progress_of(entries).paces, entries, one_millimeter)
+  advise(entries, one_millimeter, in_use, known)
 }
 
 // Both of these teach a pace of 10 µm a spell.
@@ -37,7 +38,8 @@ test "the pieces are flipped when the wrong one is on top" {
 test "what was measured outweighs the rule of thumb" {
   stuck: List<Step> = [:measure(500), :grind(8, rough), :measure(500)]
   expect advice_after(stuck) == :stalled(:deepen)
-  expect advice_after(stuck + [:grind(5, rough_flipped), :measure(520)]) == :flip_to(:deepen)
+  expect advice_after(stuck + [:grind(5, rough_flipped), :measure(520)]) == :stalled(:deepen)
+  expect advice_after(stuck + [:grind(5, rough_flipped), :measure(551)]) == :flip_to(:deepen)
 }
 
 test "a grit isn't given up before it's had time to move a coarse gauge" {
@@ -133,12 +135,7 @@ test "a clean inspection clears only the grit that made the surface" {
 }
 
 test "more spells with a cleared grit hold her back only if they put the depth in doubt" {
-  steady: List<Step> = [
-    :measure(1000),
-    :grind(3, rough),
-    :measure(1000),
-    :inspect(:grit_80, :clean),
-  ]
+  steady: List<Step> = [:measure(999), :grind(3, rough), :measure(1000), :inspect(:grit_80, :clean)]
   expect advice_after(steady + [:grind(19, rough)]) == :go_finer(:grit_120)
   expect advice_after(steady + [:grind(20, rough)]) == :measure(:overdue)
   expect advice_after(steady + [:grind(20, rough), :measure(1000)]) == :go_finer(:grit_120)

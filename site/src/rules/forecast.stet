@@ -1,14 +1,13 @@
 // Where the depth probably is now, and how many more spells it needs.
 import ./credit { nanometers_per_micron }
 import ./curve { Curve, Standing }
-import ./gauge
+import ./gauge { TrustedPaces }
 import ./journal { Entry, Microns }
-import ./paces { Paces }
 import ./setup { Setup, Top }
 
 // The latest reading, moved on by the spells since then. `unlearned` counts those among them that
-// moved it by nothing, because their pace isn't known, and `can_be_learned` says whether a reading
-// now would teach it.
+// moved it by nothing, because they have no trusted pace, and `can_be_learned` says whether a
+// reading now would teach one.
 pub data Estimate {
   measured: Microns,
   spells_since: Size,
@@ -40,8 +39,8 @@ pub spec fn spells_in(entries: [Entry]) -> [Setup] {
   entries.filter_map(entry => if entry.event is :spell(used) { some(used) } else { none })
 }
 
-spec fn moved_by(entries: [Entry], known: Paces) -> Int {
-  spells_in(entries).sum(used => known.exact(used) else 0)
+spec fn moved_by(entries: [Entry], known: TrustedPaces) -> Int {
+  spells_in(entries).sum(used => known.of(used) else 0)
 }
 
 // Whether `count` is the fewest spells that close the gap, from either side.
@@ -61,7 +60,7 @@ pub spec fn is_closing(measured: Standing, top: Top, gap: Int, pace: Int) -> Boo
   }
 }
 
-pub fn estimate_of(entries: [Entry], known: Paces) -> Estimate? {
+pub fn estimate_of(entries: [Entry], known: TrustedPaces) -> Estimate? {
   claim match entries.find_last_where(entry => entry.event is :reading(_)) {
     none => result is none
     some(at) => result is some(depth)
@@ -74,23 +73,29 @@ pub fn estimate_of(entries: [Entry], known: Paces) -> Estimate? {
   measured = try entries[latest].depth()
   since = entries[latest..].filter_map(entry => entry.spell())
   moved = since.sum(used => known.of(used) else 0)
+  unlearned = since.filter(used => known.of(used) is none)
 
   Estimate {
     measured,
     spells_since: since.size,
-    unlearned: since.count(used => known.of(used) is none),
-    can_be_learned: known.can_learn_from(since),
+    unlearned: unlearned.size,
+    can_be_learned: unlearned.all(used => used.top == unlearned[0].top),
     nanometers: max(0, measured * nanometers_per_micron + moved),
   }
 }
 
-pub fn forecast_of(goal: Curve, estimate: Estimate?, in_use: Setup, known: Paces) -> Forecast {
+pub fn forecast_of(
+  goal: Curve,
+  estimate: Estimate?,
+  in_use: Setup,
+  known: TrustedPaces,
+) -> Forecast {
   // Only a real reading can say that the curve is reached.
   claim if result == :reached {
     estimate is some(depth) and goal.standing(depth.measured) == :on_curve
   }
 
-  claim if estimate is some(depth) and known.exact(in_use) is some(pace) {
+  claim if estimate is some(depth) and known.of(in_use) is some(pace) {
     gap = goal.depth() * 1000 - depth.nanometers
     match result {
       :spells_left(count) => just_closes(count, gap, pace)
@@ -101,7 +106,7 @@ pub fn forecast_of(goal: Curve, estimate: Estimate?, in_use: Setup, known: Paces
   }
 
   depth = estimate else return :unmeasured
-  pace = gauge.trusted_pace(in_use, known, goal, depth.measured)
+  pace = known.of(in_use)
   gap = goal.depth() * nanometers_per_micron - depth.nanometers
   match goal.standing(depth.measured) {
     :on_curve if goal.standing(depth.microns()) == :on_curve => :reached

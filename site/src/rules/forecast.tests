@@ -3,7 +3,7 @@ import ./setup { Setup }
 
 fn forecast_after(steps: [Step], in_use: Setup = rough) -> Forecast {
   entries = journal_of(steps).entries
-  known = credit.progress_of(entries).paces
+  known = TrustedPaces(credit.progress_of(entries).paces, entries, one_millimeter)
   forecast_of(one_millimeter, estimate_of(entries, known), in_use, known)
 }
 

@@ -2,7 +2,7 @@
 // a whole step when the glass has hardly moved at all.
 import ./credit { nanometers_per_micron }
 import ./curve { Curve }
-import ./journal { Entry, Microns }
+import ./journal { Entry }
 import ./paces { Pace, Paces }
 import ./setup { Grit, Setup }
 
@@ -23,19 +23,43 @@ table fair_trial(grit: Grit, is_near_curve: Bool) -> Int {
 }
 
 // The rule of thumb is that the disk on top becomes hollow.
-pub fn is_usual(used: Setup, change: Int) -> Bool {
+fn is_usual(used: Setup, change: Int) -> Bool {
   if used.top == :mirror { change > 0 } else { change < 0 }
+}
+
+// The paces that can be acted on. The forecast and the advice are given these and no others.
+pub type TrustedPaces { by_setup: Map<Setup, Pace> }
+
+pub fn TrustedPaces.new(known: Paces, entries: [Entry], goal: Curve) -> TrustedPaces {
+  claim every used: Setup { result.keeps(used, known.exact(used)) }
+
+  is_near_curve = entries.filter_map(entry => entry.depth()).last() is some(measured)
+    and (measured - goal.depth()).abs() <= goal.leeway() + coarsest_step_microns
+
+  var by_setup = Map<Setup, Pace>()
+  for used in known.setups() {
+    if trusted_pace(used, known, is_near_curve) is some(pace) { by_setup[used] = pace }
+  }
+
+  TrustedPaces { by_setup }
+}
+
+pub fn TrustedPaces.of(self, used: Setup) -> Pace? { try @by_setup.get(used) }
+
+// A learned pace is never altered, and is held back only if it's zero or goes the unusual way.
+pub spec fn TrustedPaces.keeps(self, used: Setup, learned: Int?) -> Bool {
+  if @of(used) is some(pace) { return learned == pace }
+  held_back = learned else return true
+  if used.top == :mirror { held_back <= 0 } else { held_back >= 0 }
 }
 
 // A pace that goes against the rule of thumb may be only the gauge's doing. It's trusted once it
 // adds up to more than a step, or has lasted for a fair trial.
-pub fn trusted_pace(used: Setup, known: Paces, goal: Curve, measured: Microns) -> Pace? {
+fn trusted_pace(used: Setup, known: Paces, is_near_curve: Bool) -> Pace? {
   pace = try known.of(used)
   if is_usual(used, pace) { return pace }
   change = known.recent_lessons(used).sum(tally => tally.nanometers)
   if change.abs() > coarsest_step_microns * nanometers_per_micron { return pace }
-
-  is_near_curve = (measured - goal.depth()).abs() <= goal.leeway() + coarsest_step_microns
   if spells_without_headway(used, known) < fair_trial(used.grit, is_near_curve) { return none }
   pace
 }

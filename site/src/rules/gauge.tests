@@ -1,4 +1,5 @@
 import ./helpers { Step, journal_of, one_millimeter }
+import ./journal { Microns }
 
 fn misses_after(depths: [Microns]) -> Bool {
   keeps_missing(journal_of(depths.map(depth => Step.measure(depth))).entries, one_millimeter)

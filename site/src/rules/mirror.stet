@@ -1,17 +1,24 @@
 // One mirror, and all that follows from its journal.
 import json { Json }
 import ./advice { Advice }
-import ./credit { Progress, Stretch }
+import ./credit { Progress }
 import ./curve { Curve }
 import ./fairness { pace_from }
 import ./forecast { Estimate, Forecast }
+import ./gauge { TrustedPaces }
 import ./journal { Journal, Microns }
 import ./setup { Setup }
 
 pub data Mirror { id: Text, name: Text, goal: Curve, in_use: Setup, journal: Journal }
 pub Mirror is Json
 
-pub data Outlook { progress: Progress, estimate: Estimate?, forecast: Forecast, advice: Advice }
+pub data Outlook {
+  progress: Progress,
+  trusted: TrustedPaces,
+  estimate: Estimate?,
+  forecast: Forecast,
+  advice: Advice,
+}
 
 // The depth that it starts with is its first reading.
 pub fn Mirror.new(id: Str, name: Str, goal: Curve, depth: Microns, now: Moment) -> Mirror {
@@ -23,12 +30,12 @@ pub fn Mirror.new(id: Str, name: Str, goal: Curve, depth: Microns, now: Moment) 
 pub fn Mirror.record_spell(edit self, now: Moment) { @journal.record(:spell(@in_use), now) }
 
 // The nanometers from the latest reading, moved on by each spell since, to the intended depth.
-spec fn Mirror.gap(self, stretches: [Stretch]) -> Int? {
+spec fn Mirror.gap(self, trusted: TrustedPaces) -> Int? {
   entries = @journal.entries
   latest = try entries.find_last_where(entry => entry.event is :reading(_))
   :reading(measured) = entries[latest].event else return none
   since = forecast.spells_in(entries[latest..])
-  moved = since.sum(used => pace_from(stretches, used) else 0)
+  moved = since.sum(used => trusted.of(used) else 0)
   @goal.depth() * 1000 - max(0, measured * 1000 + moved)
 }
 
@@ -49,12 +56,16 @@ pub fn Mirror.outlook(self) -> Outlook {
 
   // The estimate and the advice go by the paces that the journal teaches, and by no others.
   claim identical(result.progress, credit.progress_of(@journal.entries))
-  claim result.estimate == forecast.estimate_of(@journal.entries, result.progress.paces)
-  claim result.advice == advice.advise(@journal.entries, @goal, @in_use, result.progress.paces)
+  claim every used: Setup {
+    result.trusted.keeps(used, pace_from(result.progress.stretches, used))
+  }
+
+  claim result.estimate == forecast.estimate_of(@journal.entries, result.trusted)
+  claim result.advice == advice.advise(@journal.entries, @goal, @in_use, result.trusted)
 
   // So does the forecast. Its count is right, and there is one whenever she's closing the gap.
   claim if result.estimate is some(depth)
-      and @gap(result.progress.stretches) is some(gap)
+      and @gap(result.trusted) is some(gap)
       and pace_from(result.progress.stretches, @in_use) is some(pace) {
     match result.forecast {
       :spells_left(count) => forecast.just_closes(count, gap, pace)
@@ -70,12 +81,14 @@ pub fn Mirror.outlook(self) -> Outlook {
 
   entries = @journal.entries
   progress = credit.progress_of(entries)
-  estimate = forecast.estimate_of(entries, progress.paces)
+  trusted = TrustedPaces(progress.paces, entries, @goal)
+  estimate = forecast.estimate_of(entries, trusted)
 
   Outlook {
-    forecast: forecast.forecast_of(@goal, estimate, @in_use, progress.paces),
-    advice: advice.advise(entries, @goal, @in_use, progress.paces),
+    forecast: forecast.forecast_of(@goal, estimate, @in_use, trusted),
+    advice: advice.advise(entries, @goal, @in_use, trusted),
     estimate,
+    trusted,
     progress,
   }
 }

@@ -7,7 +7,6 @@ import ./helpers {
 import ./journal { Inspection }
 import ./paces { Paces }
 import ./setup { Grit }
-import ./gauge
 
 // This is the mirror that the page first offers. Its depth is 1172 µm, give or take 23.
 const six_inch = Curve { diameter: 150, focal_ratio: 8, tolerance: 2 }
@@ -145,14 +144,14 @@ test "a pace that isn't trusted counts for no more than one that was never learn
   steps = steps_near_curve(wobbles) + [Step.grind(unmeasured, each(Way.all).setup)]
   work = mirror_of(steps.flat_map(events_of), in_use)
   seen = work.outlook()
-  measured = seen.estimate?.measured else panic("the steps have a reading")
 
-  var trusted = Paces()
+  var remembered = Paces()
   for way in Way.all {
-    if gauge.trusted_pace(way.setup, seen.progress.paces, work.goal, measured) is none { continue }
-    for tally in seen.progress.paces.lessons(way.setup) { trusted.learn(way.setup, tally) }
+    if seen.trusted.of(way.setup) is none { continue }
+    for tally in seen.progress.paces.lessons(way.setup) { remembered.learn(way.setup, tally) }
   }
 
+  trusted = TrustedPaces(remembered, work.journal.entries, work.goal)
   expect seen.advice == advice.advise(work.journal.entries, work.goal, in_use, trusted)
   expect seen.estimate == forecast.estimate_of(work.journal.entries, trusted)
   expect seen.forecast == forecast.forecast_of(work.goal, seen.estimate, in_use, trusted)

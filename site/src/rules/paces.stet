@@ -26,6 +26,8 @@ pub fn Paces.learn(edit self, used: Setup, tally: Tally) {
   @tallies.get_or_insert(used, []).push(tally)
 }
 
+pub fn Paces.setups(self) -> List<Setup> { @tallies.keys() }
+
 // What each stretch taught about this set-up, oldest first.
 pub fn Paces.lessons(self, used: Setup) -> [Tally] {
   taught = @tallies.get(used) else return []
