@@ -89,6 +89,23 @@ test "a gauge that hasn't moved yet doesn't put off the next reading" {
   expect advice_after(unmoved + [:grind(6, rough)]) == :measure(:new_setup)
 }
 
+test "a new stroke isn't blamed for the old one's slowing down" {
+  // The old stroke falls from 30 to 20 µm a spell, and the new one makes 15.
+  long = Setup { stroke: :long }
+  changed: List<Step> = [
+    :measure(0), :grind(10, rough), :measure(300),
+    :grind(19, rough), :grind(3, long), :measure(725),
+  ]
+  expect advice_after(changed + [:grind(6, long), :measure(815)], in_use: long)
+    == :keep_shaping(:deepen)
+  expect advice_after(changed, in_use: long) == :keep_shaping(:deepen)
+}
+
+test "a gentle maker isn't stopped before she could have moved a feeler gauge" {
+  // Twelve spells of 4 µm are less than one leaf.
+  expect advice_after([:measure(0), :grind(12, rough), :measure(0)]) == :keep_shaping(:deepen)
+}
+
 test "losing more than a step of the gauge needs no further trial" {
   tried: List<Step> = [:measure(500), :grind(3, rough)]
   expect advice_after(tried + [:measure(450)]) == :keep_shaping(:deepen)
