@@ -1,7 +1,7 @@
 // These tests put the rules together, with a make-believe maker who does just what she's advised.
 import random
 import ./helpers {
-  Few, Rounds, Step, Way, Wobbles, events_of, journal_of, mirror_of, one_millimeter, rough,
+  Burst, Few, Rounds, Step, Way, Wobbles, events_of, journal_of, mirror_of, one_millimeter, rough,
   steps_near_curve, steps_of,
 }
 import ./journal { Inspection }
@@ -133,6 +133,39 @@ test "a gauge that's misread a little is enough too" (
       expect made.is_finished()
       expect made.nanometers_off() <= goal.leeway() * 1000 + unsteady.worst_nanometers()
     }
+  }
+}
+
+// This maker goes her own way. Her glass always obeys the rule of thumb, at a pace that varies.
+type Cut = Int where 4 <= it <= 40
+data Whim { way: Way, spells: Burst, microns_a_spell: Cut, measures: Bool }
+type Whims = List<Whim> where it.size <= 20
+
+test "glass that moves as it should is never called stalled, or given the wrong side" (
+  whims: Whims,
+  error: GaugeError,
+  rounds_down: Bool,
+  seed: u64,
+) {
+  // Its intended depth is 10 mm, so she can't grind it flat.
+  goal = Curve { diameter: 640, focal_ratio: 4, tolerance: 1 }
+  (feeler, now) = (Gauge { step: each(1, 50), error, rounds_down }, Moment.epoch())
+  var glass = Glass { nanometers: 9_800_000 }, luck = random.new(seed)
+  var work = Mirror("id", "Vega", goal, feeler.reading(glass, edit luck), now)
+  for whim in whims {
+    work.in_use = whim.way.setup
+    for _ in 0..whim.spells { work.record_spell(now) }
+    cut = whim.spells * whim.microns_a_spell * 1000
+    glass.nanometers += if work.in_use.top == :mirror { cut } else { -cut }
+    if whim.measures {
+      work.journal.record(:reading(feeler.reading(glass, edit luck)), now)
+    }
+
+    given = work.outlook().advice
+    effect: advice.Aim = if work.in_use.top == :mirror { :deepen } else { :flatten }
+    expect given is not :stalled(_)
+    if given is :keep_shaping(aim) { expect aim == effect }
+    if given is :flip_to(aim) { expect aim != effect }
   }
 }
 
