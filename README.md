@@ -88,8 +88,9 @@ model, and no real maker has tried the advice.
   pace, and the rest goes to those with none, or else to all. A stretch in which both sides were new
   teaches no pace.
 - A gauge may step by as much as 0.05 mm. So a pace that's zero, or that goes against the rule that
-  the disk on top becomes hollow, isn't trusted until it adds up to more than that, or has lasted
-  8 spells. Within a step of the tolerance, 120 grit gets 20 spells, 220 gets 40 and finer grits 60.
+  the disk on top becomes hollow, isn't trusted until that set-up, used alone, has lost more than a
+  step or gone 20 spells without headway. Within a step of the tolerance, 220 grit gets 40 spells
+  and finer grits 60. The table shows such a pace, but the forecast and the advice ignore it.
 - A tolerance can lie between two steps of a gauge. After five jumps across it with no reading in
   it, the page suggests a finer gauge, shorter spells or a wider tolerance.
 - The forecast is for the curve, and not for the end of fine grinding. Up to two hours of work gets a

@@ -3,7 +3,7 @@ import ./helpers { Step, journal_of, one_millimeter, rough, rough_flipped, smoot
 
 fn advice_after(steps: [Step], in_use: Setup = rough) -> Advice {
   entries = journal_of(steps).entries
-  known = TrustedPaces(credit.progress_of(entries).paces, entries, one_millimeter)
+  known = TrustedPaces(credit.progress_of(entries), entries, one_millimeter)
   advise(entries, one_millimeter, in_use, known)
 }
 
@@ -36,7 +36,7 @@ test "the pieces are flipped when the wrong one is on top" {
 }
 
 test "what was measured outweighs the rule of thumb" {
-  stuck: List<Step> = [:measure(500), :grind(8, rough), :measure(500)]
+  stuck: List<Step> = [:measure(500), :grind(20, rough), :measure(500)]
   expect advice_after(stuck) == :stalled(:deepen)
   expect advice_after(stuck + [:grind(5, rough_flipped), :measure(520)]) == :stalled(:deepen)
   expect advice_after(stuck + [:grind(5, rough_flipped), :measure(551)]) == :flip_to(:deepen)
@@ -44,13 +44,13 @@ test "what was measured outweighs the rule of thumb" {
 
 test "a grit isn't given up before it's had time to move a coarse gauge" {
   (grit, microns_off, spells) = each(
-    (Grit.grit_60, 50, 8),
-    (Grit.grit_80, 50, 8),
+    (Grit.grit_60, 50, 20),
+    (Grit.grit_80, 50, 20),
     (Grit.grit_120, 50, 20),
     (Grit.grit_220, 50, 40),
     (Grit.grit_320, 50, 60),
     (Grit.micron_5, 70, 60),
-    (Grit.micron_5, 71, 8),
+    (Grit.micron_5, 71, 20),
   )
   (aim, top, depth) =
     each((Aim.deepen, Top.mirror, 1000 - microns_off), (Aim.flatten, Top.tool, 1000 + microns_off))
@@ -68,7 +68,7 @@ test "a grit isn't given up before it's had time to move a coarse gauge" {
 }
 
 test "a trial starts again from the latest headway" {
-  still: List<Step> = [:grind(2, rough), :measure(100)]
+  still: List<Step> = [:grind(5, rough), :measure(100)]
   expect advice_after(begun + still + still + still) == :keep_shaping(:deepen)
   expect advice_after(begun + still + still + still + still) == :stalled(:deepen)
 }
@@ -80,7 +80,7 @@ test "one step of the gauge the wrong way doesn't keep the wrong disk on top" {
 }
 
 test "one side's stall doesn't cut short the other side's trial" {
-  tool_stuck: List<Step> = [:measure(500), :grind(8, rough_flipped), :measure(500)]
+  tool_stuck: List<Step> = [:measure(500), :grind(20, rough_flipped), :measure(500)]
   expect advice_after(tool_stuck + [:grind(3, rough), :measure(500)]) == :keep_shaping(:deepen)
 }
 

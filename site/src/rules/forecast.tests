@@ -3,7 +3,7 @@ import ./setup { Setup }
 
 fn forecast_after(steps: [Step], in_use: Setup = rough) -> Forecast {
   entries = journal_of(steps).entries
-  known = TrustedPaces(credit.progress_of(entries).paces, entries, one_millimeter)
+  known = TrustedPaces(credit.progress_of(entries), entries, one_millimeter)
   forecast_of(one_millimeter, estimate_of(entries, known), in_use, known)
 }
 
@@ -33,6 +33,6 @@ test "a curve that was reached can be ground away again" {
 }
 
 test "a gauge that hasn't moved yet doesn't mean that the glass hasn't" {
-  expect forecast_after([:measure(500), :grind(7, rough), :measure(500)]) == :learning
-  expect forecast_after([:measure(500), :grind(8, rough), :measure(500)]) == :not_closing
+  expect forecast_after([:measure(500), :grind(19, rough), :measure(500)]) == :learning
+  expect forecast_after([:measure(500), :grind(20, rough), :measure(500)]) == :not_closing
 }

@@ -1,9 +1,9 @@
 // Allows for a gauge that reads in coarse steps. It can stand still while the glass moves, and jump
 // a whole step when the glass has hardly moved at all.
-import ./credit { nanometers_per_micron }
+import ./credit { Progress, Stretch, nanometers_per_micron }
 import ./curve { Curve }
 import ./journal { Entry }
-import ./paces { Pace, Paces }
+import ./paces { Pace, Tally }
 import ./setup { Grit, Setup }
 
 // Feeler gauges commonly step by 0.025 or 0.05 mm.
@@ -12,12 +12,12 @@ const coarsest_step_microns = 50
 // A vigorous maker may overshoot and overcorrect twice, and still land on the curve.
 const telltale_jumps = 5
 
-// How many spells a set-up gets to show some headway. Near the curve it's worth waiting for a slow
-// grit, since going back to a coarser one undoes whole stages.
+// How many spells a set-up gets to show some headway. Twenty of 4 µm are sure to move the coarsest
+// gauge. Near the curve it's worth waiting for a slower grit, since going back to a coarser one
+// undoes whole stages.
 table fair_trial(grit: Grit, is_near_curve: Bool) -> Int {
-  _                    | false => 8
-  :grit_60 or :grit_80 | true  => 8
-  :grit_120            | true  => 20
+  _ | false => 20
+  :grit_60 or :grit_80 or :grit_120 | true  => 20
   :grit_220            | true  => 40
   _                    | true  => 60
 }
@@ -30,15 +30,15 @@ fn is_usual(used: Setup, change: Int) -> Bool {
 // The paces that can be acted on. The forecast and the advice are given these and no others.
 pub type TrustedPaces { by_setup: Map<Setup, Pace> }
 
-pub fn TrustedPaces.new(known: Paces, entries: [Entry], goal: Curve) -> TrustedPaces {
-  claim every used: Setup { result.keeps(used, known.exact(used)) }
+pub fn TrustedPaces.new(made: Progress, entries: [Entry], goal: Curve) -> TrustedPaces {
+  claim every used: Setup { result.keeps(used, made.paces.exact(used)) }
 
   is_near_curve = entries.filter_map(entry => entry.depth()).last() is some(measured)
     and (measured - goal.depth()).abs() <= goal.leeway() + coarsest_step_microns
 
   var by_setup = Map<Setup, Pace>()
-  for used in known.setups() {
-    if trusted_pace(used, known, is_near_curve) is some(pace) { by_setup[used] = pace }
+  for used in made.paces.setups() {
+    if trusted_pace(used, made, is_near_curve) is some(pace) { by_setup[used] = pace }
   }
 
   TrustedPaces { by_setup }
@@ -53,21 +53,32 @@ pub spec fn TrustedPaces.keeps(self, used: Setup, learned: Int?) -> Bool {
   if used.top == :mirror { held_back <= 0 } else { held_back >= 0 }
 }
 
-// A pace that goes against the rule of thumb may be only the gauge's doing. It's trusted once it
-// adds up to more than a step, or has lasted for a fair trial.
-fn trusted_pace(used: Setup, known: Paces, is_near_curve: Bool) -> Pace? {
-  pace = try known.of(used)
+// A pace that goes against the rule of thumb may be only the gauge's doing. It's trusted once the
+// set-up has lost more than a step, or has had a fair trial.
+fn trusted_pace(used: Setup, made: Progress, is_near_curve: Bool) -> Pace? {
+  pace = try made.paces.of(used)
   if is_usual(used, pace) { return pace }
-  change = known.recent_lessons(used).sum(tally => tally.nanometers)
-  if change.abs() > coarsest_step_microns * nanometers_per_micron { return pace }
-  if spells_without_headway(used, known) < fair_trial(used.grit, is_near_curve) { return none }
-  pace
+  trial = latest_trial(used, made.stretches)
+  if trial.nanometers.abs() > coarsest_step_microns * nanometers_per_micron { return pace }
+  if trial.spells < fair_trial(used.grit, is_near_curve) { none } else { pace }
 }
 
-fn spells_without_headway(used: Setup, known: Paces) -> Int {
-  taught = known.lessons(used)
-  headway = taught.find_last_where(tally => is_usual(used, tally.nanometers)) else -1
-  taught[headway + 1..].sum(tally => tally.spells)
+// A set-up's latest run of stretches on its own, back to when it last made headway. A shared
+// stretch is no evidence against it, since its credit there is only what the others left over.
+fn latest_trial(used: Setup, stretches: [Stretch]) -> Tally {
+  var trial = Tally { spells: 0, nanometers: 0 }
+  for stretch in reverse stretches {
+    if stretch.credits.any(share => share.spell.spell() != used) {
+      if trial.spells == 0 { continue } else { break }
+    }
+
+    change = stretch.credits.sum(share => share.nanometers)
+    if is_usual(used, change) { break }
+    trial.spells += stretch.credits.size
+    trial.nanometers += change
+  }
+
+  trial
 }
 
 // If none of a gauge's steps lies within the tolerance, its readings go from too shallow to too

@@ -81,7 +81,7 @@ pub fn Mirror.outlook(self) -> Outlook {
 
   entries = @journal.entries
   progress = credit.progress_of(entries)
-  trusted = TrustedPaces(progress.paces, entries, @goal)
+  trusted = TrustedPaces(progress, entries, @goal)
   estimate = forecast.estimate_of(entries, trusted)
 
   Outlook {

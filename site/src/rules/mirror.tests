@@ -184,7 +184,8 @@ test "a pace that isn't trusted counts for no more than one that was never learn
     for tally in seen.progress.paces.lessons(way.setup) { remembered.learn(way.setup, tally) }
   }
 
-  trusted = TrustedPaces(remembered, work.journal.entries, work.goal)
+  forgetful = Progress { ..seen.progress, paces: remembered }
+  trusted = TrustedPaces(forgetful, work.journal.entries, work.goal)
   expect seen.advice == advice.advise(work.journal.entries, work.goal, in_use, trusted)
   expect seen.estimate == forecast.estimate_of(work.journal.entries, trusted)
   expect seen.forecast == forecast.forecast_of(work.goal, seen.estimate, in_use, trusted)
