@@ -158,6 +158,17 @@ test "more spells with a cleared grit hold her back only if they put the depth i
   expect advice_after(steady + [:grind(20, rough), :measure(1000)]) == :go_finer(:grit_120)
 }
 
+test "the curve is measured before going finer, if it's been ground at an unknown pace" {
+  clean = Step.inspect(:grit_80, :clean)
+  expect advice_after([:measure(1000), :grind(5, rough), clean]) is :measure(_)
+  expect advice_after([:measure(1000), :grind(1, rough_flipped), :grind(18, rough), clean])
+    is :measure(_)
+}
+
+test "one spell with the wrong disk on top doesn't put off the first reading" {
+  expect advice_after([:measure(900), :grind(1, rough_flipped), :grind(5, rough)]) is :measure(_)
+}
+
 test "polishing follows the finest grit" {
   finest = Setup { grit: :micron_5 }
   steps = shaped + [:grind(10, finest), :inspect(:micron_5, :clean)]
