@@ -42,6 +42,12 @@ pub spec fn has_unmeasured_spell(entries: [Entry]) -> Bool {
   }
 }
 
+// The spells since the latest reading that could have done anything to the depth.
+spec fn blind_spells(entries: [Entry], known: TrustedPaces) -> [Setup] {
+  latest = entries.find_last_where(entry => entry.event is :reading(_)) else 0
+  forecast.spells_in(entries[latest..]).filter(used => known.of(used) is none)
+}
+
 pub fn advise(entries: [Entry], goal: Curve, in_use: Setup, known: TrustedPaces) -> Advice {
   // Nothing finer is advised while an inspection that showed pits has no later one.
   claim if result is :go_finer(_) | :polish {
@@ -70,6 +76,13 @@ pub fn advise(entries: [Entry], goal: Curve, in_use: Setup, known: TrustedPaces)
   claim if is_due_to_go_finer(entries, goal, in_use.grit) {
     result is :go_finer(_) | :polish or (result is :measure(_) and has_unmeasured_spell(entries))
   }
+
+  // She never leaves a grit while the curve may have moved unseen, or shapes it blind for long.
+  claim if result is :go_finer(_) | :polish {
+    every used in blind_spells(entries, known) { Int(used.grit) > Int(Grit.grit_220) }
+  }
+
+  claim if result is :keep_shaping(_) | :flip_to(_) { blind_spells(entries, known).size < 6 }
 
   // No grit is skipped.
   claim if result is :go_finer(next) { Int(next) == Int(in_use.grit) + 1 }
