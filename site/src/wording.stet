@@ -54,11 +54,12 @@ pub fn spoken_prompt(current: Mirror) -> Text {
 }
 
 table reason_to_measure(doubt: Doubt) -> Str {
-  :no_reading => "There's no reading to start from."
-  :new_setup  => "A reading now will show how fast this grit and stroke work."
-  :overdue    => "It's been a good many spells since the last reading."
-  :arriving   => "You should be close to the curve, so check before you overshoot."
-  :drifting   => "The latest spells may have moved it off the curve."
+  :no_reading     => "There's no reading to start from."
+  :new_setup      => "A reading now will show how fast this grit and stroke work."
+  :unknown_change => "The latest spells have changed it by an unknown amount."
+  :overdue        => "It's been a good many spells since the last reading."
+  :arriving       => "You should be close to the curve, so check before you overshoot."
+  :drifting       => "The latest spells may have moved it off the curve."
 }
 
 pub fn of_forecast(expected: Forecast, intended_depth: Int) -> Words {

@@ -15,7 +15,7 @@ const full_turn = 6
 const short_turn = 3
 
 pub type Aim = deepen | flatten
-pub type Doubt = no_reading | new_setup | overdue | arriving | drifting
+pub type Doubt = no_reading | new_setup | unknown_change | overdue | arriving | drifting
 
 pub type Advice =
   | measure(Doubt)
@@ -93,7 +93,7 @@ pub fn advise(entries: [Entry], goal: Curve, in_use: Setup, known: TrustedPaces)
   match goal.standing(depth.measured) {
     :too_shallow => shape(:deepen, in_use, known)
     :too_deep => shape(:flatten, in_use, known)
-    :on_curve if inspections.has_cleared(entries, in_use.grit) => move_on(in_use.grit)
+    :on_curve if inspections.has_cleared(entries, in_use.grit) => move_on(in_use.grit, depth)
     :on_curve => hold_curve(entries, depth, goal, in_use, known)
   }
 }
@@ -112,8 +112,11 @@ fn doubt_about(depth: Estimate, goal: Curve, grit: Grit) -> Doubt? {
   }
 
   pace_matters = grit.shapes_curve or measured != :on_curve
-  if pace_matters and depth.can_be_learned and depth.unlearned >= spells_to_learn {
-    return :new_setup
+  if pace_matters and depth.unlearned.size >= spells_to_learn {
+    if depth.unlearned.all(used => used.top == depth.unlearned[0].top) { return :new_setup }
+
+    // With both sides new a reading teaches no pace, but it can still save her from overshooting.
+    if measured != :on_curve { return :unknown_change }
   }
 
   if depth.spells_since >= spells_between_readings { :overdue } else { none }
@@ -145,7 +148,8 @@ fn hold_curve(
   if is_flip_due and is_flip_safe { :flip_to_hold } else { :keep_smoothing(spells) }
 }
 
-fn move_on(grit: Grit) -> Advice {
+fn move_on(grit: Grit, depth: Estimate) -> Advice {
+  if depth.unlearned.any(used => used.grit.shapes_curve) { return :measure(:unknown_change) }
   if grit.next_finer() is some(next) { :go_finer(next) } else { :polish }
 }
 

@@ -21,12 +21,14 @@ test "a reading is asked for when the depth is in doubt" {
   expect advice_after(shaped + [:grind(3, rough)]) == :measure(:drifting)
 }
 
-test "a new set-up is measured early only if its pace matters, and can be learned" {
+test "a new set-up is measured early if she's shaping, or if a coarse grit's pace can be learned" {
   fine = Setup { grit: :grit_320 }
   expect advice_after([:measure(900), :grind(6, fine)], in_use: fine) == :measure(:new_setup)
   expect advice_after([:measure(1000), :grind(6, fine)], in_use: fine) == :flip_to_hold
   expect advice_after([:measure(0), :grind(3, rough_flipped), :grind(3, rough)])
-    == :keep_shaping(:deepen)
+    == :measure(:unknown_change)
+  expect advice_after([:measure(1000), :grind(3, rough_flipped), :grind(3, rough)])
+    == :keep_smoothing(4)
 }
 
 test "the pieces are flipped when the wrong one is on top" {

@@ -5,16 +5,9 @@ import ./gauge { TrustedPaces }
 import ./journal { Entry, Microns }
 import ./setup { Setup, Top }
 
-// The latest reading, moved on by the spells since then. `unlearned` counts those among them that
-// moved it by nothing, because they have no trusted pace, and `can_be_learned` says whether a
-// reading now would teach one.
-pub data Estimate {
-  measured: Microns,
-  spells_since: Size,
-  unlearned: Size,
-  can_be_learned: Bool,
-  nanometers: Int,
-}
+// The latest reading, moved on by the spells since then. `unlearned` has those among them that
+// moved it by nothing, because they have no trusted pace.
+pub data Estimate { measured: Microns, spells_since: Size, unlearned: List<Setup>, nanometers: Int }
 
 pub type Forecast =
   | unmeasured
@@ -31,7 +24,7 @@ pub fn Estimate.microns(self) -> Int {
 
 // Whether a new reading is so unlike the estimate that it may be a slip of the hand.
 pub fn Estimate.is_far_from(self, reading: Int, goal: Curve) -> Bool {
-  believable = if @unlearned == 0 { goal.depth() / 4 } else { goal.depth() * 3 / 4 }
+  believable = if @unlearned.is_empty() { goal.depth() / 4 } else { goal.depth() * 3 / 4 }
   (reading - @microns()).abs() > believable
 }
 
@@ -66,6 +59,7 @@ pub fn estimate_of(entries: [Entry], known: TrustedPaces) -> Estimate? {
     some(at) => result is some(depth)
       and entries[at].event == :reading(depth.measured)
       and depth.spells_since == spells_in(entries[at..]).size
+      and depth.unlearned == spells_in(entries[at..]).filter(used => known.of(used) is none)
       and depth.nanometers == max(0, depth.measured * 1000 + moved_by(entries[at..], known))
   }
 
@@ -73,13 +67,11 @@ pub fn estimate_of(entries: [Entry], known: TrustedPaces) -> Estimate? {
   measured = try entries[latest].depth()
   since = entries[latest..].filter_map(entry => entry.spell())
   moved = since.sum(used => known.of(used) else 0)
-  unlearned = since.filter(used => known.of(used) is none)
 
   Estimate {
     measured,
     spells_since: since.size,
-    unlearned: unlearned.size,
-    can_be_learned: unlearned.all(used => used.top == unlearned[0].top),
+    unlearned: since.filter(used => known.of(used) is none),
     nanometers: max(0, measured * nanometers_per_micron + moved),
   }
 }

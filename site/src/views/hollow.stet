@@ -34,7 +34,7 @@ pub view Hollow(current: Mirror, outlook: Outlook) {
 view Depths(goal: Curve, depth: Estimate) {
   <dl>
     <Depth label="Measured" goal={goal} microns={depth.measured}/>
-    if depth.unlearned == 0 {
+    if depth.unlearned.is_empty() {
       <Depth label="Likely now" goal={goal} microns={depth.microns()}/>
     } else {
       <div><dt>"Likely now"</dt><dd>"Unknown"</dd></div>

@@ -47,6 +47,7 @@ test "a double click doesn't also remove the row that moves up under the pointer
 test "removing a clean inspection withdraws the advice to go finer" {
   tab = open_bench(depth: "1")
   grind(tab, 2)
+  measure(tab, "1")
   inspect(tab, "Many pits")
   inspect(tab, "No leftover pits")
   tab.click(role(:tab, "Inspections"))
