@@ -28,3 +28,10 @@ test "longer work is dated by the spells a day of the last four weeks" {
   expect finish(six_in_three_days, 5000, now) is none
   expect finish(six_in_three_days, 45, now + 24h * 40) is none
 }
+
+test "the idle days at the start of the four weeks count too" {
+  // She grinds three spells every other Sunday, so sixty will take her forty weeks.
+  fortnightly = taps_at([0, 14, 28, 42].flat_map(day => List.filled_by(3, i => 24h * day + 3m * i)))
+  now = start + 24h * 42 + 1h
+  expect finish(fortnightly, 60, now) == :later_day(now + 24h * 280)
+}
