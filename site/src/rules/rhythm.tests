@@ -35,3 +35,19 @@ test "the idle days at the start of the four weeks count too" {
   now = start + 24h * 42 + 1h
   expect finish(fortnightly, 60, now) == :later_day(now + 24h * 280)
 }
+
+type Sitting = Int where 2 <= it <= 15
+type Sittings = Int where 21 <= it <= 50
+
+test "a steady habit is dated by that habit, whenever she looks" (
+  spells: Sitting,
+  sittings_left: Sittings,
+  hours: u16,
+) {
+  interval = 24h * each(1, 2, 4, 7, 14)
+  times = List.filled_by(30 * spells, i => interval * (i / spells) + 3m * (i % spells))
+  rest = 1h + 1h * (hours % (interval.ms() / 1h.ms() - 1))
+  now = start + interval * 29 + rest
+  expect finish(taps_at(times), spells * sittings_left, now)
+    == :later_day(now + interval * sittings_left)
+}
