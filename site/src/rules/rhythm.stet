@@ -39,10 +39,11 @@ pub fn finish(entries: [Entry], spells_left: Int, now: Moment) -> Finish? {
     return :this_sitting(now + usual * spells_left)
   }
 
-  recent = tap_times(entries).filter(at => now - at <= remembered_time)
-  days_so_far = (now - try recent.min()).ms().ceil_div(24h.ms())
-  if days_so_far < 2 { return none }
-  days_left = (spells_left * days_so_far).ceil_div(recent.size)
+  taps = tap_times(entries)
+  recent_taps = taps.count(at => now - at <= remembered_time)
+  recent_days = min(now - try taps.min(), remembered_time).ms().ceil_div(24h.ms())
+  if recent_taps == 0 or recent_days < 2 { return none }
+  days_left = (spells_left * recent_days).ceil_div(recent_taps)
   if days_left > furthest_days { none } else { :later_day(now + 24h * days_left) }
 }
 
