@@ -1,4 +1,4 @@
-import test_tabs { css }
+import test_tabs { css, open_tab }
 import ../bench_helpers { inspect, open_bench, shown }
 
 with test_tabs
@@ -32,6 +32,15 @@ test "going finer over leftover pits has to be confirmed, but going coarser does
   expect shown(tab, ".stage") == "spells with 120 grit"
   tab.click("60 grit")
   expect shown(tab, ".stage") == "spells with 60 grit"
+}
+
+test "going finer anyway keeps a flip that another tab made meanwhile" {
+  tab = open_bench()
+  inspect(tab, "A few pits")
+  tab.click("120 grit")
+  open_tab("/").press("f")
+  tab.click("Go finer anyway")
+  expect shown(tab, ".stage, #detail-flip") == "spells with 120 grit | Tool on top"
 }
 
 test "a double tap that opens the dialog doesn't also answer it" {
