@@ -1,4 +1,4 @@
-import test_tabs { css, open_tab }
+import test_tabs { BrowserTab, css, open_tab }
 import ./bench_helpers { grind, inspect, measure, open_bench, shown }
 
 with test_tabs
@@ -91,6 +91,29 @@ test "two tabs keep one count" {
 
   second.press("backspace")
   expect shown(first, ".count") == "5" and shown(second, ".count") == "5"
+}
+
+const changing_keys: List<Text> = [
+  "Spell done", "Remove last tap", "Flip the pieces", "Change stroke", "120 grit",
+]
+
+fn bench_state(tab: BrowserTab) -> Text { shown(tab, ".ladder small, .stage, .key-row small") }
+
+test "any two changes add up, even if the second is made before its tab has heard of the first" {
+  set_time_limit(120s)
+  (first, second) = (each(changing_keys), each(changing_keys))
+  tab = open_bench()
+  grind(tab, 2)
+  before = tab.stored(:unsent, "mirrors")
+  tab.click(first)
+  between = tab.stored(:unsent, "mirrors")
+  tab.click(second)
+  wanted = bench_state(tab)
+
+  tab.store(:unsent, "mirrors", before)
+  tab.store(:unsent, "mirrors", between, is_heard: false)
+  tab.click(second)
+  expect bench_state(tab) == wanted
 }
 
 test "a spell counts toward the grit in use, and a removed one leaves the grit that it used" {
