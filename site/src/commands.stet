@@ -5,7 +5,7 @@ import widgets/toasts
 import ./rules/inspections
 import ./rules/journal { Entry, Event }
 import ./rules/mirror { Mirror }
-import ./rules/setup { Grit, Setup }
+import ./rules/setup { Grit }
 import ./screen
 import ./store
 import ./voice
@@ -60,13 +60,12 @@ pub fn press(event: KeyEvent) {
 
 pub fn run(command: Command) {
   current = store.on_bench else return
-  in_use = current.in_use
   match command {
     :count_spell => count_spell(current.id)
     :enter_depth => @open_dialog = :depth
     :enter_pits => @open_dialog = :pits
-    :flip => store.set_up(current.id, in_use.flipped())
-    :next_stroke => store.set_up(current.id, Setup { ..in_use, stroke: in_use.stroke.next() })
+    :flip => store.flip(current.id)
+    :next_stroke => store.next_stroke(current.id)
     :go_finer => if current.outlook().advice is :go_finer(next) { change_grit(next) }
     :remove_tap => remove_last_tap(current.id)
     :show_mirrors => @open_dialog = :mirrors
@@ -98,7 +97,7 @@ pub action change_grit(grit: Grit) {
     if not is_sure { return }
   }
 
-  store.set_up(current.id, Setup { ..current.in_use, grit })
+  store.set_grit(current.id, grit)
 }
 
 fn remove_last_tap(mirror_id: Str) {

@@ -5,7 +5,7 @@ import ./rules/curve { Curve }
 import ./rules/example
 import ./rules/journal { Entry, Event, Microns }
 import ./rules/mirror { Mirror }
-import ./rules/setup { Setup }
+import ./rules/setup { Grit }
 import ./rules/shelf { Shelf }
 
 // This area keeps the latest taps even if the browser is killed.
@@ -54,8 +54,18 @@ pub fn restore_entry(id: Str, entry: Entry) {
   @saved.change(it => if edit it.find(id) is some(found) { found.journal.restore(entry) })
 }
 
-pub fn set_up(id: Str, chosen: Setup) {
-  @saved.change(it => if edit it.find(id) is some(found) { found.in_use = chosen })
+pub fn flip(id: Str) {
+  @saved.change(it => if edit it.find(id) is some(found) { found.in_use = found.in_use.flipped() })
+}
+
+pub fn next_stroke(id: Str) {
+  @saved.change(it => if edit it.find(id) is some(found) {
+    found.in_use.stroke = found.in_use.stroke.next()
+  })
+}
+
+pub fn set_grit(id: Str, grit: Grit) {
+  @saved.change(it => if edit it.find(id) is some(found) { found.in_use.grit = grit })
 }
 
 pub fn record(id: Str, event: Event) {
