@@ -74,6 +74,17 @@ test "Backspace passes over a reading and an inspection, and the tap goes back b
   expect shown(tab, ".count, .forecast strong") == "6 | 19 spells to go"
 }
 
+test "a dozen presses of Remove last tap remove a dozen taps" {
+  set_time_limit(120s)
+  tab = open_bench()
+
+  // Measuring moves the test to Chromium, where a key that's covered can't be pressed.
+  expect tab.bounding_box("Remove last tap").height >= 100.0
+  grind(tab, 13)
+  for _ in 0..12 { tab.click("Remove last tap") }
+  expect shown(tab, ".count") == "1"
+}
+
 test "there's no tap to remove before the first" {
   tab = open_bench()
   tab.press("backspace")
