@@ -1,4 +1,4 @@
-import test_tabs { BrowserTab, css, open_tab }
+import test_tabs { BrowserTab, css, open_tab, wait }
 import ./bench_helpers { grind, inspect, measure, open_bench, shown }
 
 with test_tabs
@@ -83,6 +83,26 @@ test "a dozen presses of Remove last tap remove a dozen taps" {
   grind(tab, 13)
   for _ in 0..12 { tab.click("Remove last tap") }
   expect shown(tab, ".count") == "1"
+}
+
+test "however many taps are removed, the keys stay clear and each tap can be put back" {
+  set_time_limit(120s)
+  (width, height) = each((1280, 800), (768, 1024), (360, 740))
+  tab = open_bench()
+  tab.resize(width, height)
+  grind(tab, 10)
+  for _ in 0..10 {
+    tab.press("backspace")
+    notices = tab.bounding_box(css(".toasts"))
+    expect tab.bounding_boxes(css(".spell-key, .keycap")).all(key => not key.overlaps(notices))
+  }
+
+  for count in 1..=10 {
+    wait(600ms)
+    tab.press("f8")
+    tab.press("enter")
+    expect shown(tab, ".count") == "{count}"
+  }
 }
 
 test "there's no tap to remove before the first" {
