@@ -51,6 +51,9 @@ button kbd kbd { border-color: color-mix(in srgb, currentColor 35%, transparent)
 /* At the bottom, "Put it back" would appear under the finger that just removed a tap. */
 .toasts { --toasts-inset: .75rem .75rem auto auto; }
 
+/* A pile of those offers would reach the keys too, so older ones wait behind the newest two. */
+.toast[data-kind=info] ~ .toast[data-kind=info] ~ .toast[data-kind=info] { display: none; }
+
 .big-buttons { display: flex; gap: .5rem; }
 .big-buttons button { flex: 1; min-height: 3.5rem; font-size: 1.15rem; }
 
