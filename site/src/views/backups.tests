@@ -1,5 +1,7 @@
-import test_tabs { open_tab }
+import json
+import test_tabs { BrowserTab, open_tab }
 import ../bench_helpers { grind, measure, open_bench, shown }
+import ../rules/helpers { mirror_of, rough }
 
 with test_tabs
 
@@ -31,4 +33,19 @@ test "a file that isn't a backup is refused" {
   tab.type("Open a backup", "other.json")
   expect tab.is_visible("That file isn't a backup of a mirror.")
   expect tab.is_visible("What are you making?")
+}
+
+fn small_backup() -> Text { json.encode(mirror_of([:reading(0), :spell(rough)], rough)) }
+
+fn open_backup(text: Str) -> BrowserTab {
+  tab = open_tab("/")
+  tab.add_file("Vega.mirror.json", "application/json", text.bytes)
+  tab.type("Open a backup", "Vega.mirror.json")
+  tab
+}
+
+test "a backup that has run out of entry numbers still takes a tap" {
+  tab = open_backup(small_backup().replace(`"next_id":2`, `"next_id":72057594037927936`))
+  grind(tab, 1)
+  expect shown(tab, ".count") == "2"
 }
