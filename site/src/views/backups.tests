@@ -49,3 +49,18 @@ test "a backup that has run out of entry numbers still takes a tap" {
   grind(tab, 1)
   expect shown(tab, ".count") == "2"
 }
+
+test "a backup with any one figure at an extreme is either refused or fit to work on" {
+  set_time_limit(120s)
+  field = each("diameter", "focal_ratio", "tolerance", "reading", "next_id")
+  extreme = each(-1, 0, 50_000, 1 << 56)
+  (before, some(rest)) =
+    small_backup().cut_text("\"{field}\":") else panic("a backup has this field")
+  after = rest[rest.bytes.skip(0, ascii_set("0123456789."))..]
+  tab = open_backup("{before}\"{field}\":{extreme}{after}")
+  if tab.is_visible("That file isn't a backup of a mirror.") { return }
+  grind(tab, 2)
+  measure(tab, "0.3")
+  tab.reload()
+  expect shown(tab, ".count, #detail-enter_depth") == "3 | Last 0.300 mm"
+}
