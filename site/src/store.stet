@@ -23,7 +23,9 @@ pub fn start_mirror(name: Str, goal: Curve, depth: Microns) {
 pub fn start_example() { add(example.example_mirror(page.uuid(), Clock.now())) }
 
 // The copy has an id of its own, so an old backup can't take the place of newer work.
-pub fn add_copy(original: Mirror) { add(Mirror { ..original, id: page.uuid() }) }
+pub fn add_copy(original: Mirror) {
+  add(Mirror { ..original, id: page.uuid(), journal: original.journal.renumbered() })
+}
 
 fn add(added: Mirror) { @saved.change(it => it.add(added)) }
 

@@ -65,6 +65,19 @@ pub fn Journal.record(edit self, event: Event, at: Moment) {
   @next_id += 1
 }
 
+// A backup's ids can't be relied on to leave room for more.
+pub fn Journal.renumbered(self) -> Journal {
+  claim result.next_id == @entries.size and result.entries.size == @entries.size
+  claim every i in 0..@entries.size {
+    result.entries[i].event == @entries[i].event and result.entries[i].at == @entries[i].at
+  }
+
+  Journal {
+    entries: List.filled_by(@entries.size, id => Entry { ..@entries[id], id }),
+    next_id: @entries.size,
+  }
+}
+
 // Returns the entry that was removed, or none if it had already gone.
 pub fn Journal.remove(edit self, id: Int) -> Entry? {
   claim (result is none) == (old @entries).all(entry => entry.id != id)
