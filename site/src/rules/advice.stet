@@ -84,6 +84,20 @@ pub fn advise(entries: [Entry], goal: Curve, in_use: Setup, known: TrustedPaces)
 
   claim if result is :keep_shaping(_) | :flip_to(_) { blind_spells(entries, known).size < 6 }
 
+  // She's never sent to deepen a hollow that measured too deep, or to flatten a shallow one.
+  claim if result is :keep_shaping(aim) | :flip_to(aim) | :stalled(aim) {
+    entries.find_last_where(entry => entry.event is :reading(_)) is some(latest)
+      and entries[latest].event is :reading(measured)
+      and if aim == :deepen { measured < goal.depth() } else { measured > goal.depth() }
+  }
+
+  // Nor is she left with a side that works against that aim.
+  claim if result is :keep_shaping(aim) | :flip_to(aim) {
+    side = if result is :flip_to(_) { in_use.flipped() } else { in_use }
+    effect = known.of(side) else (if side.top == :mirror { 1 } else { -1 })
+    if aim == :deepen { effect > 0 } else { effect < 0 }
+  }
+
   // No grit is skipped.
   claim if result is :go_finer(next) { Int(next) == Int(in_use.grit) + 1 }
   claim if result == :polish { in_use.grit == :micron_5 }

@@ -19,6 +19,10 @@ pub type Standing = too_shallow | on_curve | too_deep
 pub fn Curve.depth(self) -> Int {
   claim 156 <= result <= 31_250
 
+  // It's within half a micron. Both sides are multiplied by 16F, in microns.
+  spec sixteen_f = 16 * @diameter * @focal_ratio.units * 10
+  claim 2 * (result * sixteen_f - @diameter * @diameter * 1_000_000).abs() <= sixteen_f
+
   (@diameter * 6250 + @focal_ratio.units / 2) / @focal_ratio.units
 }
 
@@ -27,6 +31,8 @@ pub fn Curve.leeway(self) -> Int { max(least_tolerance_microns, @depth() * @tole
 
 pub fn Curve.standing(self, microns: Int) -> Standing {
   claim (result == :on_curve) == (-@leeway() <= microns - @depth() <= @leeway())
+  claim if result == :too_shallow { microns < @depth() }
+  claim if result == :too_deep { microns > @depth() }
 
   if microns < @depth() - @leeway() { return :too_shallow }
   if microns > @depth() + @leeway() { :too_deep } else { :on_curve }
