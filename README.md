@@ -6,6 +6,26 @@ It runs in the browser, with no server, and keeps your mirrors there.
 
 It's written in Stet, whose pages are experimental. It has been tried only in Chromium.
 
+## Questions for the owner
+
+The brief doesn't settle these, and each can mislead a maker or cost her work.
+
+1. **Should the page press her to back up?** The mirrors are only in this browser, which may clear
+   them. If they can't be read, they're all set aside, and the page has no way to get them back.
+2. **Should Space count while a dialog is open?** It doesn't, and it doesn't close the dialogs for
+   the depth or the mirrors. So after a stray D or M, her taps are lost until she looks up.
+3. **Should a reading replace one that it directly follows?** If she mistypes 3.0 and then enters
+   0.3, the pace comes from 3.0 until she removes it. The dialog tells her to.
+4. **Should a mixed stretch teach a pace?** A new stroke takes all the blame or credit for a change
+   in the old one, and two new grits are given the same pace. That skews the forecast until three
+   later readings replace it. Learning only from unmixed stretches would often mean no forecast.
+5. **Should the forecast go blank when the likely depth is unknown?** It takes a spell with no
+   trusted pace to do nothing, so it can give too many spells to go, or still say "Curve reached".
+6. **Should very slow progress count as a stall?** Any gain gets "Keep going", even with 12,000
+   spells to go.
+7. **Should the page ask for her gauge's step?** It assumes the coarsest, so someone with a fine
+   gauge waits longer than she needs to be told of a stall.
+
 ## Using it
 
 Give your mirror's diameter and focal ratio, or look around with the example. Then use the keyboard,
@@ -33,8 +53,9 @@ that:
   credits add up to the change in depth. With no spells between them, nothing is credited.
 - The change is divided, and each pace is learned, as described below and from those credits alone.
   So a spell before the first reading or after the last has no part in any pace.
-- The forecast and the advice use those paces. The spells to go are the fewest that close the gap,
-  and they're given whenever the last reading is off the curve and the usual side is closing a gap.
+- The forecast and the advice use those paces, and hold one back only if it's zero or goes the
+  unusual way. The spells to go are the fewest that close the estimated gap, and they're given
+  whenever the last reading is off the curve and the usual side is closing that gap.
 
 When a pace of zero, or one that goes the unusual way, is trusted is only tested.
 
@@ -43,7 +64,8 @@ for polishing too. So is that no grit is skipped, and that going finer is advise
 due: the latest reading is within tolerance, the latest inspection is clean and at the grit in use,
 that grit made the surface, and no other has touched it since. It's also proved that once it's due,
 it *is* advised, unless there are spells since the last reading and the page asks for another first.
-Just when it asks is only tested.
+It's proved to ask if any of those used 220 grit or coarser and has no trusted pace. When else it
+asks is only tested.
 
 **Removing a mistaken tap changes that stage's count by exactly one and refreshes the forecast.**
 It's proved that:
@@ -61,21 +83,27 @@ then redrawn, is only tested. One test compares the page with a plain list after
 These are proved as well:
 
 - Any twelve spells in a row send the mirror's mark to all twelve hours of the clock, and the angle
-  that's prompted is the one that gets it there.
+  that's prompted gets it there from the hour before. The hours follow the count, so after removing
+  a tap whose turn you made, go by the hour and not the angle.
+- The intended depth is D² / 16F, to the nearest micron.
+- You're told to deepen the hollow only if it last measured shallow, and to flatten it only if it
+  measured deep. The side that's advised does that, by its trusted pace or else the rule of thumb.
+- You aren't told to go on shaping once six spells since the last reading have no trusted pace.
 - If you flip the pieces when you're told to, you aren't told to flip straight back.
 - The curve is called reached only if the latest reading is within tolerance.
 - The page's delete is called only after a yes to a question.
 
-The proofs are about calls that return, and don't cover what's drawn. They take the intended depth
-and its tolerance as given. Those, the forecast's other messages, its dates, the rest of the advice,
-the keys, saving, backups and all that the page shows are tested. The spoken words are tested, but
-not their sound, and keeping the screen awake isn't tested. That a saved log or a backup is in order
-is checked each time that it's read.
+The proofs are about calls that return, and don't cover what's drawn. They take the tolerance as
+given. That, the forecast's other messages, its dates, the rest of the advice, the keys, two tabs at
+once, saving, backups and all that the page shows are tested. The spoken words are tested, but not
+their sound. Keeping the screen awake, for half an hour after each tap, was only tried by hand. That
+a saved log or a backup is in order is checked each time that it's read.
 
 A simulated maker follows the advice from flat glass to polish, on two mirrors of about 150 mm. Her
 gauges step by 0.001 to 0.05 mm, round to the nearest step or down, and are misread by up to
 0.012 mm. She has to finish within the tolerance plus her gauge's own error. Her glass is a simple
-model, and no real maker has tried the advice.
+model, and no real maker has tried the advice. A second simulated maker changes set-up and measures
+whenever she likes. Her glass moves by at least 4 µm a spell, and must never be called stalled.
 
 ## What the brief left open
 
@@ -94,7 +122,8 @@ model, and no real maker has tried the advice.
 - A tolerance can lie between two steps of a gauge. After five jumps across it with no reading in
   it, the page suggests a finer gauge, shorter spells or a wider tolerance.
 - The forecast is for the curve, and not for the end of fine grinding. Up to two hours of work gets a
-  time of day, and more gets a date, by your spells a day over the last four weeks.
+  time of day, and more gets a date, by your spells a day over the last four weeks. There's no date
+  until a day after your first tap, or for more than two years ahead.
 - Two quick taps both count, and the page asks whether that was a slip. A held key counts once.
 - A backup opens as another mirror, and never replaces one.
 
