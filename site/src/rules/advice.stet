@@ -163,7 +163,7 @@ fn hold_curve(
 }
 
 fn move_on(grit: Grit, depth: Estimate) -> Advice {
-  if depth.unlearned.any(used => used.grit.shapes_curve) { return :measure(:unknown_change) }
+  if depth.is_unsure() { return :measure(:unknown_change) }
   if grit.next_finer() is some(next) { :go_finer(next) } else { :polish }
 }
 

@@ -22,9 +22,12 @@ pub fn Estimate.microns(self) -> Int {
   (@nanometers + nanometers_per_micron / 2) / nanometers_per_micron
 }
 
+// Whether the spells that it leaves out could have moved the depth by much.
+pub fn Estimate.is_unsure(self) -> Bool { @unlearned.any(used => used.grit.shapes_curve) }
+
 // Whether a new reading is so unlike the estimate that it may be a slip of the hand.
 pub fn Estimate.is_far_from(self, reading: Int, goal: Curve) -> Bool {
-  believable = if @unlearned.is_empty() { goal.depth() / 4 } else { goal.depth() * 3 / 4 }
+  believable = if @is_unsure() { goal.depth() * 3 / 4 } else { goal.depth() / 4 }
   (reading - @microns()).abs() > believable
 }
 

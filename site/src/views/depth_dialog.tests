@@ -42,6 +42,17 @@ test "a slipped decimal point and a reading with no spells before it are both qu
   expect shown(tab, ".remark").starts_with("That's a big jump")
 }
 
+test "a big jump is questioned at a fine grit, even if it has no pace" {
+  tab = open_bench(depth: "1")
+  tab.click("320 grit")
+  grind(tab, 3)
+  measure(tab, "1")
+  grind(tab, 1)
+  tab.press("d")
+  tab.type("Depth in mm", "1.4")
+  expect shown(tab, ".remark").starts_with("That's a big jump")
+}
+
 test "holding the key that opens the dialog types nothing" {
   tab = open_bench()
   tab.key_down("d")
