@@ -1,6 +1,9 @@
 // The space bar counts a spell wherever she has strayed to.
+import json
 import test_tabs { BrowserTab, css, role }
 import ../bench_helpers { grind, open_bench, shown }
+import ../commands { Command }
+import ../rules/shelf { Shelf }
 
 with test_tabs
 
@@ -15,4 +18,77 @@ test "no tap is lost after brushing a key that opens a dialog" {
   expect shown(tab, ".count") == "7" and tab.count(role(:dialog)) == 0
   expect entries_logged(tab)
     == List.filled_by(7, i => "Spell {7 - i} of 80 grit") + ["Depth 0.000 mm"]
+}
+
+fn saved_mirror(tab: BrowserTab) -> Mirror {
+  saved = json.try_decode<Shelf>(tab.stored(:unsent, "mirrors") else "")
+  some([only]) = saved?.mirrors else panic("one mirror is saved")
+  only
+}
+
+// The presses have to leave the mirror as it was but for one more spell, and her at the bench.
+fn expect_one_spell(tab: BrowserTab, presses: fn()) {
+  var wanted = saved_mirror(tab)
+  presses()
+  found = saved_mirror(tab)
+  wanted.record_spell(found.journal.entries.last()?.at else panic("the log has entries"))
+  expect found == wanted
+  expect tab.count(role(:dialog)) == 0 and tab.downloads().is_empty()
+}
+
+// The log has a second page, and an offer to put a tap back is showing.
+fn open_busy_bench() -> BrowserTab {
+  tab = open_bench()
+  grind(tab, 12)
+  tab.press("backspace")
+  tab
+}
+
+test "Space counts one spell and does nothing else, after any key and on any control of a dialog" {
+  set_time_limit(120s)
+  tab = open_busy_bench()
+  command = each(Command.all)
+  for tabs in 0..18 {
+    tab.press(command.shortcut)
+    is_in_dialog = tab.count(role(:dialog)) > 0
+    for _ in 0..tabs { tab.press("tab") }
+    expect_one_spell(tab, () => tab.press("space"))
+    if not is_in_dialog { break }
+  }
+}
+
+test "Space counts one spell and does nothing else, on any control of the bench" {
+  set_time_limit(120s)
+  tab = open_busy_bench()
+  for _ in 0..60 {
+    tab.press("tab")
+    expect_one_spell(tab, () => tab.press("space"))
+  }
+}
+
+test "Space counts once if it's held, or if her elbow catches another key with it" {
+  set_time_limit(120s)
+  tab = open_bench()
+
+  // Measuring moves the test to Chromium, whose buttons have their own use for the space bar.
+  expect tab.bounding_box("Spell done").height >= 240.0
+  (key, control) = each(
+    ("f", "Flip the pieces"),
+    ("d", "Erase"),
+    ("p", "No leftover pits"),
+    ("m", "Delete Vega"),
+    ("?", "Close"),
+  )
+  for chord in ["shift+space", "ctrl+space", "alt+space"] {
+    tab.press(key)
+    expect_one_spell(tab, () => tab.press_in(control, chord))
+  }
+
+  tab.press(key)
+  tab.focus(control)
+  expect_one_spell(tab, () => {
+    tab.key_down("space")
+    tab.key_repeat("space")
+    tab.key_up("space")
+  })
 }
