@@ -12,8 +12,6 @@ The brief doesn't settle these, and each can mislead a maker or cost her work.
 
 1. **Should the page press her to back up?** The mirrors are only in this browser, which may clear
    them. If they can't be read, they're all set aside, and the page has no way to get them back.
-2. **Should Space count while a dialog is open?** It doesn't, and it doesn't close the dialogs for
-   the depth or the mirrors. So after a stray D or M, her taps are lost until she looks up.
 3. **Should a reading replace one that it directly follows?** If she mistypes 3.0 and then enters
    0.3, the pace comes from 3.0 until she removes it. The dialog tells her to.
 4. **Should a mixed stretch teach a pace?** A new stroke takes all the blame or credit for a change
@@ -38,7 +36,10 @@ or the same keys on the screen.
 - **Backspace** removes the last tap. Any entry can be removed from the log at the foot of the page.
 - **V** speaks the prompts aloud, **M** lists your mirrors and backs them up, and **?** is help.
 
-At the bench, Space always counts a spell, so use Enter to press a button that has the focus.
+Outside the mirror form and a yes-or-no question, each press of Space counts one spell and records
+nothing else, even with Shift, Ctrl or Alt. So use Enter to press a button that has the focus. In
+the depth, pits and help dialogs and the list of mirrors, Space also closes the dialog. If you had
+typed a figure, a notice says that it wasn't saved.
 
     stet run --watch    # serves the page
     stet prove --thorough && stet test --thorough --scripts

@@ -50,12 +50,24 @@ pub fn close_dialog() { @open_dialog = none }
 
 pub fn press(event: KeyEvent) {
   if store.on_bench is none or @open_dialog is not none { return }
+  if count_if_space(event) { return }
 
-  // The bench's only fields are the tables' selects, which mustn't swallow a tap.
+  // The bench's only fields are the tables' selects, which mustn't swallow a key.
   command = @listener.press(KeyEvent { ..event, in_text_field: false }, @with_keys) else return
 
   // An elbow that rests on a key is still one press.
   if not event.repeat { run(command) }
+}
+
+// Space closes any dialog and counts a spell, whatever has the focus and whichever other keys her
+// elbow catches. A keydown never leaves a dialog, so each one calls this too.
+pub fn count_if_space(event: KeyEvent) -> Bool {
+  if event.key != " " and event.code != "Space" { return false }
+  event.prevent_default()
+  if event.repeat { return false }
+  close_dialog()
+  run(:count_spell)
+  true
 }
 
 pub fn run(command: Command) {

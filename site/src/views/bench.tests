@@ -48,12 +48,14 @@ test "Space counts one spell and does nothing else, after any key and on any con
   set_time_limit(120s)
   tab = open_busy_bench()
   command = each(Command.all)
-  for tabs in 0..18 {
+  var tabs = 0
+  loop {
     tab.press(command.shortcut)
-    is_in_dialog = tab.count(role(:dialog)) > 0
+    controls = tab.count(css("dialog button, dialog input"))
     for _ in 0..tabs { tab.press("tab") }
     expect_one_spell(tab, () => tab.press("space"))
-    if not is_in_dialog { break }
+    if tabs >= controls { break }
+    tabs += 1
   }
 }
 
@@ -91,4 +93,54 @@ test "Space counts once if it's held, or if her elbow catches another key with i
     tab.key_repeat("space")
     tab.key_up("space")
   })
+}
+
+test "Space doesn't save a figure that was typed, and says so" {
+  set_time_limit(120s)
+  tab = open_bench()
+
+  // In Chromium, the page may drop the keys that follow when a field goes while she's typing in it.
+  expect tab.bounding_box("Spell done").height >= 240.0
+  grind(tab, 7)
+  tab.press("d")
+  uses_pad = each(false, true)
+  for key in ["0", ".", "3"] {
+    if uses_pad { tab.click(role(:button, key)) } else { tab.press(key) }
+  }
+
+  expect_one_spell(tab, () => tab.press("space"))
+  expect shown(tab, ".count, #detail-enter_depth") == "8 | Last 0.000 mm"
+  expect tab.is_visible("Space counted a spell. The reading wasn't saved.")
+  expect_one_spell(tab, () => tab.press("space"))
+}
+
+test "there's no notice if no figure was typed" {
+  tab = open_bench()
+  tab.press("d")
+  tab.type("Depth in mm", each("", "d"))
+  expect_one_spell(tab, () => tab.press("space"))
+  expect tab.count(css(".toast")) == 0
+}
+
+test "in the mirror form, Space types a space and counts nothing" {
+  (form, done) = each(("New mirror", "Start grinding"), ("Edit Vega", "Save changes"))
+  tab = open_bench()
+  tab.press("m")
+  tab.click(form)
+  tab.type("Name", "Big")
+  tab.press("space")
+  expect tab.value("Name") == "Big "
+  tab.type("Name", "Big Vega")
+  tab.press_in(done, "space")
+  expect shown(tab, "h1, .count") == "Big Vega | 0"
+  expect tab.stored(:unsent, "mirrors")?.contains(`"spell"`) == false
+}
+
+test "Space declines to delete a mirror, and counts again once she's back at the list" {
+  tab = open_bench()
+  tab.press("m")
+  tab.click("Delete Vega")
+  tab.press("space")
+  expect shown(tab, ".choice small") == "160 mm f/10, 0 spells"
+  expect_one_spell(tab, () => tab.press("space"))
 }

@@ -1,6 +1,8 @@
 // Takes a depth reading, from the keyboard or from a pad of big keys.
 import icons { Icon }
 import widgets/dialog
+import widgets/toasts
+import ../commands
 import ../figures
 import ../rules/curve { Curve }
 import ../rules/forecast { Estimate }
@@ -24,7 +26,14 @@ pub view DepthDialog(current: Mirror, estimate: Estimate?, on.close) {
     on.close()
   }
 
-  <dialog.Dialog aria-label="Depth reading" on.close={on.close()}>
+  fn hear_tap(event: KeyEvent) {
+    has_figure = @typed.bytes.any(byte => byte.is_digit())
+    if commands.count_if_space(event) and has_figure {
+      toasts.show("Space counted a spell. The reading wasn't saved.", kind: :warning)
+    }
+  }
+
+  <dialog.Dialog aria-label="Depth reading" on.close={on.close()} on.keydown={hear_tap(event)}>
     <form on.submit={save()}>
       <hgroup>
         <h2>"How deep is the hollow?"</h2>

@@ -3,7 +3,11 @@ import widgets/shortcuts
 import ../commands
 
 pub view HelpDialog(on.close) {
-  <dialog.Dialog aria-label="Help" on.close={on.close()}>
+  <dialog.Dialog
+    aria-label="Help"
+    on.close={on.close()}
+    on.keydown={_ = commands.count_if_space(event)}
+  >
     <div class="stack">
       <h2>"At the bench"</h2>
       <p>

@@ -1,6 +1,7 @@
 // Takes an inspection, as a choice among three views through a magnifier.
 import widgets/dialog
 import widgets/shortcuts
+import ../commands
 import ../rules/journal { Inspection, Pits }
 import ../rules/mirror { Mirror }
 import ../store
@@ -26,7 +27,11 @@ pub view PitsDialog(current: Mirror, on.close) {
     on.close()
   }
 
-  <dialog.Dialog aria-label="Inspection" on.close={on.close()}>
+  <dialog.Dialog
+    aria-label="Inspection"
+    on.close={on.close()}
+    on.keydown={_ = commands.count_if_space(event)}
+  >
     <div
       class="stack"
       tabindex="-1"
@@ -45,7 +50,7 @@ pub view PitsDialog(current: Mirror, on.close) {
           <shortcuts.KeyCaps keys={choice.keys}/>
         </button>
       }
-      // The focus starts here, so that a space bar hit from habit can't pass the glass as clean.
+      // The focus starts here, so that a stray Enter can't pass the glass as clean.
       <div class="big-buttons"><button autofocus on.click={on.close()}>"Cancel"</button></div>
     </div>
   </dialog.Dialog>

@@ -11,11 +11,11 @@ test "each of the three keys records its own finding" {
   expect shown(tab, "#detail-enter_pits") == "{finding} at 80 grit"
 }
 
-test "a stray space bar in the dialog records nothing" {
+test "the space bar in the dialog counts a spell, and records no inspection" {
   tab = open_bench()
   tab.press("p")
   tab.press("space")
-  expect shown(tab, "#detail-enter_pits") == "Not inspected yet" and shown(tab, ".count") == "0"
+  expect shown(tab, "#detail-enter_pits") == "Not inspected yet" and shown(tab, ".count") == "1"
 }
 
 test "going finer over leftover pits has to be confirmed, but going coarser doesn't" {

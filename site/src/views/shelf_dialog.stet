@@ -1,6 +1,7 @@
 // All of her mirrors, to put one on the bench, change it, delete it or start another.
 import icons { Icon }
 import widgets/dialog
+import ../commands
 import ../figures
 import ../rules/mirror { Mirror }
 import ../store
@@ -17,7 +18,11 @@ pub view ShelfDialog(on.close) {
     on.close()
   }
 
-  <dialog.Dialog aria-label="Mirrors" on.close={on.close()}>
+  <dialog.Dialog
+    aria-label="Mirrors"
+    on.close={on.close()}
+    on.keydown={if @mode is :listing { _ = commands.count_if_space(event) }}
+  >
     <div class="stack" tabindex="-1">
       match @mode {
         :listing => {
