@@ -132,3 +132,34 @@ test "readings that keep jumping over the tolerance are pointed out, until one l
   measure(tab, "1.01")
   expect shown(tab, ".advice .alert") == ""
 }
+
+test "the curve isn't called reached after six coarse spells of unknown effect" {
+  (grit, sixth) =
+    each(("80 grit", "Depth unknown"), ("220 grit", "Depth unknown"), ("320 grit", "Curve reached"))
+  tab = open_bench(depth: "1")
+  tab.click(grit)
+  tab.press("f")
+  grind(tab, 5)
+  expect forecast_on(tab) == "Curve reached"
+  grind(tab, 1)
+  expect forecast_on(tab) == sixth
+  tab.press("backspace")
+  expect forecast_on(tab) == "Curve reached"
+  grind(tab, 14)
+  expect forecast_on(tab) == sixth
+}
+
+test "nor are spells, a time or a line forecast from an unknown depth" {
+  tab = open_bench()
+  grind(tab, 10)
+  measure(tab, "0.5")
+  tab.press("s")
+  grind(tab, 10)
+  expect forecast_on(tab) == "Learning your pace"
+  for _ in 0..3 { tab.press("s") }
+  expect forecast_on(tab) == "Depth unknown" and tab.has_text(css(".forecast p"), "Enter a reading")
+  expect tab.count(css(".forecast li, line.ahead")) == 0
+  expect shown(tab, ".advice strong") == "Measure the depth"
+  measure(tab, "0.7")
+  expect forecast_on(tab) == "6 spells to go" and tab.count(css(".forecast li, line.ahead")) == 3
+}
