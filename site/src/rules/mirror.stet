@@ -7,7 +7,7 @@ import ./fairness { pace_from }
 import ./forecast { Estimate, Forecast }
 import ./gauge { TrustedPaces }
 import ./journal { Journal, Microns }
-import ./setup { Setup }
+import ./setup { Grit, Setup }
 
 pub data Mirror { id: Text, name: Text, goal: Curve, in_use: Setup, journal: Journal }
 pub Mirror is Json
@@ -37,6 +37,14 @@ spec fn Mirror.gap(self, trusted: TrustedPaces) -> Int? {
   since = forecast.spells_in(entries[latest..])
   moved = since.sum(used => trusted.of(used) else 0)
   @goal.depth() * 1000 - max(0, measured * 1000 + moved)
+}
+
+// How many spells since the latest reading used 220 grit or coarser, and have no trusted pace.
+spec fn Mirror.blind_coarse_spells(self, trusted: TrustedPaces) -> Int {
+  entries = @journal.entries
+  latest = entries.find_last_where(entry => entry.event is :reading(_)) else return 0
+  forecast.spells_in(entries[latest..])
+    .count(used => Int(used.grit) <= Int(Grit.grit_220) and trusted.of(used) is none)
 }
 
 pub fn Mirror.outlook(self) -> Outlook {
@@ -77,6 +85,11 @@ pub fn Mirror.outlook(self) -> Outlook {
 
   claim if result.forecast == :reached {
     result.estimate is some(depth) and @goal.standing(depth.measured) == :on_curve
+  }
+
+  // She's never told that she's there, or how far off, when the depth could be anything.
+  claim if result.forecast is :reached | :spells_left(_) {
+    @blind_coarse_spells(result.trusted) < 6
   }
 
   entries = @journal.entries
