@@ -17,8 +17,6 @@ The brief doesn't settle these, and each can mislead a maker or cost her work.
 4. **Should a mixed stretch teach a pace?** A new stroke takes all the blame or credit for a change
    in the old one, and two new grits are given the same pace. That skews the forecast until three
    later readings replace it. Learning only from unmixed stretches would often mean no forecast.
-5. **Should the forecast go blank when the likely depth is unknown?** It takes a spell with no
-   trusted pace to do nothing, so it can give too many spells to go, or still say "Curve reached".
 6. **Should very slow progress count as a stall?** Any gain gets "Keep going", even with 12,000
    spells to go.
 7. **Should the page ask for her gauge's step?** It assumes the coarsest, so someone with a fine
@@ -56,7 +54,8 @@ that:
   So a spell before the first reading or after the last has no part in any pace.
 - The forecast and the advice use those paces, and hold one back only if it's zero or goes the
   unusual way. The spells to go are the fewest that close the estimated gap, and they're given
-  whenever the last reading is off the curve and the usual side is closing that gap.
+  whenever the last reading is off the curve and the usual side is closing that gap, unless the
+  depth is unknown.
 
 When a pace of zero, or one that goes the unusual way, is trusted is only tested.
 
@@ -80,6 +79,12 @@ It's proved that:
 
 That Backspace and the log's buttons reach those rules, on the right mirror, and that the screen is
 then redrawn, is only tested. One test compares the page with a plain list after each random step.
+
+**You're never shown "Curve reached" or spells to go after six unmeasured coarse spells of unknown
+effect.** Those are spells since the latest reading that used 220 grit or coarser and have no trusted
+pace. It's proved that the forecast is neither of those then, and that it never says "Depth unknown"
+sooner. That message takes their place and asks for a reading, with no time, date or forecast line.
+That it leaves the other messages alone is only tested.
 
 These are proved as well:
 

@@ -77,5 +77,7 @@ pub fn of_forecast(expected: Forecast, intended_depth: Int) -> Words {
     :reached => Words("Curve reached", "The last reading is within tolerance of {goal}.")
     :probably_drifted =>
       Words("Drifting off the curve", "By your pace, the hollow has moved away from {goal}.")
+    :depth_unknown =>
+      Words("Depth unknown", "The latest spells have no pace to go by. Enter a reading.")
   }
 }

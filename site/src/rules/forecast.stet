@@ -3,7 +3,10 @@ import ./credit { nanometers_per_micron }
 import ./curve { Curve, Standing }
 import ./gauge { TrustedPaces }
 import ./journal { Entry, Microns }
-import ./setup { Setup, Top }
+import ./setup { Grit, Setup, Top }
+
+// This many coarse spells with no trusted pace could have taken the depth anywhere.
+const spells_to_lose_track = 6
 
 // The latest reading, moved on by the spells since then. `unlearned` has those among them that
 // moved it by nothing, because they have no trusted pace.
@@ -17,6 +20,7 @@ pub type Forecast =
   | probably_there
   | reached
   | probably_drifted
+  | depth_unknown  // It would be `spells_left` or `reached`, if the estimate could be relied on.
 
 pub fn Estimate.microns(self) -> Int {
   (@nanometers + nanometers_per_micron / 2) / nanometers_per_micron
@@ -24,6 +28,12 @@ pub fn Estimate.microns(self) -> Int {
 
 // Whether the spells that it leaves out could have moved the depth by much.
 pub fn Estimate.is_unsure(self) -> Bool { @unlearned.any(used => used.grit.shapes_curve) }
+
+fn Estimate.has_lost_track(self) -> Bool {
+  claim result == (@unlearned.count(used => Int(used.grit) <= Int(Grit.grit_220)) >= 6)
+
+  @unlearned.count(used => used.grit.shapes_curve) >= spells_to_lose_track
+}
 
 // Whether a new reading is so unlike the estimate that it may be a slip of the hand.
 pub fn Estimate.is_far_from(self, reading: Int, goal: Curve) -> Bool {
@@ -90,10 +100,15 @@ pub fn forecast_of(
     estimate is some(depth) and goal.standing(depth.measured) == :on_curve
   }
 
+  claim if result is :reached | :spells_left(_) | :depth_unknown {
+    estimate is some(depth) and (result == :depth_unknown) == depth.has_lost_track()
+  }
+
   claim if estimate is some(depth) and known.of(in_use) is some(pace) {
     gap = goal.depth() * 1000 - depth.nanometers
     match result {
       :spells_left(count) => just_closes(count, gap, pace)
+      :depth_unknown => true
       else => not is_closing(goal.standing(depth.measured), in_use.top, gap, pace)
     }
   } else {
@@ -103,12 +118,15 @@ pub fn forecast_of(
   depth = estimate else return :unmeasured
   pace = known.of(in_use)
   gap = goal.depth() * nanometers_per_micron - depth.nanometers
-  match goal.standing(depth.measured) {
+  expected: Forecast = match goal.standing(depth.measured) {
     :on_curve if goal.standing(depth.microns()) == :on_curve => :reached
     :on_curve => :probably_drifted
     :too_shallow => countdown(gap, pace.map(it => Int(it)))
     :too_deep => countdown(-gap, pace.map(it => -it))
   }
+
+  if expected is :reached | :spells_left(_) and depth.has_lost_track() { return :depth_unknown }
+  expected
 }
 
 // Both numbers are measured toward the curve.

@@ -36,3 +36,27 @@ test "a gauge that hasn't moved yet doesn't mean that the glass hasn't" {
   expect forecast_after([:measure(500), :grind(19, rough), :measure(500)]) == :learning
   expect forecast_after([:measure(500), :grind(20, rough), :measure(500)]) == :not_closing
 }
+
+test "the sixth coarse spell with no trusted pace makes the depth unknown, until a reading" {
+  fine = Setup { grit: :grit_320 }
+  five = begun + [:grind(3, smooth), :grind(2, rough), :grind(9, fine), :grind(2, rough_flipped)]
+  expect forecast_after(five) == :spells_left(22)
+  six = five + [:inspect(:grit_80, :clean), :grind(1, smooth)]
+  expect forecast_after(six) == :depth_unknown
+  expect forecast_after(six + [:measure(400)]) is :spells_left(_)
+}
+
+test "a pace that's learned but not trusted leaves the depth unknown too" {
+  expect forecast_after([:measure(1000), :grind(5, rough), :measure(1000), :grind(6, rough)])
+    == :depth_unknown
+}
+
+test "an unknown depth changes none of the other messages" {
+  blind: List<Step> = [:grind(6, smooth)]
+  expect forecast_after(blind) == :unmeasured
+  expect forecast_after(begun + blind, in_use: smooth) == :learning
+  expect forecast_after(begun + [:grind(24, rough)] + blind) == :probably_there
+  expect forecast_after(begun + [:grind(30, rough), :measure(1200)] + blind) == :not_closing
+  expect forecast_after(begun + [:grind(23, rough), :measure(990), :grind(2, rough)] + blind)
+    == :probably_drifted
+}

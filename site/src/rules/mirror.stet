@@ -71,12 +71,14 @@ pub fn Mirror.outlook(self) -> Outlook {
   claim result.estimate == forecast.estimate_of(@journal.entries, result.trusted)
   claim result.advice == advice.advise(@journal.entries, @goal, @in_use, result.trusted)
 
-  // So does the forecast. Its count is right, and there is one whenever she's closing the gap.
+  // So does the forecast. Its count is right, and there is one whenever she's closing the gap from
+  // a depth that's known.
   claim if result.estimate is some(depth)
       and @gap(result.trusted) is some(gap)
       and pace_from(result.progress.stretches, @in_use) is some(pace) {
     match result.forecast {
       :spells_left(count) => forecast.just_closes(count, gap, pace)
+      :depth_unknown => true
       else => not forecast.is_closing(@goal.standing(depth.measured), @in_use.top, gap, pace)
     }
   } else {
@@ -91,6 +93,8 @@ pub fn Mirror.outlook(self) -> Outlook {
   claim if result.forecast is :reached | :spells_left(_) {
     @blind_coarse_spells(result.trusted) < 6
   }
+
+  claim if result.forecast == :depth_unknown { @blind_coarse_spells(result.trusted) >= 6 }
 
   entries = @journal.entries
   progress = credit.progress_of(entries)
