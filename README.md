@@ -6,21 +6,20 @@ It runs in the browser, with no server, and keeps your mirrors there.
 
 It's written in Stet, whose pages are experimental. It has been tried only in Chromium.
 
-## Questions for the owner
+## The owner's rules
 
-The brief doesn't settle these, and each can mislead a maker or cost her work.
-
-1. **Should the page press her to back up?** The mirrors are only in this browser, which may clear
-   them. If they can't be read, they're all set aside, and the page has no way to get them back.
-3. **Should a reading replace one that it directly follows?** If she mistypes 3.0 and then enters
-   0.3, the pace comes from 3.0 until she removes it. The dialog tells her to.
-4. **Should a mixed stretch teach a pace?** A new stroke takes all the blame or credit for a change
-   in the old one, and two new grits are given the same pace. That skews the forecast until three
-   later readings replace it. Learning only from unmixed stretches would often mean no forecast.
-6. **Should very slow progress count as a stall?** Any gain gets "Keep going", even with 12,000
-   spells to go.
-7. **Should the page ask for her gauge's step?** It assumes the coarsest, so someone with a fine
-   gauge waits longer than she needs to be told of a stall.
+- **Backups.** The mirrors are only in this browser, which may clear them. So once a mirror has at
+  least 50 more spells than at its last backup, or 50 with none, the bench shows a reminder with a
+  button that downloads one. That button and the one in the list of mirrors both clear it, also after
+  a reload. It covers no key and takes no focus. An opened backup and the example start as backed
+  up, and a mirror that was saved with no record of a backup counts as never backed up. If the saved
+  mirrors can't be read, the alert offers to download that text, unchanged.
+- **Slow progress isn't a stall.** But while the forecast is over 500 spells, a warning under the
+  advice says that this is very slow. It suggests checking the reading or, unless you're at 60 grit,
+  a coarser grit.
+- **A reading doesn't replace the one before it.** A mistyped one sets the pace until you remove it.
+- **Mixed stretches teach a pace,** and **the gauge's step isn't asked for.** The trial lengths and
+  the five jumps are as given under "What the brief left open".
 
 ## Using it
 
@@ -114,7 +113,8 @@ whenever she likes. Her glass moves by at least 4 µm a spell, and must never be
 ## What the brief left open
 
 - A stage is a grit, from 60 grit to 5 µm. Lengths are in millimeters only.
-- The intended depth is D² / 16F, across the whole face. Its tolerance is never under 0.01 mm.
+- The intended depth is D² / 16F, across the whole face. Its tolerance is the chosen percentage of
+  that, rounded down to a micron, and never under 0.01 mm.
 - The curve is finished before a finer grit is advised, though some makers leave the last tenth for
   the next grit. You can always change grit yourself, and are asked first if pits remain.
 - A pace belongs to a grit, a stroke and a side. It takes three measured spells, and follows the
@@ -127,6 +127,8 @@ whenever she likes. Her glass moves by at least 4 µm a spell, and must never be
   and finer grits 60. The table shows such a pace, but the forecast and the advice ignore it.
 - A tolerance can lie between two steps of a gauge. After five jumps across it with no reading in
   it, the page suggests a finer gauge, shorter spells or a wider tolerance.
+- A spell's time is the median of the last 30 usable gaps between taps, or the longer of the middle
+  two. A gap is usable if it's from 10 seconds to 20 minutes.
 - The forecast is for the curve, and not for the end of fine grinding. Up to two hours of work gets a
   time of day, and more gets a date, by your spells a day over the last four weeks. There's no date
   until a day after your first tap, or for more than two years ahead.
