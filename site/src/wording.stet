@@ -3,7 +3,7 @@ import ./figures
 import ./rules/advice { Advice, Doubt }
 import ./rules/forecast { Forecast }
 import ./rules/mirror { Mirror }
-import ./rules/setup { Setup }
+import ./rules/setup { Grit, Setup }
 import ./rules/turns
 
 pub data Words { headline: Text, detail: Text }
@@ -42,6 +42,11 @@ pub fn of_advice(given: Advice, in_use: Setup) -> Words {
 pub fn about_missed_tolerance(leeway: Int) -> Text {
   "Your readings keep jumping over the tolerance of ±{figures.depth(leeway)}. "
     + "Use a finer gauge or shorter spells, or widen the tolerance under Your mirrors."
+}
+
+pub fn about_slow_progress(grit: Grit) -> Text {
+  remedy = if grit.is_finer_than(Grit.all[0]) { ", or try a coarser grit" } else { "" }
+  "This is very slow. Check the last reading{remedy}."
 }
 
 // What the voice says after a tap. It gives the advice only if that's more than to keep going.

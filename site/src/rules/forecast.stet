@@ -8,6 +8,9 @@ import ./setup { Grit, Setup, Top }
 // This many coarse spells with no trusted pace could have taken the depth anywhere.
 const spells_to_lose_track = 6
 
+// A longer forecast than this more likely comes from a bad reading, or from too fine a grit.
+const most_plausible_spells = 500
+
 // The latest reading, moved on by the spells since then. `unlearned` has those among them that
 // moved it by nothing, because they have no trusted pace.
 pub data Estimate { measured: Microns, spells_since: Size, unlearned: List<Setup>, nanometers: Int }
@@ -21,6 +24,10 @@ pub type Forecast =
   | reached
   | probably_drifted
   | depth_unknown  // It would be `spells_left` or `reached`, if the estimate could be relied on.
+
+pub fn Forecast.is_very_slow(self) -> Bool {
+  self is :spells_left(count) and count > most_plausible_spells
+}
 
 pub fn Estimate.microns(self) -> Int {
   (@nanometers + nanometers_per_micron / 2) / nanometers_per_micron

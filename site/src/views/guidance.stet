@@ -31,6 +31,9 @@ pub view Guidance(current: Mirror, outlook: Outlook) {
       if gauge.keeps_missing(current.journal.entries, current.goal) {
         <p class="alert warning">{wording.about_missed_tolerance(current.goal.leeway())}</p>
       }
+      if outlook.forecast.is_very_slow() {
+        <p class="alert warning">{wording.about_slow_progress(current.in_use.grit)}</p>
+      }
       if outlook.advice is :go_finer(next) {
         <button
           class="primary"

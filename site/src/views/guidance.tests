@@ -163,3 +163,25 @@ test "nor are spells, a time or a line forecast from an unknown depth" {
   measure(tab, "0.7")
   expect forecast_on(tab) == "6 spells to go" and tab.count(css(".forecast li, line.ahead")) == 3
 }
+
+test "a forecast of over 500 spells gets a warning, and isn't called a stall" {
+  (grit, warning) = each(
+    ("80 grit", "This is very slow. Check the last reading, or try a coarser grit."),
+    ("60 grit", "This is very slow. Check the last reading."),
+  )
+  tab = open_bench(depth: "0.479")
+  tab.click(grit)
+  grind(tab, 20)
+  measure(tab, "0.499")
+  expect shown(tab, ".advice strong, .forecast strong") == "Keep going | 501 spells to go"
+  expect shown(tab, ".advice .alert") == warning
+  grind(tab, 1)
+  expect shown(tab, ".advice .alert") == ""
+}
+
+test "a forecast of just 500 spells gets no warning" {
+  tab = open_bench(depth: "0.48")
+  grind(tab, 20)
+  measure(tab, "0.5")
+  expect forecast_on(tab) == "500 spells to go" and shown(tab, ".advice .alert") == ""
+}
