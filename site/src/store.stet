@@ -24,7 +24,12 @@ pub fn start_example() { add(example.example_mirror(page.uuid(), Clock.now())) }
 
 // The copy has an id of its own, so an old backup can't take the place of newer work.
 pub fn add_copy(original: Mirror) {
-  add(Mirror { ..original, id: page.uuid(), journal: original.journal.renumbered() })
+  add(Mirror {
+    ..original,
+    id: page.uuid(),
+    journal: original.journal.renumbered(),
+    spells_at_backup: original.journal.spell_count(),
+  })
 }
 
 fn add(added: Mirror) { @saved.change(it => it.add(added)) }
@@ -78,6 +83,14 @@ pub fn record(id: Str, event: Event) {
 pub fn redesign(id: Str, name: Str, goal: Curve) {
   @saved.change(it => if edit it.find(id) is some(found) {
     (found.name, found.goal) = (name, goal)
+  })
+}
+
+// The count is the file's, which lacks any taps that this tab hadn't heard of.
+pub fn record_backup(downloaded: Mirror) {
+  spells = downloaded.journal.spell_count()
+  @saved.change(it => if edit it.find(downloaded.id) is some(found) {
+    found.spells_at_backup = spells
   })
 }
 

@@ -35,5 +35,6 @@ pub fn example_mirror(id: Str, now: Moment) -> Mirror {
     }
   }
 
+  example.spells_at_backup = example.journal.spell_count()
   example
 }

@@ -9,7 +9,17 @@ import ./gauge { TrustedPaces }
 import ./journal { Journal, Microns }
 import ./setup { Grit, Setup }
 
-pub data Mirror { id: Text, name: Text, goal: Curve, in_use: Setup, journal: Journal }
+const spells_between_backups = 50
+
+pub data Mirror {
+  id: Text,
+  name: Text,
+  goal: Curve,
+  in_use: Setup,
+  journal: Journal,
+  spells_at_backup: Size = 0,  // This is zero until it's first backed up.
+}
+
 pub Mirror is Json
 
 pub data Outlook {
@@ -28,6 +38,10 @@ pub fn Mirror.new(id: Str, name: Str, goal: Curve, depth: Microns, now: Moment) 
 }
 
 pub fn Mirror.record_spell(edit self, now: Moment) { @journal.record(:spell(@in_use), now) }
+
+pub fn Mirror.is_due_for_backup(self) -> Bool {
+  @journal.spell_count() - @spells_at_backup >= spells_between_backups
+}
 
 // The nanometers from the latest reading, moved on by each spell since, to the intended depth.
 spec fn Mirror.gap(self, trusted: TrustedPaces) -> Int? {

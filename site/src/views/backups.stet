@@ -10,6 +10,18 @@ import ../store
 
 pub fn download(saved: Mirror) {
   Files.download(File([json.encode(saved)], "{saved.name}.mirror.json"))
+  store.record_backup(saved)
+}
+
+pub view BackupReminder(current: Mirror) {
+  <div class="reminder" role="status">
+    if current.is_due_for_backup() {
+      <span class="warning">"This log is due for a backup."</span>
+      <button on.click={download(current)}>
+        <Icon name={icons.download} class="wide-only"/>"Back up now"
+      </button>
+    }
+  </div>
 }
 
 pub view BackupOpener() {

@@ -1,7 +1,9 @@
 import json
-import test_tabs { BrowserTab, open_tab }
+import test_tabs { BrowserTab, css, open_tab }
 import ../bench_helpers { grind, measure, open_bench, shown }
 import ../rules/helpers { mirror_of, rough }
+import ../rules/journal { Event }
+import ../rules/shelf { Shelf }
 
 with test_tabs
 
@@ -52,7 +54,7 @@ test "a backup that has run out of entry numbers still takes a tap" {
 
 test "a backup with any one figure at an extreme is either refused or fit to work on" {
   set_time_limit(120s)
-  field = each("diameter", "focal_ratio", "tolerance", "reading", "next_id")
+  field = each("diameter", "focal_ratio", "tolerance", "reading", "next_id", "spells_at_backup")
   extreme = each(-1, 0, 50_000, 1 << 56)
   (before, some(rest)) =
     small_backup().cut_text("\"{field}\":") else panic("a backup has this field")
@@ -63,4 +65,113 @@ test "a backup with any one figure at an extreme is either refused or fit to wor
   measure(tab, "0.3")
   tab.reload()
   expect shown(tab, ".count, #detail-enter_depth") == "3 | Last 0.300 mm"
+}
+
+fn is_reminded(tab: BrowserTab) -> Bool { tab.is_visible("Back up now") }
+
+fn with_spells(count: Int) -> Mirror {
+  mirror_of([Event.reading(0)] + List.filled(count, Event.spell(rough)), rough)
+}
+
+fn open_saved(mirrors: [Mirror]) -> BrowserTab {
+  tab = open_tab("/")
+  tab.store(:unsent, "mirrors", json.encode(Shelf { mirrors }))
+  tab
+}
+
+test "every fifty spells bring a reminder, which either way of backing up clears" {
+  set_time_limit(120s)
+  tab = open_bench()
+  grind(tab, 49)
+  expect not is_reminded(tab)
+  grind(tab, 1)
+  expect is_reminded(tab)
+  grind(tab, 1)
+  expect shown(tab, ".count") == "51" and tab.downloads().is_empty()
+  for button in each(["Back up now"], ["Your mirrors", "Back up Vega", "Close"]) {
+    tab.click(button)
+  }
+
+  expect tab.downloads().map(file => json.decode<Mirror>(file.text()).journal.spell_count()) == [51]
+  expect not is_reminded(tab)
+  tab.reload()
+  expect not is_reminded(tab)
+  grind(tab, 49)
+  expect shown(tab, ".count") == "100" and not is_reminded(tab)
+  grind(tab, 1)
+  expect is_reminded(tab)
+}
+
+test "the reminder counts every grit's spells, and no readings or removed taps" {
+  tab = open_saved([with_spells(49)])
+  measure(tab, "0.5")
+  expect not is_reminded(tab)
+  tab.click("120 grit")
+  grind(tab, 1)
+  expect is_reminded(tab)
+  tab.press("backspace")
+  expect not is_reminded(tab)
+}
+
+test "the reminder is in sight, and covers no key, moves none and takes no focus" {
+  set_time_limit(120s)
+  (width, height) = each((1280, 800), (800, 600), (360, 740))
+  tab = open_saved([Mirror { ..with_spells(49), name: "A mirror with the longest name it allows" }])
+  tab.resize(width, height)
+  tab.focus("80 grit")
+  keys = css(".ladder button, .spell-key, .keycap")
+  before = tab.bounding_boxes(keys)
+  grind(tab, 1)
+  reminder = tab.bounding_box(css(".reminder"))
+  expect is_reminded(tab) and tab.is_focused("80 grit")
+  expect 0.0 <= reminder.y <= F64(height) - reminder.height
+  expect tab.bounding_boxes(keys) == before and before.all(key => not key.overlaps(reminder))
+  expect not tab.overflows_horizontally(css("html"))
+
+  // The button takes the focus with it when it goes.
+  tab.click("Back up now")
+  grind(tab, 1)
+  expect shown(tab, ".count") == "51"
+}
+
+test "an opened backup and the example start as backed up" {
+  set_time_limit(120s)
+  tab = if each(true, false) {
+    open_backup(json.encode(with_spells(70)))
+  } else {
+    welcome = open_tab("/")
+    welcome.click("Look around with an example")
+    welcome
+  }
+
+  grind(tab, 49)
+  expect not is_reminded(tab)
+  grind(tab, 1)
+  expect is_reminded(tab)
+}
+
+test "a mirror that was saved before backups were recorded opens as never backed up" {
+  spell = `{"spell":{"grit":"grit_80","stroke":"chordal","top":"mirror"}}`
+  entries =
+    List.filled_by(49, id => "\{\"id\":{id},\"at\":\"2027-01-01T09:00:00Z\",\"event\":{spell}}")
+  tab = open_tab("/")
+  tab.store(
+    :unsent,
+    "mirrors",
+    `{"mirrors":[{"id":"a","name":"Vega","goal":{"diameter":160,"focal_ratio":10.00,"tolerance":2},`
+      + `"in_use":{"grit":"grit_80","stroke":"chordal","top":"mirror"},"journal":{"entries":[`
+      + entries.join(",")
+      + `],"next_id":49}}],"chosen_id":"a"}`,
+  )
+  expect shown(tab, "h1, .count") == "Vega | 49" and not is_reminded(tab)
+  grind(tab, 1)
+  expect is_reminded(tab)
+}
+
+test "taps that a backup missed, because another tab had just made them, are kept and still owed" {
+  tab = open_saved([with_spells(50)])
+  tab.store(:unsent, "mirrors", json.encode(Shelf { mirrors: [with_spells(100)] }), is_heard: false)
+  tab.click("Back up now")
+  expect tab.downloads().map(file => json.decode<Mirror>(file.text()).journal.spell_count()) == [50]
+  expect shown(tab, ".count") == "100" and is_reminded(tab)
 }

@@ -4,11 +4,14 @@ import ../commands { Command }
 import ../figures
 import ../store
 import ../voice
+import ./backups { BackupReminder }
 
 pub view Masthead() {
   <header id="masthead" class.at-work={store.on_bench is not none}>
     <p><img src="/icon.svg" alt=""/><span>"Mirror Grinding Companion"</span></p>
     if store.on_bench is some(current) {
+      // Up here it's in sight on any screen, and neither covers a key nor moves one.
+      <BackupReminder current={current}/>
       <button
         class="mirror"
         aria-label={Command.show_mirrors.label}
