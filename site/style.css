@@ -54,6 +54,8 @@ button kbd kbd { border-color: color-mix(in srgb, currentColor 35%, transparent)
 /* A pile of those offers would reach the keys too, so older ones wait behind the newest two. */
 .toast[data-kind=info] ~ .toast[data-kind=info] ~ .toast[data-kind=info] { display: none; }
 
+.alert:has(button) { flex-wrap: wrap; align-items: center; }
+
 .big-buttons { display: flex; gap: .5rem; }
 .big-buttons button { flex: 1; min-height: 3.5rem; font-size: 1.15rem; }
 

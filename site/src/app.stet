@@ -3,6 +3,7 @@ import widgets/toasts
 import widgets/tooltips
 import ./commands
 import ./store
+import ./views/backups
 import ./views/bench { Bench }
 import ./views/masthead { Masthead }
 import ./views/welcome { Welcome }
@@ -41,6 +42,7 @@ view StorageProblems() {
   if store.is_unreadable {
     <p class="alert warning" role="alert">
       "The mirrors saved in this browser couldn't be read. If you start another, they're set aside."
+      <button on.click={backups.download_unreadable()}>"Download the saved text"</button>
     </p>
   }
 }

@@ -43,6 +43,16 @@ test "the page says so when it can't read what was saved" {
   expect tab.has_text(role(:alert), "couldn't be read")
 }
 
+test "what couldn't be read can be downloaded unchanged, and stays where it was" {
+  damaged = each("[damaged", " \{\"mirrors\": [\"5 µm\",\r\n", `{"mirrors":[{"name":"Vega"}]}`)
+  tab = open_tab("/")
+  tab.store(:unsent, "mirrors", damaged)
+  tab.reload()
+  tab.click("Download the saved text")
+  expect tab.downloads().map(file => file.text()) == [damaged]
+  expect tab.stored(:unsent, "mirrors") == damaged
+}
+
 test "the bench fits a phone, with the key, the turn and the advice all in sight" {
   set_time_limit(120s)
   tab = open_tab("/")

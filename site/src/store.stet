@@ -16,6 +16,9 @@ pub live on_bench = @saved.value.on_bench()
 pub live has_save_failed = @saved.has_failed
 pub live is_unreadable = @saved.is_unreadable
 
+// What's saved, just as it is, even if it can't be read as mirrors.
+pub fn saved_text() -> Text? { Storage.get(:unsent, "mirrors") }
+
 pub fn start_mirror(name: Str, goal: Curve, depth: Microns) {
   add(Mirror(page.uuid(), name, goal, depth, Clock.now()))
 }

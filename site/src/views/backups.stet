@@ -13,6 +13,11 @@ pub fn download(saved: Mirror) {
   store.record_backup(saved)
 }
 
+pub fn download_unreadable() {
+  text = store.saved_text() else return
+  Files.download(File([text], "unreadable-mirrors.txt"))
+}
+
 pub view BackupReminder(current: Mirror) {
   <div class="reminder" role="status">
     if current.is_due_for_backup() {
