@@ -6,12 +6,18 @@ import ./store
 import ./views/backups
 import ./views/bench { Bench }
 import ./views/masthead { Masthead }
+import ./views/shelf_dialog
 import ./views/welcome { Welcome }
 import ./voice { BrowserSpeech, Speech }
 
 with Speech = BrowserSpeech {}
 
-claim before store.delete_mirror(_) { dialog.confirm returned true }
+// A mirror is deleted only after a yes, and to the question about that very mirror.
+claim before store.delete_mirror(id) {
+  any shelf_dialog.confirm_deletion(doomed) returned true {
+    doomed.id == id and any dialog.confirm(title) returned true { title == "Delete {doomed.name}?" }
+  }
+}
 
 // All that's ever put back in a mirror's log is an entry that was removed from it.
 claim before store.restore_entry(id, entry) {

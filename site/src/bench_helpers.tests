@@ -1,5 +1,7 @@
 // The steps that the page tests share.
+import json
 import test_tabs { BrowserTab, css, open_tab, wait }
+import ./rules/shelf { Shelf }
 
 // This mirror's intended depth is 1.000 mm, give or take 0.020 mm.
 pub fn open_bench(depth: Str = "0") -> BrowserTab {
@@ -10,6 +12,16 @@ pub fn open_bench(depth: Str = "0") -> BrowserTab {
   tab.type("Depth now in mm", depth)
   tab.click("Start grinding")
   tab
+}
+
+pub fn open_saved(saved: Shelf) -> BrowserTab {
+  tab = open_tab("/")
+  tab.store(:unsent, "mirrors", json.encode(saved))
+  tab
+}
+
+pub fn saved_shelf(tab: BrowserTab) -> Shelf {
+  json.try_decode<Shelf>(tab.stored(:unsent, "mirrors") else "") else panic("nothing is saved")
 }
 
 // Each spell takes two minutes.

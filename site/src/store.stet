@@ -99,6 +99,4 @@ pub fn record_backup(downloaded: Mirror) {
 
 pub fn choose(id: Str) { @saved.change(it => it.chosen_id = id) }
 
-pub fn delete_mirror(id: Str) {
-  @saved.change(it => it.mirrors.retain(other => other.id != id))
-}
+pub fn delete_mirror(id: Str) { @saved.change(it => it.remove(id)) }

@@ -73,3 +73,7 @@ pub fn mirror_of(events: [Event], in_use: Setup) -> Mirror {
   for event in events { written.record(event, Moment.epoch()) }
   Mirror { id: "id", name: "Vega", goal: one_millimeter, in_use, journal: written }
 }
+
+pub fn with_spells(count: Int) -> Mirror {
+  mirror_of([Event.reading(0)] + List.filled(count, Event.spell(rough)), rough)
+}

@@ -15,6 +15,14 @@ pub fn Shelf.add(edit self, added: Mirror) {
   @chosen_id = added.id
 }
 
+pub fn Shelf.remove(edit self, id: Str) {
+  claim every kept in @mirrors { kept.id != id and (old @mirrors).has(kept) }
+  claim every other in old @mirrors { other.id == id or @mirrors.has(other) }
+  claim @chosen_id == old @chosen_id
+
+  @mirrors.retain(other => other.id != id)
+}
+
 pub fn Shelf.find(self, id: Str) -> edit Mirror? {
   @mirrors[try @mirrors.find_where(it => it.id == id)]
 }

@@ -1,8 +1,7 @@
 import json
 import test_tabs { BrowserTab, css, open_tab }
-import ../bench_helpers { grind, measure, open_bench, shown }
-import ../rules/helpers { mirror_of, rough }
-import ../rules/journal { Event }
+import ../bench_helpers { grind, measure, open_bench, open_saved, shown }
+import ../rules/helpers { mirror_of, rough, with_spells }
 import ../rules/shelf { Shelf }
 
 with test_tabs
@@ -69,16 +68,6 @@ test "a backup with any one figure at an extreme is either refused or fit to wor
 
 fn is_reminded(tab: BrowserTab) -> Bool { tab.is_visible("Back up now") }
 
-fn with_spells(count: Int) -> Mirror {
-  mirror_of([Event.reading(0)] + List.filled(count, Event.spell(rough)), rough)
-}
-
-fn open_saved(mirrors: [Mirror]) -> BrowserTab {
-  tab = open_tab("/")
-  tab.store(:unsent, "mirrors", json.encode(Shelf { mirrors }))
-  tab
-}
-
 test "every fifty spells bring a reminder, which either way of backing up clears" {
   set_time_limit(120s)
   tab = open_bench()
@@ -103,7 +92,7 @@ test "every fifty spells bring a reminder, which either way of backing up clears
 }
 
 test "the reminder counts every grit's spells, and no readings or removed taps" {
-  tab = open_saved([with_spells(49)])
+  tab = open_saved(Shelf { mirrors: [with_spells(49)] })
   measure(tab, "0.5")
   expect not is_reminded(tab)
   tab.click("120 grit")
@@ -116,7 +105,10 @@ test "the reminder counts every grit's spells, and no readings or removed taps" 
 test "the reminder is in sight, and covers no key, moves none and takes no focus" {
   set_time_limit(120s)
   (width, height) = each((1280, 800), (800, 600), (360, 740))
-  tab = open_saved([Mirror { ..with_spells(49), name: "A mirror with the longest name it allows" }])
+  tab = open_saved(Shelf {
+    mirrors: [Mirror { ..with_spells(49), name: "A mirror with the longest name it allows" }],
+  })
+
   tab.resize(width, height)
   tab.focus("80 grit")
   keys = css(".ladder button, .spell-key, .keycap")
@@ -169,7 +161,7 @@ test "a mirror that was saved before backups were recorded opens as never backed
 }
 
 test "taps that a backup missed, because another tab had just made them, are kept and still owed" {
-  tab = open_saved([with_spells(50)])
+  tab = open_saved(Shelf { mirrors: [with_spells(50)] })
   tab.store(:unsent, "mirrors", json.encode(Shelf { mirrors: [with_spells(100)] }), is_heard: false)
   tab.click("Back up now")
   expect tab.downloads().map(file => json.decode<Mirror>(file.text()).journal.spell_count()) == [50]

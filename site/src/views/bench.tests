@@ -1,9 +1,7 @@
 // The space bar counts a spell wherever she has strayed to.
-import json
 import test_tabs { BrowserTab, css, role }
-import ../bench_helpers { grind, open_bench, shown }
+import ../bench_helpers { grind, open_bench, saved_shelf, shown }
 import ../commands { Command }
-import ../rules/shelf { Shelf }
 
 with test_tabs
 
@@ -21,8 +19,7 @@ test "no tap is lost after brushing a key that opens a dialog" {
 }
 
 fn saved_mirror(tab: BrowserTab) -> Mirror {
-  saved = json.try_decode<Shelf>(tab.stored(:unsent, "mirrors") else "")
-  some([only]) = saved?.mirrors else panic("one mirror is saved")
+  [only] = saved_shelf(tab).mirrors else panic("one mirror is saved")
   only
 }
 

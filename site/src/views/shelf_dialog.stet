@@ -88,23 +88,24 @@ view Row(listed: Mirror, on.choose, on.change) {
       class="ghost icon"
       aria-label="Delete {listed.name}"
       data-tip="Delete"
-      on.click={ask_to_delete(listed.id, listed.name)}
+      on.click={ask_to_delete(listed)}
     >
       <Icon name={icons.trash}/>
     </button>
   </li>
 }
 
-action ask_to_delete(id: Text, name: Text) {
+action ask_to_delete(doomed: Mirror) {
   skip if running
 
-  detail = "Its whole log goes with it, and this can't be undone."
-  if await dialog.confirm(
-    "Delete {name}?",
-    detail: detail,
+  if await confirm_deletion(doomed) { store.delete_mirror(doomed.id) }
+}
+
+pub fn confirm_deletion(doomed: Mirror) -> Bool {
+  await dialog.confirm(
+    "Delete {doomed.name}?",
+    detail: "Its whole log goes with it, and this can't be undone.",
     accept: "Delete it",
     is_destructive: true,
-  ) {
-    store.delete_mirror(id)
-  }
+  )
 }

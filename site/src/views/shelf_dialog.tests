@@ -1,5 +1,8 @@
-import test_tabs { BrowserTab, open_tab }
-import ../bench_helpers { grind, measure, open_bench, shown }
+import json
+import test_tabs { BrowserTab, css, open_tab }
+import ../bench_helpers { grind, measure, open_bench, open_saved, saved_shelf, shown }
+import ../rules/helpers { with_spells }
+import ../rules/shelf { Shelf }
 
 with test_tabs
 
@@ -56,4 +59,67 @@ test "a half-entered reading can't land on a mirror that another tab has chosen"
   expect tab.is_visible("Save reading")
   start_another(open_tab("/"))
   expect shown(tab, "h1") == "Deneb" and not tab.is_visible("Save reading")
+}
+
+test "a mirror that isn't on the bench can be backed up and deleted" {
+  tab = open_bench()
+  grind(tab, 3)
+  start_another(tab)
+  expect shown(tab, "h1") == "Deneb"
+  tab.press("m")
+  tab.click("Back up Vega")
+  expect tab.downloads().map(file => file.name) == ["Vega.mirror.json"]
+  backup = json.decode<Mirror>(tab.downloads()[0].text())
+  expect (backup.name, backup.journal.spell_count()) == ("Vega", 3)
+  tab.click("Delete Vega")
+  tab.click("Delete it")
+  expect shown(tab, ".choice strong, .choice small") == "Deneb | 150 mm f/8, 0 spells"
+
+  // The button that had the focus has gone with its row.
+  grind(tab, 1)
+  expect shown(tab, "h1, .count") == "Deneb | 1"
+}
+
+type RowButton = work_on | change | back_up | delete
+
+test "each button of each row acts on that row's mirror, and on no other" {
+  set_time_limit(120s)
+
+  // An opened backup has its original's name, so a name doesn't say which mirror is meant.
+  names = ["Vega", "Deneb", "Vega"]
+  mirrors = List.filled_by(3, i => Mirror { ..with_spells(i + 1), id: "id-{i}", name: names[i] })
+  (row, button) = (each(0..3), each(RowButton.all))
+  var wanted = Shelf { mirrors, chosen_id: mirrors[each(0..3)].id }
+  tab = open_saved(wanted)
+  tab.press("m")
+  tab.click(css("dialog li:nth-child({row + 1}) > button:nth-child({Int(button) + 1})"))
+  match button {
+    :work_on => wanted.chosen_id = mirrors[row].id
+    :change => {
+      expect tab.value("Name") == names[row]
+      tab.type("Name", "Altair")
+      tab.click("Save changes")
+      wanted.mirrors[row].name = "Altair"
+    }
+    :back_up => {
+      expect tab.downloads().map(file => json.decode<Mirror>(file.text())) == [mirrors[row]]
+      wanted.mirrors[row].spells_at_backup = row + 1
+    }
+    :delete => {
+      expect tab.is_visible("Delete {names[row]}?") and saved_shelf(tab) == wanted
+      tab.click("Delete it")
+      _ = wanted.mirrors.remove(row)
+    }
+  }
+
+  expect saved_shelf(tab) == wanted
+}
+
+test "a yes deletes the mirror that was asked about, even if another tab has changed the bench" {
+  tab = open_bench()
+  tab.press("m")
+  tab.click("Delete Vega")
+  start_another(open_tab("/"))
+  tab.click("Delete it")
+  expect saved_shelf(tab).mirrors.map(it => it.name) == ["Deneb"]
 }
