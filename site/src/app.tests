@@ -1,5 +1,6 @@
 import json
 import test_tabs { css, open_tab, role }
+import ./bench_helpers { measure, open_bench, shown }
 import ./rules/helpers { one_millimeter }
 import ./rules/mirror { Mirror }
 import ./rules/shelf { Shelf }
@@ -16,6 +17,40 @@ test "the form works out the depth to aim for, and the mirror outlasts a reload"
   tab.click("Start grinding")
   tab.reload()
   expect tab.texts(css("h1")) == ["Vega"]
+}
+
+test "the tolerance that she chooses is the one that's shown, and that the curve is judged by" {
+  set_time_limit(120s)
+  (percent, is_edited) = (each(1..=10), each(false, true))
+  leeway = percent * 10
+  tab = open_tab("/")
+  tab.type("Diameter in mm", "160")
+  tab.type("Focal ratio", "10")
+  tab.type("Depth now in mm", "0.{1000 - leeway}")
+  if is_edited {
+    for button in ["Start grinding", "Your mirrors", "Edit My mirror"] { tab.click(button) }
+  }
+
+  tab.type("Tolerance in %", "{percent}")
+  expect shown(tab, ".summary").ends_with("1.000 mm deep, give or take 0.{leeway.zero_pad(3)} mm.")
+  for button in if is_edited { ["Save changes", "Close"] } else { ["Start grinding"] } {
+    tab.click(button)
+  }
+
+  expect shown(tab, ".forecast strong") == "Curve reached"
+  for (depth, is_reached) in [
+    ("0.{999 - leeway}", false),
+    ("1.{leeway.zero_pad(3)}", true),
+    ("1.{(leeway + 1).zero_pad(3)}", false),
+  ] {
+    measure(tab, depth)
+    expect (shown(tab, ".forecast strong") == "Curve reached") == is_reached
+  }
+}
+
+test "at 10%, a mirror that starts at 0.899 mm hasn't reached a curve of 1.000 mm" {
+  tab = open_bench(depth: "0.899", tolerance: "10")
+  expect shown(tab, ".forecast strong") == "Learning your pace"
 }
 
 test "a mirror can't be started until each figure makes sense" {

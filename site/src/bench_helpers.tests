@@ -3,12 +3,13 @@ import json
 import test_tabs { BrowserTab, css, open_tab, wait }
 import ./rules/shelf { Shelf }
 
-// This mirror's intended depth is 1.000 mm, give or take 0.020 mm.
-pub fn open_bench(depth: Str = "0") -> BrowserTab {
+// This mirror's intended depth is 1.000 mm, and 2% of that is 0.020 mm.
+pub fn open_bench(depth: Str = "0", tolerance: Str = "2") -> BrowserTab {
   tab = open_tab("/")
   tab.type("Name", "Vega")
   tab.type("Diameter in mm", "160")
   tab.type("Focal ratio", "10")
+  tab.type("Tolerance in %", tolerance)
   tab.type("Depth now in mm", depth)
   tab.click("Start grinding")
   tab

@@ -27,7 +27,17 @@ pub fn Curve.depth(self) -> Int {
 }
 
 // How many microns to either side of the intended depth are close enough.
-pub fn Curve.leeway(self) -> Int { max(least_tolerance_microns, @depth() * @tolerance / 100) }
+pub fn Curve.leeway(self) -> Int {
+  // It's the chosen percentage of the depth, rounded down, unless that's under 0.01 mm.
+  spec hundredths = @depth() * @tolerance
+  claim if hundredths < 1000 {
+    result == 10
+  } else {
+    100 * result <= hundredths < 100 * (result + 1)
+  }
+
+  max(least_tolerance_microns, @depth() * @tolerance / 100)
+}
 
 pub fn Curve.standing(self, microns: Int) -> Standing {
   claim (result == :on_curve) == (-@leeway() <= microns - @depth() <= @leeway())
