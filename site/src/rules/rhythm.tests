@@ -1,4 +1,6 @@
+import random
 import ./helpers { rough }
+import ./journal { Journal }
 
 const start = Moment.epoch()
 
@@ -10,6 +12,35 @@ test "slips, breaks and a clock that's set back don't count toward a spell's tim
   expect spell_time(taps_at([0s, 1s, 2s, 62s, 5h, 5h + 2m, 9h, 1h, 1h + 9m])) == 2m
   expect spell_time(taps_at([0s, 1s])) is none
   expect spell_time([]) is none
+}
+
+test "a gap is usable from ten seconds to twenty minutes" {
+  expect [10s - 1ms, 10s, 20m, 20m + 1ms].map(gap => spell_time(taps_at([0s, gap])))
+    == [none, some(10s), some(20m), none]
+}
+
+type Gaps = Int where 1 <= it <= 100
+
+test "a spell's time is the median of the last thirty usable gaps" (count: Gaps, seed: u64) {
+  var luck = random.new(seed), written = Journal(), now = start
+  var usable = List<Duration>()
+  written.record(:spell(rough), now)
+  for _ in 0..count {
+    if luck.below(4) == 0 {
+      now += [-1h, 0s, 9s, 21m, 30h][luck.below(5)]
+      written.record(:spell(rough), now)
+    }
+
+    gap = 10s + 1s * luck.below(1191)
+    if luck.below(4) == 0 { written.record(:reading(0), now + gap / 2) }
+    now += gap
+    written.record(:spell(rough), now)
+    usable.push(gap)
+  }
+
+  latest = usable[max(0, count - 30)..]
+  usual = spell_time(written.entries) else panic("there's a usable gap")
+  expect latest.count(gap => gap < usual) <= latest.size / 2 < latest.count(gap => gap <= usual)
 }
 
 expect ends_with_double_tap(taps_at([0s, 60s, 62s]))
@@ -27,6 +58,12 @@ test "longer work is dated by the spells a day of the last four weeks" {
   expect finish(six_in_three_days, 45, now) == :later_day(now + 24h * 23)
   expect finish(six_in_three_days, 5000, now) is none
   expect finish(six_in_three_days, 45, now + 24h * 40) is none
+}
+
+test "a date is given up to two years ahead" {
+  (one_a_day, now) = (taps_at([0h, 30h]), start + 31h)
+  expect finish(one_a_day, 730, now) == :later_day(now + 24h * 730)
+  expect finish(one_a_day, 731, now) is none
 }
 
 test "the idle days at the start of the four weeks count too" {

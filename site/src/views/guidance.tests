@@ -49,6 +49,19 @@ test "the finishing time moves on while she rests" {
   expect 11m <= finish_on(tab) - Clock.now() <= 12m
 }
 
+test "the time at the bench follows her latest spells, and not her slower start" {
+  set_time_limit(120s)
+  tab = open_bench()
+  for length in List.filled(40, 5m) + List.filled(30, 1m) {
+    wait(length)
+    tab.press("space")
+  }
+
+  measure(tab, "0.7")
+  expect forecast_on(tab) == "30 spells to go"
+  expect tab.texts(css(".forecast li"))[0] == "About 30 min at the bench"
+}
+
 test "long work is given a date" {
   tab = open_bench()
   grind(tab, 5)
