@@ -60,3 +60,17 @@ test "an unknown depth changes none of the other messages" {
   expect forecast_after(begun + [:grind(23, rough), :measure(990), :grind(2, rough)] + blind)
     == :probably_drifted
 }
+
+test "a reading is questioned beyond a quarter of the depth, or three quarters if that's unsure" {
+  (unlearned, believable) = each((0, 250), (1, 750))
+  expected = Estimate {
+    measured: 800,
+    spells_since: 1,
+    unlearned: List.filled(unlearned, rough),
+    nanometers: 800_000,
+  }
+
+  direction = each(1, -1)
+  expect not expected.is_far_from(800 + direction * believable, one_millimeter)
+  expect expected.is_far_from(800 + direction * (believable + 1), one_millimeter)
+}

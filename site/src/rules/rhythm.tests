@@ -46,10 +46,12 @@ test "a spell's time is the median of the last thirty usable gaps" (count: Gaps,
 expect ends_with_double_tap(taps_at([0s, 60s, 62s]))
 expect not ends_with_double_tap(taps_at([0s, 2s, 62s]))
 expect not ends_with_double_tap(taps_at([0s]))
+expect [10s - 1ms, 10s].map(gap => ends_with_double_tap(taps_at([0s, gap]))) == [true, false]
 
 test "up to two hours of work is finished in this sitting" {
   expect finish(taps_at([0m, 3m]), 40, start + 10m) == :this_sitting(start + 130m)
   expect finish(taps_at([0m, 3m]), 41, start + 10m) is none
+  expect finish(taps_at([0m, 3m + 1ms]), 40, start + 10m) is none
 }
 
 test "longer work is dated by the spells a day of the last four weeks" {
