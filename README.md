@@ -85,24 +85,30 @@ pace. It's proved that the forecast is neither of those then, and that it never 
 sooner. That message takes their place and asks for a reading, with no time, date or forecast line.
 That it leaves the other messages alone is only tested.
 
+**Deleting a mirror removes the one that you were asked about, and no other.** It's proved that the
+page's delete is called only after a yes to a question that names that mirror, and only with its id.
+So is that taking an id off the list keeps every other mirror. That the delete reaches that rule, and
+that each row's buttons act on the mirror in that row, is only tested.
+
 These are proved as well:
 
 - Any twelve spells in a row send the mirror's mark to all twelve hours of the clock, and the angle
   that's prompted gets it there from the hour before. The hours follow the count, so after removing
   a tap whose turn you made, go by the hour and not the angle.
-- The intended depth is D² / 16F, to the nearest micron.
+- The intended depth is D² / 16F, to the nearest micron. Its tolerance is the chosen percentage of
+  that, rounded down to a micron, and never under 0.01 mm.
 - You're told to deepen the hollow only if it last measured shallow, and to flatten it only if it
   measured deep. The side that's advised does that, by its trusted pace or else the rule of thumb.
 - You aren't told to go on shaping once six spells since the last reading have no trusted pace.
 - If you flip the pieces when you're told to, you aren't told to flip straight back.
 - The curve is called reached only if the latest reading is within tolerance.
-- The page's delete is called only after a yes to a question.
 
-The proofs are about calls that return, and don't cover what's drawn. They take the tolerance as
-given. That, the forecast's other messages, its dates, the rest of the advice, the keys, two tabs at
-once, saving, backups and all that the page shows are tested. The spoken words are tested, but not
-their sound. Keeping the screen awake, for half an hour after each tap, was only tried by hand. That
-a saved log or a backup is in order is checked each time that it's read.
+The proofs are about calls that return, and don't cover what's drawn. The forecast's other messages,
+its times and dates, the rest of the advice, the keys, two tabs at once, saving, backups, their
+reminder and all that the page shows are tested. Space is tried on each control of the bench and of
+its dialogs. The spoken words are tested, but not their sound. Keeping the screen awake, for half an
+hour after each tap, was only tried by hand. That a saved log or a backup is in order is checked each
+time that it's read.
 
 A simulated maker follows the advice from flat glass to polish, on two mirrors of about 150 mm. Her
 gauges step by 0.001 to 0.05 mm, round to the nearest step or down, and are misread by up to
@@ -113,8 +119,7 @@ whenever she likes. Her glass moves by at least 4 µm a spell, and must never be
 ## What the brief left open
 
 - A stage is a grit, from 60 grit to 5 µm. Lengths are in millimeters only.
-- The intended depth is D² / 16F, across the whole face. Its tolerance is the chosen percentage of
-  that, rounded down to a micron, and never under 0.01 mm.
+- The intended depth is D² / 16F, across the whole face.
 - The curve is finished before a finer grit is advised, though some makers leave the last tenth for
   the next grit. You can always change grit yourself, and are asked first if pits remain.
 - A pace belongs to a grit, a stroke and a side. It takes three measured spells, and follows the
@@ -133,7 +138,8 @@ whenever she likes. Her glass moves by at least 4 µm a spell, and must never be
   time of day, and more gets a date, by your spells a day over the last four weeks. There's no date
   until a day after your first tap, or for more than two years ahead.
 - Two quick taps both count, and the page asks whether that was a slip. A held key counts once.
-- A backup opens as another mirror, and never replaces one.
+- A backup opens as another mirror, and never replaces one. A mirror counts as backed up once its
+  download starts, since the page can't tell whether you kept the file.
 
 ## The code
 
