@@ -141,3 +141,17 @@ test "Space declines to delete a mirror, and counts again once she's back at the
   expect shown(tab, ".choice small") == "160 mm f/10, 0 spells"
   expect_one_spell(tab, () => tab.press("space"))
 }
+
+test "Space counts straight after she leaves the mirror form, though its field has just gone" {
+  set_time_limit(120s)
+  tab = open_bench()
+
+  // Measuring moves the test to Chromium, which has its own ideas of where the focus goes.
+  expect tab.bounding_box("Spell done").height >= 240.0
+  tab.press("m")
+  tab.click(each("New mirror", "Edit Vega"))
+  tab.type("Name", "Big Vega")
+  tab.press("enter")
+  tab.press("space")
+  expect shown(tab, "h1, .count") == "Big Vega | 1" and tab.count(role(:dialog)) == 0
+}
