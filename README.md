@@ -15,11 +15,29 @@ It's written in Stet, whose pages are experimental. It has been tried only in Ch
   up, and a mirror that was saved with no record of a backup counts as never backed up. If the saved
   mirrors can't be read, the alert offers to download that text, unchanged.
 - **Slow progress isn't a stall.** But while the forecast is over 500 spells, a warning under the
-  advice says that this is very slow. It suggests checking the reading or, unless you're at 60 grit,
-  a coarser grit.
+  advice says that this is very slow. It suggests checking the reading or, if your kit has one, a
+  coarser grit. That's only for the curve, and never for the count to polish.
 - **A reading doesn't replace the one before it.** A mistyped one sets the pace until you remove it.
 - **Mixed stretches teach a pace,** and **the gauge's step isn't asked for.** The trial lengths and
   the five jumps are as given under "What the brief left open".
+- **Each mirror has a kit,** ticked in the mirror form from 60, 80, 120, 180, 220 and 320 grit and 25,
+  15, 12, 9, 5 and 3 µm. It needs one of 15 µm or finer. The default, also for old saves and backups,
+  leaves out 180 grit and 25, 12 and 3 µm. A mirror starts with 80 grit, or else the kit's coarsest.
+  "Go finer" names the kit's next finer grit, and with none it's "Ready to polish". A coarser grit is
+  suggested only if the kit has one. The bench shows the kit, and marks any other grit that's in use
+  or has spells, which can still be chosen. Changing the kit changes no entry, count or pace, nor the
+  grit in use.
+- **A run** is an unbroken series of spells with one grit. Its inspections are those at its grit,
+  after its first spell and before the next run's. It teaches a length if the latest reading before
+  it is within tolerance and its last inspection is clean. The length is its spells before that
+  inspection. The *usual length* is the median of the mirror's lengths, or the longer of the middle
+  two. With none it's 30, and the counts are called a guess.
+- **"Curve reached" has two counts.** *With this grit* is zero if the latest inspection allows going
+  finer. Otherwise it's the usual length, less the latest run's spells if that run is of the grit in
+  use, but at least the spells until the next inspection, and at least one. *To polish* adds the usual
+  length for each finer grit in the kit, and gets a time and a date. "Spells to go" has one line for
+  those finer grits alone. No other message has these counts, and a total of zero isn't shown.
+- **Under "Depth unknown"** the advice is "Measure the depth", and the chart has no "Now" dot.
 
 ## Using it
 
@@ -118,7 +136,7 @@ whenever she likes. Her glass moves by at least 4 µm a spell, and must never be
 
 ## What the brief left open
 
-- A stage is a grit, from 60 grit to 5 µm. Lengths are in millimeters only.
+- A stage is a grit. Lengths are in millimeters only.
 - The intended depth is D² / 16F, across the whole face.
 - The curve is finished before a finer grit is advised, though some makers leave the last tenth for
   the next grit. You can always change grit yourself, and are asked first if pits remain.
@@ -134,9 +152,11 @@ whenever she likes. Her glass moves by at least 4 µm a spell, and must never be
   it, the page suggests a finer gauge, shorter spells or a wider tolerance.
 - A spell's time is the median of the last 30 usable gaps between taps, or the longer of the middle
   two. A gap is usable if it's from 10 seconds to 20 minutes.
-- The forecast is for the curve, and not for the end of fine grinding. Up to two hours of work gets a
-  time of day, and more gets a date, by your spells a day over the last four weeks. There's no date
-  until a day after your first tap, or for more than two years ahead.
+- Up to two hours of work gets a time of day, and more gets a date, by your spells a day over the
+  last four weeks. There's no date until a day after your first tap, or for more than two years ahead.
+- "Depth unknown" asks for a reading in place of any other advice, so also of "Flip the pieces" and
+  "Look for pits". The chart's line to the "Now" dot goes with the dot.
+- 180 grit is coarser than 220, so it counts as shaping the curve and gets a trial of 20 spells.
 - Two quick taps both count, and the page asks whether that was a slip. A held key counts once.
 - A backup opens as another mirror, and never replaces one. A mirror counts as backed up once its
   download starts, since the page can't tell whether you kept the file.
