@@ -29,7 +29,7 @@ pub fn of_advice(given: Advice, in_use: Setup) -> Words {
     )
     :keep_smoothing(spells) => Words(
       "Keep going",
-      "Smooth with short strokes, and inspect in {spells.with_noun("spell", "spells")}.",
+      "Smooth with one-third strokes, and inspect in {spells.with_noun("spell", "spells")}.",
     )
     :flip_to_hold => Words("Flip the pieces", "{other_side} for a while, to hold the curve.")
     :inspect => Words("Look for pits", "The curve is right. See whether the surface is even.")

@@ -106,6 +106,13 @@ test "a finer grit is offered only while the latest inspection is clean" {
   expect shown(tab, ".advice strong") == "Keep going"
 }
 
+test "the stroke that's advised for smoothing is one that she can choose" {
+  tab = open_bench(depth: "1")
+  expect advice_on(tab) == "Keep going | Smooth with one-third strokes, and inspect in 10 spells."
+  for _ in 0..2 { tab.press("s") }
+  expect shown(tab, "#detail-next_stroke") == "One-third"
+}
+
 test "a mirror can be taken through every grit" {
   tab = open_bench(depth: "1")
   for _ in 0..7 {
