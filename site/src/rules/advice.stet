@@ -133,7 +133,8 @@ fn doubt_about(depth: Estimate, goal: Curve, grit: Grit) -> Doubt? {
     if measured != :on_curve { return :unknown_change }
   }
 
-  if depth.spells_since >= spells_between_readings { :overdue } else { none }
+  if depth.spells_since >= spells_between_readings { return :overdue }
+  if depth.has_lost_track() { :unknown_change } else { none }
 }
 
 fn shape(aim: Aim, in_use: Setup, known: TrustedPaces) -> Advice {

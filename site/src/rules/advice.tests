@@ -27,8 +27,14 @@ test "a new set-up is measured early if she's shaping, or if a coarse grit's pac
   expect advice_after([:measure(1000), :grind(6, fine)], in_use: fine) == :flip_to_hold
   expect advice_after([:measure(0), :grind(3, rough_flipped), :grind(3, rough)])
     == :measure(:unknown_change)
-  expect advice_after([:measure(1000), :grind(3, rough_flipped), :grind(3, rough)])
-    == :keep_smoothing(4)
+  expect advice_after([:measure(1000), :grind(3, rough_flipped), :grind(2, rough)])
+    == :keep_smoothing(5)
+}
+
+test "on the curve too, a reading comes first once the depth is unknown" {
+  blind: List<Step> = [:measure(1000), :grind(3, rough_flipped), :grind(each(3, 6, 7), rough)]
+  in_use = each(rough, Setup { grit: :grit_320 })
+  expect advice_after(blind, in_use: in_use) == :measure(:unknown_change)
 }
 
 test "the pieces are flipped when the wrong one is on top" {

@@ -36,7 +36,7 @@ pub fn Estimate.microns(self) -> Int {
 // Whether the spells that it leaves out could have moved the depth by much.
 pub fn Estimate.is_unsure(self) -> Bool { @unlearned.any(used => used.grit.shapes_curve) }
 
-fn Estimate.has_lost_track(self) -> Bool {
+pub fn Estimate.has_lost_track(self) -> Bool {
   claim result == (@unlearned.count(used => Int(used.grit) <= Int(Grit.grit_220)) >= 6)
 
   @unlearned.count(used => used.grit.shapes_curve) >= spells_to_lose_track

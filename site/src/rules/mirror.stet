@@ -109,6 +109,7 @@ pub fn Mirror.outlook(self) -> Outlook {
   }
 
   claim if result.forecast == :depth_unknown { @blind_coarse_spells(result.trusted) >= 6 }
+  claim if result.forecast == :depth_unknown { result.advice is :measure(_) }
 
   entries = @journal.entries
   progress = credit.progress_of(entries)

@@ -9,7 +9,8 @@ pub data Point { spells: Int, microns: Int }
 // The part of the line that one grit made between two readings.
 pub data Leg { grit: Grit, from: Point, to: Point }
 
-pub data Plot { readings: List<Point>, legs: List<Leg>, now: Point?, arrival: Point? }
+// There's no `now` while the depth is unknown.
+pub data Plot { spells: Int, readings: List<Point>, legs: List<Leg>, now: Point?, arrival: Point? }
 
 // An axis starts at zero, and has a mark at each step.
 pub data Axis { step: Int, end: Int }
@@ -20,14 +21,19 @@ pub fn plot_of(current: Mirror, outlook: Outlook) -> Plot {
   for i, stretch in outlook.progress.stretches { legs += legs_from(readings[i], stretch.credits) }
 
   spells = current.journal.spell_count()
-  now = outlook.estimate.map(depth => Point { spells, microns: depth.microns() })
+  now: Point? = if outlook.estimate is some(depth) and outlook.forecast != :depth_unknown {
+    Point { spells, microns: depth.microns() }
+  } else {
+    none
+  }
+
   arrival: Point? = if outlook.forecast is :spells_left(left) {
     Point { spells: spells + left, microns: current.goal.depth() }
   } else {
     none
   }
 
-  Plot { readings, legs, now, arrival }
+  Plot { spells, readings, legs, now, arrival }
 }
 
 fn readings_in(entries: [Entry]) -> List<Point> {

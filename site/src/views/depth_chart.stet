@@ -13,7 +13,7 @@ fn Axes.y(self, microns: Int) -> Text { "{(100.0 - 100.0 * @up.fraction(microns)
 
 // A distant arrival runs off the edge, since it would squeeze the work so far into a corner.
 fn axes_for(drawn: Plot, goal: Curve) -> Axes {
-  so_far = max(least_spells_shown, drawn.now?.spells else 0)
+  so_far = max(least_spells_shown, drawn.spells)
   furthest = (drawn.arrival?.spells else 0).clamp(so_far, so_far * 5)
   points = drawn.readings + drawn.legs.map(leg => leg.to)
   deepest = max(points.map(point => point.microns).max() else 0, drawn.now?.microns else 0)
@@ -54,7 +54,7 @@ pub view DepthChart(drawn: Plot, goal: Curve) {
   </div>
   <ul class="chart-key">
     <li class="reading">"Reading"</li>
-    <li class="now">"Now"</li>
+    if drawn.now is not none { <li class="now">"Now"</li> }
     <li class="ahead">"Forecast"</li>
     <li class="band">"Intended depth"</li>
   </ul>

@@ -39,6 +39,20 @@ test "the chart runs through the readings, to now, and on to the forecast" {
   expect attributes(tab, "rect.band", "y height") == "15.0% 3.3%"
 }
 
+test "an unknown depth has no dot, and the chart still spans every spell" {
+  tab = open_bench(depth: "1")
+  tab.click("320 grit")
+  grind(tab, 24)
+  measure(tab, "1")
+  tab.click("80 grit")
+  grind(tab, 5)
+  expect tab.count(css("circle.now, line.estimated, li.now")) == 3
+  grind(tab, 1)
+  expect shown(tab, ".forecast strong") == "Depth unknown"
+  expect tab.count(css("circle.now, line.estimated, li.now")) == 0
+  expect shown(tab, ".across") == "0 | 5 | 10 | 15 | 20 | 25 | 30"
+}
+
 test "the example mirror is well on its way" {
   tab = open_tab("/")
   tab.click("Look around with an example")
