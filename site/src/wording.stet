@@ -2,6 +2,7 @@
 import ./figures
 import ./rules/advice { Advice, Doubt }
 import ./rules/forecast { Forecast }
+import ./rules/kit { Kit }
 import ./rules/mirror { Mirror }
 import ./rules/setup { Grit, Setup }
 import ./rules/turns
@@ -10,8 +11,9 @@ pub data Words { headline: Text, detail: Text }
 
 fn Words.new(headline: Str, detail: Str) -> Words { Words { headline, detail } }
 
-pub fn of_advice(given: Advice, in_use: Setup) -> Words {
+pub fn of_advice(given: Advice, in_use: Setup, owned: Kit) -> Words {
   other_side = "Put the {in_use.flipped().top.name} on top"
+  or_coarser = if owned.has_coarser_than(in_use.grit) { " or a coarser grit" } else { "" }
   match given {
     :measure(doubt) => Words("Measure the depth", reason_to_measure(doubt))
     :keep_shaping(:deepen) => Words("Keep going", "The hollow is still too shallow.")
@@ -19,14 +21,10 @@ pub fn of_advice(given: Advice, in_use: Setup) -> Words {
       Words("Keep going", "The hollow is too deep, and this should flatten it.")
     :flip_to(:deepen) => Words("Flip the pieces", "The hollow is too shallow. {other_side}.")
     :flip_to(:flatten) => Words("Flip the pieces", "The hollow is too deep. {other_side}.")
-    :stalled(:deepen) => Words(
-      "Change your approach",
-      "It isn't getting deeper. Try a longer stroke or a coarser grit.",
-    )
-    :stalled(:flatten) => Words(
-      "Change your approach",
-      "It isn't getting flatter. Try a longer stroke or a coarser grit.",
-    )
+    :stalled(:deepen) =>
+      Words("Change your approach", "It isn't getting deeper. Try a longer stroke{or_coarser}.")
+    :stalled(:flatten) =>
+      Words("Change your approach", "It isn't getting flatter. Try a longer stroke{or_coarser}.")
     :keep_smoothing(spells) => Words(
       "Keep going",
       "Smooth with one-third strokes, and inspect in {spells.with_noun("spell", "spells")}.",
@@ -44,8 +42,8 @@ pub fn about_missed_tolerance(leeway: Int) -> Text {
     + "Use a finer gauge or shorter spells, or widen the tolerance under Your mirrors."
 }
 
-pub fn about_slow_progress(grit: Grit) -> Text {
-  remedy = if grit.is_finer_than(Grit.all[0]) { ", or try a coarser grit" } else { "" }
+pub fn about_slow_progress(grit: Grit, owned: Kit) -> Text {
+  remedy = if owned.has_coarser_than(grit) { ", or try a coarser grit" } else { "" }
   "This is very slow. Check the last reading{remedy}."
 }
 
@@ -55,7 +53,7 @@ pub fn spoken_prompt(current: Mirror) -> Text {
   prompt = "Spell {count}. Turn to {turns.hour_after(current.journal.spell_count())} o'clock."
   given = current.outlook().advice
   if given is :keep_shaping(_) | :keep_smoothing(_) { return prompt }
-  "{prompt} {of_advice(given, current.in_use).headline}."
+  "{prompt} {of_advice(given, current.in_use, current.kit).headline}."
 }
 
 table reason_to_measure(doubt: Doubt) -> Str {

@@ -4,6 +4,7 @@ import ./forecast { Estimate }
 import ./gauge { TrustedPaces }
 import ./inspections
 import ./journal { Entry }
+import ./kit { Kit }
 import ./paces { Pace }
 import ./setup { Grit, Setup, Top }
 
@@ -48,7 +49,13 @@ spec fn blind_spells(entries: [Entry], known: TrustedPaces) -> [Setup] {
   forecast.spells_in(entries[latest..]).filter(used => known.of(used) is none)
 }
 
-pub fn advise(entries: [Entry], goal: Curve, in_use: Setup, known: TrustedPaces) -> Advice {
+pub fn advise(
+  entries: [Entry],
+  goal: Curve,
+  in_use: Setup,
+  owned: Kit,
+  known: TrustedPaces,
+) -> Advice {
   // Nothing finer is advised while an inspection that showed pits has no later one.
   claim if result is :go_finer(_) | :polish {
     every i in 0..entries.size {
@@ -98,24 +105,39 @@ pub fn advise(entries: [Entry], goal: Curve, in_use: Setup, known: TrustedPaces)
     if aim == :deepen { effect > 0 } else { effect < 0 }
   }
 
-  // No grit is skipped.
-  claim if result is :go_finer(next) { Int(next) == Int(in_use.grit) + 1 }
-  claim if result == :polish { in_use.grit == :micron_5 }
+  // She's never sent to a grit outside her kit, or past one that's in it.
+  claim if result is :go_finer(next) { owned.has(next) and Int(next) > Int(in_use.grit) }
+  claim if result is :go_finer(_) | :polish {
+    every grit: Grit {
+      if owned.has(grit) and Int(grit) > Int(in_use.grit) {
+        result is :go_finer(next) and Int(next) <= Int(grit)
+      }
+    }
+  }
+
+  // Whatever her kit, she's never sent to polish a surface that's too coarse for it.
+  claim if result == :polish { Int(in_use.grit) >= Int(Grit.micron_15) }
 
   depth = forecast.estimate_of(entries, known) else return :measure(:no_reading)
   if doubt_about(depth, goal, in_use.grit) is some(doubt) { return :measure(doubt) }
   match goal.standing(depth.measured) {
     :too_shallow => shape(:deepen, in_use, known)
     :too_deep => shape(:flatten, in_use, known)
-    :on_curve if inspections.has_cleared(entries, in_use.grit) => move_on(in_use.grit, depth)
+    :on_curve if inspections.has_cleared(entries, in_use.grit) => move_on(in_use.grit, owned, depth)
     :on_curve => hold_curve(entries, depth, goal, in_use, known)
   }
 }
 
 // Someone who flips when she's told to isn't told to flip straight back.
-pub proof fn flips_settle(entries: [Entry], goal: Curve, in_use: Setup, known: TrustedPaces) {
-  claim if advise(entries, goal, in_use, known) is :flip_to(_) | :flip_to_hold {
-    advise(entries, goal, in_use.flipped(), known) is not :flip_to(_) | :flip_to_hold
+pub proof fn flips_settle(
+  entries: [Entry],
+  goal: Curve,
+  in_use: Setup,
+  owned: Kit,
+  known: TrustedPaces,
+) {
+  claim if advise(entries, goal, in_use, owned, known) is :flip_to(_) | :flip_to_hold {
+    advise(entries, goal, in_use.flipped(), owned, known) is not :flip_to(_) | :flip_to_hold
   }
 }
 
@@ -163,9 +185,9 @@ fn hold_curve(
   if is_flip_due and is_flip_safe { :flip_to_hold } else { :keep_smoothing(spells) }
 }
 
-fn move_on(grit: Grit, depth: Estimate) -> Advice {
+fn move_on(grit: Grit, owned: Kit, depth: Estimate) -> Advice {
   if depth.is_unsure() { return :measure(:unknown_change) }
-  if grit.next_finer() is some(next) { :go_finer(next) } else { :polish }
+  if owned.next_finer(grit) is some(next) { :go_finer(next) } else { :polish }
 }
 
 // Whether one more spell at this pace would take the depth off the curve.

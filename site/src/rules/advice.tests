@@ -1,10 +1,10 @@
 import ./credit
-import ./helpers { Step, journal_of, one_millimeter, rough, rough_flipped, smooth }
+import ./helpers { Step, journal_of, kit_with, one_millimeter, rough, rough_flipped, smooth }
 
-fn advice_after(steps: [Step], in_use: Setup = rough) -> Advice {
+fn advice_after(steps: [Step], in_use: Setup = rough, owned: Kit = kit.usual_kit) -> Advice {
   entries = journal_of(steps).entries
   known = TrustedPaces(credit.progress_of(entries), entries, one_millimeter)
-  advise(entries, one_millimeter, in_use, known)
+  advise(entries, one_millimeter, in_use, owned, known)
 }
 
 // Both of these teach a pace of 10 µm a spell.
@@ -182,4 +182,17 @@ test "polishing follows the finest grit" {
   steps = shaped + [:grind(10, finest), :inspect(:micron_5, :clean)]
   expect advice_after(steps, in_use: finest) == :polish
   expect advice_after(steps + [:inspect(:micron_5, :few)], in_use: finest) == :flip_to_hold
+}
+
+test "the next grit is the kit's, even from a grit that's outside it" {
+  (grit, wanted) = each(
+    (Grit.grit_80, Advice.go_finer(:grit_220)),
+    (Grit.grit_120, Advice.go_finer(:grit_220)),
+    (Grit.grit_220, Advice.go_finer(:micron_9)),
+    (Grit.micron_9, Advice.polish),
+    (Grit.micron_5, Advice.polish),
+  )
+  (used, owned) = (Setup { grit }, kit_with([:grit_80, :grit_220, :micron_9]))
+  steps: List<Step> = [:measure(1000), :grind(2, used), :measure(1000), :inspect(grit, :clean)]
+  expect advice_after(steps, in_use: used, owned: owned) == wanted
 }

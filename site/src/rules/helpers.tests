@@ -1,6 +1,7 @@
 // Short ways to write a journal in a test.
 import ./curve { Curve }
 import ./journal { Event, Journal, Microns, Pits }
+import ./kit { Kit }
 import ./mirror { Mirror }
 import ./setup { Grit, Setup }
 
@@ -77,3 +78,5 @@ pub fn mirror_of(events: [Event], in_use: Setup) -> Mirror {
 pub fn with_spells(count: Int) -> Mirror {
   mirror_of([Event.reading(0)] + List.filled(count, Event.spell(rough)), rough)
 }
+
+pub fn kit_with(grits: [Grit]) -> Kit { kit.kit_of(grits) else panic("one grit is fine enough") }

@@ -7,6 +7,7 @@ import ./fairness { pace_from }
 import ./forecast { Estimate, Forecast }
 import ./gauge { TrustedPaces }
 import ./journal { Journal, Microns }
+import ./kit { Kit, usual_kit }
 import ./setup { Grit, Setup }
 
 const spells_between_backups = 50
@@ -18,6 +19,7 @@ pub data Mirror {
   in_use: Setup,
   journal: Journal,
   spells_at_backup: Size = 0,  // This is zero until it's first backed up.
+  kit: Kit = usual_kit,
 }
 
 pub Mirror is Json
@@ -31,10 +33,19 @@ pub data Outlook {
 }
 
 // The depth that it starts with is its first reading.
-pub fn Mirror.new(id: Str, name: Str, goal: Curve, depth: Microns, now: Moment) -> Mirror {
+pub fn Mirror.new(
+  id: Str,
+  name: Str,
+  goal: Curve,
+  depth: Microns,
+  now: Moment,
+  kit: Kit = usual_kit,
+) -> Mirror {
+  claim result.kit == kit and result.in_use.grit == kit.first_grit()
+
   var begun = Journal()
   begun.record(:reading(depth), now)
-  Mirror { id, name, goal, in_use: Setup {}, journal: begun }
+  Mirror { id, name, goal, in_use: Setup { grit: kit.first_grit() }, journal: begun, kit }
 }
 
 pub fn Mirror.record_spell(edit self, now: Moment) { @journal.record(:spell(@in_use), now) }
@@ -83,7 +94,7 @@ pub fn Mirror.outlook(self) -> Outlook {
   }
 
   claim result.estimate == forecast.estimate_of(@journal.entries, result.trusted)
-  claim result.advice == advice.advise(@journal.entries, @goal, @in_use, result.trusted)
+  claim result.advice == advice.advise(@journal.entries, @goal, @in_use, @kit, result.trusted)
 
   // So does the forecast. Its count is right, and there is one whenever she's closing the gap from
   // a depth that's known.
@@ -118,7 +129,7 @@ pub fn Mirror.outlook(self) -> Outlook {
 
   Outlook {
     forecast: forecast.forecast_of(@goal, estimate, @in_use, trusted),
-    advice: advice.advise(entries, @goal, @in_use, trusted),
+    advice: advice.advise(entries, @goal, @in_use, @kit, trusted),
     estimate,
     trusted,
     progress,
@@ -128,6 +139,6 @@ pub fn Mirror.outlook(self) -> Outlook {
 // Nothing is remembered of an entry that's gone, so removing one refreshes the forecast.
 pub proof fn outlook_is_never_stale(one: Mirror, other: Mirror) {
   require one.journal.entries == other.journal.entries
-  require one.goal == other.goal and one.in_use == other.in_use
+  require one.goal == other.goal and one.in_use == other.in_use and one.kit == other.kit
   claim identical(one.outlook(), other.outlook())
 }

@@ -186,7 +186,7 @@ test "a pace that isn't trusted counts for no more than one that was never learn
 
   forgetful = Progress { ..seen.progress, paces: remembered }
   trusted = TrustedPaces(forgetful, work.journal.entries, work.goal)
-  expect seen.advice == advice.advise(work.journal.entries, work.goal, in_use, trusted)
+  expect seen.advice == advice.advise(work.journal.entries, work.goal, in_use, work.kit, trusted)
   expect seen.estimate == forecast.estimate_of(work.journal.entries, trusted)
   expect seen.forecast == forecast.forecast_of(work.goal, seen.estimate, in_use, trusted)
 }

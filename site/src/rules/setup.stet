@@ -31,12 +31,6 @@ pub Setup is Json
 
 pub fn Grit.is_finer_than(self, other: Grit) -> Bool { Int(self) > Int(other) }
 
-pub fn Grit.next_finer(self) -> Grit? {
-  claim if result is some(next) { Int(next) == Int(self) + 1 } else { self == :micron_5 }
-
-  Grit.all.get(Int(self) + 1)
-}
-
 pub fn Stroke.next(self) -> Stroke { Stroke.all[(Int(self) + 1) % Stroke.all.size] }
 
 pub fn Setup.flipped(self) -> Setup {

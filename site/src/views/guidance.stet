@@ -20,7 +20,7 @@ table tone(given: Advice) -> Literal {
 }
 
 pub view Guidance(current: Mirror, outlook: Outlook) {
-  live advised = wording.of_advice(outlook.advice, current.in_use)
+  live advised = wording.of_advice(outlook.advice, current.in_use, current.kit)
   live expected = wording.of_forecast(outlook.forecast, current.goal.depth())
 
   <div class="guidance">
@@ -32,7 +32,7 @@ pub view Guidance(current: Mirror, outlook: Outlook) {
         <p class="alert warning">{wording.about_missed_tolerance(current.goal.leeway())}</p>
       }
       if outlook.forecast.is_very_slow() {
-        <p class="alert warning">{wording.about_slow_progress(current.in_use.grit)}</p>
+        <p class="alert warning">{wording.about_slow_progress(current.in_use.grit, current.kit)}</p>
       }
       if outlook.advice is :go_finer(next) {
         <button

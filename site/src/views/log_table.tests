@@ -3,6 +3,7 @@ import test_tabs { BrowserTab, css, role, wait }
 import ../bench_helpers { grind, inspect, measure, open_bench, shown }
 import ../rules/helpers { Headway, mirror_of, rough }
 import ../rules/journal { Event }
+import ../rules/kit { usual_kit }
 import ../rules/setup { Grit }
 import ../wording
 
@@ -164,6 +165,7 @@ test "the counts, the forecast and the advice follow a plain list of what was do
     expect tab.texts(css(".ladder small")) == counts
     fresh = mirror_of(events, in_use).outlook()
     expect shown(tab, ".forecast strong") == wording.of_forecast(fresh.forecast, 1000).headline
-    expect shown(tab, ".advice strong") == wording.of_advice(fresh.advice, in_use).headline
+    expect shown(tab, ".advice strong")
+      == wording.of_advice(fresh.advice, in_use, usual_kit).headline
   }
 }
