@@ -1,18 +1,32 @@
 // The steps that the page tests share.
 import json
-import test_tabs { BrowserTab, css, open_tab, wait }
+import test_tabs { BrowserTab, css, open_tab, role, wait }
 import ./rules/shelf { Shelf }
 
 // This mirror's intended depth is 1.000 mm, and 2% of that is 0.020 mm.
-pub fn open_bench(depth: Str = "0", tolerance: Str = "2") -> BrowserTab {
+// `toggled` has the grits to tick or untick in the usual kit.
+pub fn open_bench(depth: Str = "0", tolerance: Str = "2", toggled: [Str] = []) -> BrowserTab {
   tab = open_tab("/")
   tab.type("Name", "Vega")
   tab.type("Diameter in mm", "160")
   tab.type("Focal ratio", "10")
   tab.type("Tolerance in %", tolerance)
   tab.type("Depth now in mm", depth)
+  toggle_grits(tab, toggled)
   tab.click("Start grinding")
   tab
+}
+
+pub fn toggle_grits(tab: BrowserTab, grits: [Str]) {
+  for grit in grits { tab.click(role(:checkbox, grit)) }
+}
+
+pub fn change_kit(tab: BrowserTab, toggled: [Str]) {
+  tab.press("m")
+  tab.click("Edit Vega")
+  toggle_grits(tab, toggled)
+  tab.click("Save changes")
+  tab.click("Close")
 }
 
 pub fn open_saved(saved: Shelf) -> BrowserTab {

@@ -4,6 +4,7 @@ import storage
 import ./rules/curve { Curve }
 import ./rules/example
 import ./rules/journal { Entry, Event, Microns }
+import ./rules/kit { Kit }
 import ./rules/mirror { Mirror }
 import ./rules/setup { Grit }
 import ./rules/shelf { Shelf }
@@ -19,8 +20,8 @@ pub live is_unreadable = @saved.is_unreadable
 // What's saved, just as it is, even if it can't be read as mirrors.
 pub fn saved_text() -> Text? { Storage.get(:unsent, "mirrors") }
 
-pub fn start_mirror(name: Str, goal: Curve, depth: Microns) {
-  add(Mirror(page.uuid(), name, goal, depth, Clock.now()))
+pub fn start_mirror(name: Str, goal: Curve, owned: Kit, depth: Microns) {
+  add(Mirror(page.uuid(), name, goal, depth, Clock.now(), kit: owned))
 }
 
 pub fn start_example() { add(example.example_mirror(page.uuid(), Clock.now())) }
@@ -83,10 +84,8 @@ pub fn record(id: Str, event: Event) {
   @saved.change(it => if edit it.find(id) is some(found) { found.journal.record(event, now) })
 }
 
-pub fn redesign(id: Str, name: Str, goal: Curve) {
-  @saved.change(it => if edit it.find(id) is some(found) {
-    (found.name, found.goal) = (name, goal)
-  })
+pub fn redesign(id: Str, name: Str, goal: Curve, owned: Kit) {
+  @saved.change(it => if edit it.find(id) is some(found) { found.redesign(name, goal, owned) })
 }
 
 // The count is the file's, which lacks any taps that this tab hadn't heard of.

@@ -50,6 +50,22 @@ pub fn Mirror.new(
 
 pub fn Mirror.record_spell(edit self, now: Moment) { @journal.record(:spell(@in_use), now) }
 
+pub fn Mirror.redesign(edit self, name: Str, goal: Curve, kit: Kit) {
+  // The log and the set-up in use stay as they were, even if its grit has left the kit.
+  claim identical(self, Mirror { ..old self, name, goal, kit })
+
+  (@name, @goal, @kit) = (name, goal, kit)
+}
+
+// A grit outside the kit stays on the bench while it's in use or has spells.
+pub fn Mirror.grits_on_bench(self) -> List<Grit> {
+  claim every grit: Grit {
+    result.has(grit) == (@kit.has(grit) or grit == @in_use.grit or @journal.stage_count(grit) > 0)
+  }
+
+  Grit.all.filter(grit => @kit.has(grit) or grit == @in_use.grit or @journal.stage_count(grit) > 0)
+}
+
 pub fn Mirror.is_due_for_backup(self) -> Bool {
   @journal.spell_count() - @spells_at_backup >= spells_between_backups
 }

@@ -1,18 +1,18 @@
 // The stages from coarse to fine, each with its count. Pressing one changes to its grit.
 import ../commands
 import ../rules/mirror { Mirror }
-import ../rules/setup { Grit }
 import ./speckle
 
 pub view GritLadder(current: Mirror) {
   <div class="ladder" role="group" aria-label="Grit">
-    for grit in Grit.all {
+    for grit in current.grits_on_bench() {
       count = current.journal.stage_count(grit)
       <button
         class="plain"
         class.used={count > 0}
+        class.outside={not current.kit.has(grit)}
         aria-label={grit.label}
-        aria-describedby="count-{grit.name}"
+        aria-describedby="count-{grit.name} outside-{grit.name}"
         aria-pressed={grit == current.in_use.grit}
         data-grit={grit.name}
         on.click={commands.change_grit(grit)}
@@ -28,6 +28,7 @@ pub view GritLadder(current: Mirror) {
           <strong>{grit.label}</strong>
           <small id="count-{grit.name}">{count.with_noun("spell", "spells")}</small>
         </span>
+        if not current.kit.has(grit) { <em id="outside-{grit.name}">"Outside kit"</em> }
       </button>
     }
   </div>

@@ -1,6 +1,6 @@
 import test_tabs { BrowserTab, css, wait }
 import time
-import ../bench_helpers { grind, inspect, measure, open_bench, shown }
+import ../bench_helpers { change_kit, grind, inspect, measure, open_bench, shown }
 
 with test_tabs
 
@@ -204,4 +204,24 @@ test "a forecast of just 500 spells gets no warning" {
   grind(tab, 20)
   measure(tab, "0.5")
   expect forecast_on(tab) == "500 spells to go" and shown(tab, ".advice .alert") == ""
+}
+
+test "the warning suggests no coarser grit if the kit has none" {
+  tab = open_bench(depth: "0.479", toggled: ["60 grit"])
+  grind(tab, 20)
+  measure(tab, "0.499")
+  expect forecast_on(tab) == "501 spells to go"
+  expect shown(tab, ".advice .alert") == "This is very slow. Check the last reading."
+}
+
+test "nor does the advice on a stall" {
+  (is_flipped, depth, trouble) = each((false, "0.5", "deeper"), (true, "1.5", "flatter"))
+  tab = open_bench(depth: depth)
+  if is_flipped { tab.press("f") }
+  grind(tab, 20)
+  measure(tab, depth)
+  advised = "Change your approach | It isn't getting {trouble}. Try a longer stroke"
+  expect advice_on(tab) == "{advised} or a coarser grit."
+  change_kit(tab, ["60 grit"])
+  expect advice_on(tab) == "{advised}."
 }

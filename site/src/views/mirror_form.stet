@@ -2,7 +2,9 @@
 import unicode
 import ../figures
 import ../rules/curve { Curve, Diameter, FocalRatio, Percent }
+import ../rules/kit { usual_kit }
 import ../rules/mirror { Mirror }
+import ../rules/setup { Grit }
 import ../store
 
 const usual_goal = Curve { diameter: 150, focal_ratio: 8, tolerance: 2 }
@@ -13,17 +15,20 @@ pub view MirrorForm(edited: Mirror? = none, can_cancel: Bool = false, on.done) {
   var focal_ratio: FocalRatio? = (edited?.goal else usual_goal).focal_ratio
   var tolerance: Percent? = (edited?.goal else usual_goal).tolerance
   var typed_depth = "0"
+  var ticked = Grit.all.filter(grit => (edited?.kit else usual_kit).has(grit))
 
   live goal = goal_from(@diameter, @focal_ratio, @tolerance)
   live depth = figures.read_depth(@typed_depth)
+  live owned = kit.kit_of(@ticked)
 
   fn submit() {
     chosen_goal = @goal else return
+    chosen_kit = @owned else return
     trimmed = unicode.trim(@name)
     chosen_name = if trimmed.is_empty() { "My mirror" } else { trimmed }
     match edited {
-      some(existing) => store.redesign(existing.id, chosen_name, chosen_goal)
-      none => store.start_mirror(chosen_name, chosen_goal, @depth else return)
+      some(existing) => store.redesign(existing.id, chosen_name, chosen_goal, chosen_kit)
+      none => store.start_mirror(chosen_name, chosen_goal, chosen_kit, @depth else return)
     }
 
     on.done()
@@ -57,11 +62,29 @@ pub view MirrorForm(edited: Mirror? = none, can_cancel: Bool = false, on.done) {
         " deep, give or take {figures.depth(goal.leeway())}."
       }
     </p>
+    <fieldset>
+      <legend>"The grits that you have"</legend>
+      <div class="kit">
+        for grit in Grit.all {
+          <label>
+            <input
+              type="checkbox"
+              checked={@ticked.has(grit)}
+              on.change={if checked { @ticked.push(grit) } else { @ticked.retain(it => it != grit) }}
+            />
+            {grit.label}
+          </label>
+        }
+      </div>
+      <p class="kit-problem warning" role="status">
+        if @owned is none { "Tick a grit of 15 µm or finer. Coarser ones leave the glass too rough to polish." }
+      </p>
+    </fieldset>
     <footer>
       if can_cancel {
         <button type="button" on.click={on.done()}>"Cancel"</button>
       }
-      <button class="primary" disabled={@goal is none or @depth is none}>
+      <button class="primary" disabled={@goal is none or @depth is none or @owned is none}>
         if edited is none { "Start grinding" } else { "Save changes" }
       </button>
     </footer>
