@@ -24,11 +24,15 @@
 [data-grit=grit_60] { --grit: #ef6f8a; }
 [data-grit=grit_80] { --grit: #f7a35c; }
 [data-grit=grit_120] { --grit: #c5d86d; }
+[data-grit=grit_180] { --grit: #93dc72; }
 [data-grit=grit_220] { --grit: #6fd39b; }
 [data-grit=grit_320] { --grit: #62c9e3; }
+[data-grit=micron_25] { --grit: #a9d6f5; }
 [data-grit=micron_15] { --grit: #7faaf7; }
+[data-grit=micron_12] { --grit: #8b8df7; }
 [data-grit=micron_9] { --grit: #b09af5; }
 [data-grit=micron_5] { --grit: #e79ad8; }
+[data-grit=micron_3] { --grit: #f5cfdc; }
 .grit-name::before { content: ""; display: inline-block; margin-right: .55rem; padding: .3rem; border-radius: 50%; background: var(--grit); }
 .check-name { color: var(--glass); font-weight: 700; }
 

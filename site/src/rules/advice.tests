@@ -55,8 +55,10 @@ test "a grit isn't given up before it's had time to move a coarse gauge" {
     (Grit.grit_60, 50, 20),
     (Grit.grit_80, 50, 20),
     (Grit.grit_120, 50, 20),
+    (Grit.grit_180, 50, 20),
     (Grit.grit_220, 50, 40),
     (Grit.grit_320, 50, 60),
+    (Grit.micron_25, 50, 60),
     (Grit.micron_5, 70, 60),
     (Grit.micron_5, 71, 20),
   )

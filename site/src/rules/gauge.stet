@@ -17,7 +17,7 @@ const telltale_jumps = 5
 // undoes whole stages.
 table fair_trial(grit: Grit, is_near_curve: Bool) -> Int {
   _                                 | false => 20
-  :grit_60 or :grit_80 or :grit_120 | true  => 20
+  :grit_60 or :grit_80 or :grit_120 or :grit_180 | true  => 20
   :grit_220                         | true  => 40
   _                                 | true  => 60
 }

@@ -2,7 +2,7 @@ import ./helpers { Step, journal_of, rough, smooth }
 
 test "each stage counts only its own spells" {
   written = journal_of([:measure(0), :grind(3, rough), :inspect(:grit_80, :few), :grind(2, smooth)])
-  expect Grit.all.map(grit => written.stage_count(grit)) == [0, 3, 2, 0, 0, 0, 0, 0]
+  expect Grit.all.map(grit => written.stage_count(grit)) == [0, 3, 2, 0, 0, 0, 0, 0, 0, 0, 0, 0]
   expect written.spell_count() == 5
 }
 

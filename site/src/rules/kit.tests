@@ -1,7 +1,7 @@
 import ./helpers { kit_with }
 
 expect kit_of([]) is none
-expect kit_of([:grit_80, :grit_320]) is none
+expect kit_of([:grit_80, :grit_320, :micron_25]) is none
 expect kit_of([:micron_15]) is not none
 
 test "a mirror starts with 80 grit, or else the kit's coarsest" {

@@ -1,7 +1,7 @@
 // These tests put the rules together, with a make-believe maker who does just what she's advised.
 import random
 import ./helpers {
-  Burst, Few, Rounds, Step, Way, Wobbles, events_of, journal_of, mirror_of, one_millimeter, rough,
+  Burst, Few, Rounds, Step, Way, Wobbles, events_of, journal_of, kit_with, mirror_of, one_millimeter, rough,
   steps_near_curve, steps_of,
 }
 import ./journal { Inspection }
@@ -14,9 +14,25 @@ const six_inch = Curve { diameter: 150, focal_ratio: 8, tolerance: 2 }
 // The glass as it really is. Each grit needs fifteen spells to clear the pits of the one before.
 type Glass { nanometers: Int = 0, spells_with_grit: Int = 0 }
 
+// How many of its spells cut as much as one of 60 grit.
+table slowness(grit: Grit) -> Int {
+  :grit_60 => 1
+  :grit_80 => 2
+  :grit_120 => 4
+  :grit_180 => 6
+  :grit_220 => 8
+  :grit_320 => 16
+  :micron_25 => 24
+  :micron_15 => 32
+  :micron_12 => 48
+  :micron_9 => 64
+  :micron_5 => 128
+  :micron_3 => 256
+}
+
 // `vigor` is the microns that a spell of 80 grit cuts.
 fn Glass.grind(edit self, used: Setup, vigor: Int) {
-  cut = (vigor * 2000) >> Int(used.grit)
+  cut = vigor * 2000 / slowness(used.grit)
   @nanometers += if used.top == :mirror { cut } else { -cut * 2 / 3 }
   @spells_with_grit += 1
 }
@@ -44,9 +60,10 @@ fn follow_advice(
   her_gauge: Gauge,
   seed: u64 = 0,
   patience: Int = 1500,
+  owned: Kit = usual_kit,
 ) -> Outcome {
   now = Moment.epoch()
-  var work = Mirror("id", "Vega", goal, 0, now), glass = Glass {}
+  var work = Mirror("id", "Vega", goal, 0, now, kit: owned), glass = Glass {}
   var luck = random.new(seed), setbacks = 0
   for _ in 0..patience {
     match work.outlook().advice {
@@ -70,7 +87,8 @@ fn follow_advice(
         expect not work.in_use.grit.shapes_curve
         needed = Setup { ..work.in_use, top: if aim == :deepen { :mirror } else { :tool } }
         expect work.journal.entries.count(entry => entry.spell() == needed) >= 60
-        (work.in_use.grit, glass.spells_with_grit) = (Grit.all[Int(work.in_use.grit) - 1], 0)
+        coarser = Grit.all[..Int(work.in_use.grit)].last_where(grit => owned.has(grit)) else panic("she began with a coarse grit")
+        (work.in_use.grit, glass.spells_with_grit) = (coarser, 0)
         setbacks += 1
       }
       :polish => break
@@ -82,7 +100,10 @@ fn follow_advice(
 
 fn Outcome.is_finished(self) -> Bool {
   @work.outlook().advice == :polish
-    and Grit.all[1..].all(grit => @work.journal.stage_count(grit) >= 15)
+    and Grit.all[1..].all(grit => {
+      spells = @work.journal.stage_count(grit)
+      if @work.kit.has(grit) { spells >= 15 } else { spells == 0 }
+    })
 }
 
 fn Outcome.nanometers_off(self) -> Int { (@glass.nanometers - @work.goal.depth() * 1000).abs() }
@@ -91,6 +112,15 @@ test "following the advice makes a finished mirror" {
   set_time_limit(120s)
 
   made = follow_advice(one_millimeter, each(5..31), Gauge { step: each(1..11) }, patience: 600)
+  expect made.is_finished() and made.setbacks == 0 and made.work.goal == one_millimeter
+  expect 975_000 <= made.glass.nanometers <= 1_025_000
+}
+
+test "she finishes with all twelve grits or just a few, and uses each of hers and no other" {
+  set_time_limit(120s)
+
+  owned = each(kit_with(Grit.all), kit_with([:grit_120, :grit_220, :micron_25, :micron_12]))
+  made = follow_advice(one_millimeter, each(10..31), Gauge { step: each(1, 10) }, owned: owned)
   expect made.is_finished() and made.setbacks == 0 and made.work.goal == one_millimeter
   expect 975_000 <= made.glass.nanometers <= 1_025_000
 }

@@ -7,11 +7,15 @@ pub table Grit | label: Str | shapes_curve: Bool {
   grit_60      | "60 grit"  | true
   grit_80      | "80 grit"  | true
   grit_120     | "120 grit" | true
+  grit_180     | "180 grit" | true
   grit_220     | "220 grit" | true
   grit_320     | "320 grit" | false
+  micron_25    | "25 µm"    | false
   micron_15    | "15 µm"    | false
+  micron_12    | "12 µm"    | false
   micron_9     | "9 µm"     | false
   micron_5     | "5 µm"     | false
+  micron_3     | "3 µm"     | false
 }
 
 pub table Stroke | label: Str {

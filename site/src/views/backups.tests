@@ -1,6 +1,6 @@
 import json
 import test_tabs { BrowserTab, css, open_tab }
-import ../bench_helpers { grind, measure, open_bench, open_saved, shown }
+import ../bench_helpers { grind, measure, open_bench, open_saved, saved_shelf, shown }
 import ../rules/helpers { mirror_of, rough, with_spells }
 import ../rules/shelf { Shelf }
 
@@ -166,4 +166,41 @@ test "taps that a backup missed, because another tab had just made them, are kep
   tab.click("Back up now")
   expect tab.downloads().map(file => json.decode<Mirror>(file.text()).journal.spell_count()) == [50]
   expect shown(tab, ".count") == "100" and is_reminded(tab)
+}
+
+// This is how the page wrote a mirror when there were eight grits and no kit.
+fn mirror_before_kits(grits: [Str]) -> Text {
+  events = grits.flat_map(grit => [
+    "\{\"spell\":\{\"grit\":\"{grit}\",\"stroke\":\"chordal\",\"top\":\"mirror\"}}",
+    "\{\"inspection\":\{\"grit\":\"{grit}\",\"pits\":\"few\"}}",
+  ])
+  entries = List.filled_by(
+    events.size,
+    id => "\{\"id\":{id},\"at\":\"2027-01-01T09:00:00Z\",\"event\":{events[id]}}",
+  )
+  `{"id":"a","name":"Vega","goal":{"diameter":160,"focal_ratio":10.00,"tolerance":2},`
+    + `"in_use":{"grit":"micron_9","stroke":"chordal","top":"mirror"},"journal":{"entries":[`
+    + entries.join(",")
+    + `],"next_id":16},"spells_at_backup":0}`
+}
+
+test "a save or a backup from before kits has the usual eight grits, and each entry keeps its own" {
+  written = mirror_before_kits([
+    "grit_60", "grit_80", "grit_120", "grit_220", "grit_320", "micron_15", "micron_9", "micron_5",
+  ])
+  tab = if each(true, false) {
+    open_backup(written)
+  } else {
+    saved = open_tab("/")
+    saved.store(:unsent, "mirrors", "\{\"mirrors\":[{written}],\"chosen_id\":\"a\"}")
+    saved
+  }
+
+  labels = "60 grit | 80 grit | 120 grit | 220 grit | 320 grit | 15 µm | 9 µm | 5 µm"
+  expect shown(tab, ".ladder strong, .ladder em") == labels
+  expect shown(tab, ".stage") == "spell with 9 µm"
+  entries = saved_shelf(tab).mirrors[0].journal.entries
+  expect entries.filter_map(entry => entry.spell()).map(it => it.grit.label).join(" | ") == labels
+  expect entries.filter_map(entry => entry.inspection()).map(it => it.grit.label).join(" | ")
+    == labels
 }

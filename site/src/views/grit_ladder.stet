@@ -4,8 +4,10 @@ import ../rules/mirror { Mirror }
 import ./speckle
 
 pub view GritLadder(current: Mirror) {
-  <div class="ladder" role="group" aria-label="Grit">
-    for grit in current.grits_on_bench() {
+  live grits = current.grits_on_bench()
+
+  <div class="ladder" class.crowded={@grits.size > 8} role="group" aria-label="Grit">
+    for grit in @grits {
       count = current.journal.stage_count(grit)
       <button
         class="plain"

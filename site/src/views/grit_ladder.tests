@@ -9,6 +9,33 @@ with test_tabs
 
 fn grits_shown(tab: BrowserTab) -> Text { shown(tab, ".ladder strong, .ladder em") }
 
+const unusual_grits: List<Str> = ["180 grit", "25 µm", "12 µm", "3 µm"]
+
+test "the form offers twelve grits, and starts with the usual eight" {
+  tab = open_tab("/")
+  grits = tab.texts(css(".kit label"))
+  expect grits.join(", ")
+    == "60 grit, 80 grit, 120 grit, 180 grit, 220 grit, 320 grit, 25 µm, 15 µm, 12 µm, 9 µm, 5 µm, 3 µm"
+  expect grits.filter(grit => not tab.is_checked(role(:checkbox, grit))).join(", ")
+    == unusual_grits.join(", ")
+}
+
+test "twelve grits fit a phone, with the advice still in sight, and larger screens too" {
+  set_time_limit(120s)
+  (width, height) = each((360, 740), (700, 1024), (1100, 800))
+  tab = open_bench(toggled: unusual_grits)
+  tab.resize(width, height)
+  change_kit(tab, ["80 grit"])
+  expect tab.count(css(".ladder button")) == 12 and not tab.overflows_horizontally(css("html"))
+  for place in 1..=12 {
+    button = css(".ladder button:nth-child({place})")
+    expect not tab.overflows_horizontally(button) and tab.bounding_box(button).height >= 40.0
+  }
+
+  advice = tab.bounding_box(css(".advice strong"))
+  expect tab.bounding_box("Your mirrors").y >= 0.0 and advice.y + advice.height <= F64(height)
+}
+
 test "the bench shows the kit, and starts with 80 grit or else the coarsest" {
   tab = open_bench(toggled: ["80 grit", "220 grit", "9 µm"])
   expect grits_shown(tab) == "60 grit | 120 grit | 320 grit | 15 µm | 5 µm"

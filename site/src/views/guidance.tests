@@ -154,9 +154,15 @@ test "readings that keep jumping over the tolerance are pointed out, until one l
 }
 
 test "the curve isn't called reached after six coarse spells of unknown effect" {
-  (grit, sixth) =
-    each(("80 grit", "Depth unknown"), ("220 grit", "Depth unknown"), ("320 grit", "Curve reached"))
-  tab = open_bench(depth: "1")
+  set_time_limit(120s)
+  (grit, sixth) = each(
+    ("80 grit", "Depth unknown"),
+    ("180 grit", "Depth unknown"),
+    ("220 grit", "Depth unknown"),
+    ("320 grit", "Curve reached"),
+    ("25 µm", "Curve reached"),
+  )
+  tab = open_bench(depth: "1", toggled: ["180 grit", "25 µm"])
   tab.click(grit)
   tab.press("f")
   grind(tab, 5)

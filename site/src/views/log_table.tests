@@ -161,7 +161,8 @@ test "the counts, the forecast and the advice follow a plain list of what was do
       }
     }
 
-    counts = Grit.all.map(grit => spells_with(grit, events).with_noun("spell", "spells"))
+    grits = Grit.all.filter(grit => usual_kit.has(grit))
+    counts = grits.map(grit => spells_with(grit, events).with_noun("spell", "spells"))
     expect tab.texts(css(".ladder small")) == counts
     fresh = mirror_of(events, in_use).outlook()
     expect shown(tab, ".forecast strong") == wording.of_forecast(fresh.forecast, 1000).headline
