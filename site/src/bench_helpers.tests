@@ -59,3 +59,8 @@ pub fn inspect(tab: BrowserTab, finding: Str) {
   tab.click("Enter pits")
   tab.click(finding)
 }
+
+// Each is its grit, its spells and the length that it taught.
+pub fn runs_shown(tab: BrowserTab) -> List<Text> {
+  tab.texts(css(".runs tbody tr > *")).chunks(3).map(cells => cells.join(", "))
+}

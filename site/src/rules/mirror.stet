@@ -8,6 +8,7 @@ import ./forecast { Estimate, Forecast }
 import ./gauge { TrustedPaces }
 import ./journal { Journal, Microns }
 import ./kit { Kit, usual_kit }
+import ./runs { Run }
 import ./setup { Grit, Setup }
 
 const spells_between_backups = 50
@@ -30,6 +31,7 @@ pub data Outlook {
   estimate: Estimate?,
   forecast: Forecast,
   advice: Advice,
+  runs: List<Run>,
 }
 
 // The depth that it starts with is its first reading.
@@ -146,6 +148,7 @@ pub fn Mirror.outlook(self) -> Outlook {
   Outlook {
     forecast: forecast.forecast_of(@goal, estimate, @in_use, trusted),
     advice: advice.advise(entries, @goal, @in_use, @kit, trusted),
+    runs: runs.runs_in(entries, @goal),
     estimate,
     trusted,
     progress,

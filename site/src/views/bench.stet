@@ -10,6 +10,7 @@ import ./key_row { KeyRow }
 import ./log_table { LogTable }
 import ./pace_table { PaceTable }
 import ./pits_dialog { PitsDialog }
+import ./run_table { RunTable }
 import ./shelf_dialog { ShelfDialog }
 import ./spell_key { SpellKey }
 import ./turn_dial { TurnDial }
@@ -31,6 +32,7 @@ pub view Bench(current: Mirror) {
     <KeyRow current={current} estimate={@outlook.estimate}/>
     <Hollow current={current} outlook={@outlook}/>
     <PaceTable current={current} progress={@outlook.progress}/>
+    <RunTable listed={@outlook.runs}/>
     <LogTable current={current} progress={@outlook.progress}/>
   </main>
   match commands.open_dialog {

@@ -1,0 +1,99 @@
+// How long a grit takes, as learned from the runs of spells that she has made with each.
+import fields
+import ./curve { Curve }
+import ./journal { Entry, Inspection }
+import ./setup { Grit }
+
+// An unbroken series of spells with one grit. `from` is the position of its first spell in the
+// journal, and `to` that of the next run's, or else the end. `length` is what it teaches.
+pub data Run { grit: Grit, from: Size, to: Size, spells: Size, length: Size? }
+pub Run is fields.Fields
+
+spec fn spells_among(entries: [Entry], grit: Grit) -> Int {
+  entries.count(entry => entry.event is :spell(used) and used.grit == grit)
+}
+
+// The rule for a run. It starts with a spell, and goes on until one with another grit.
+pub spec fn is_run(run: Run, entries: [Entry]) -> Bool {
+  run.from < run.to <= entries.size
+    and entries[run.from].event is :spell(_)
+    and (every i in run.from..run.to {
+      if entries[i].event is :spell(used) { used.grit == run.grit }
+    })
+    and (run.to == entries.size
+      or (entries[run.to].event is :spell(next) and next.grit != run.grit))
+    and run.spells == spells_among(entries[run.from..run.to], run.grit)
+}
+
+// The rule for a length. The run began on the curve, and its last inspection is clean.
+pub spec fn lesson_of(before: [Entry], own: [Entry], grit: Grit, goal: Curve) -> Int? {
+  latest = try before.find_last_where(entry => entry.event is :reading(_))
+  :reading(measured) = before[latest].event else return none
+  if (measured - goal.depth()).abs() > goal.leeway() { return none }
+  look = try own.find_last_where(entry => entry.event is :inspection(seen) and seen.grit == grit)
+  if own[look].event != :inspection(Inspection { grit, pits: :clean }) { return none }
+  spells_among(own[..look], grit)
+}
+
+pub fn runs_in(entries: [Entry], goal: Curve) -> List<Run> {
+  claim every run in result {
+    is_run(run, entries)
+      and run.length == lesson_of(entries[..run.from], entries[run.from..run.to], run.grit, goal)
+  }
+
+  // They're in order, and every spell is in just one.
+  claim result.first()?.from == entries.find_where(entry => entry.event is :spell(_))
+  claim every i in 1..result.size { result[i - 1].to == result[i].from }
+  claim if result.last() is some(latest) { latest.to == entries.size }
+
+  var runs = List<Run>()
+  var from = entries.find_where(entry => entry.is_spell()) else return []
+  while from < entries.size {
+    run = run_from(from, entries, goal)
+    from = run.to
+    runs.push(run)
+  }
+
+  runs
+}
+
+fn run_from(from: Size, entries: [Entry], goal: Curve) -> Run {
+  grit = entries[from].spell()?.grit else panic("a run starts with a spell")
+  rest = entries[from..]
+  size = rest.find_where(entry => entry.is_spell() and not entry.is_spell_with(grit)) else rest.size
+  own = entries[from..from + size]
+
+  Run {
+    grit,
+    from,
+    to: from + size,
+    spells: own.count(entry => entry.is_spell_with(grit)),
+    length: length_taught(entries[..from], own, grit, goal),
+  }
+}
+
+// A run that began off the curve spent some of its spells on shaping, so it teaches nothing.
+fn length_taught(before: [Entry], own: [Entry], grit: Grit, goal: Curve) -> Size? {
+  claim result == lesson_of(before, own, grit, goal)
+
+  look = try own.find_last_where(entry => entry.inspection()?.grit == grit)
+  if own[look].inspection()?.pits != :clean { return none }
+  latest = try before.find_last_where(entry => entry.is_reading())
+  if goal.standing(try before[latest].depth()) != :on_curve { return none }
+  own[..look].count(entry => entry.is_spell_with(grit))
+}
+
+// The median, or the longer of the middle two. It's none until a run has taught a length.
+pub fn usual_length(runs: [Run]) -> Size? {
+  spec taught = runs.filter_map(run => run.length)
+  claim if result is some(usual) {
+    taught.has(usual)
+      and taught.count(length => length < usual) <= taught.size / 2
+      and taught.count(length => length <= usual) > taught.size / 2
+  } else {
+    taught.is_empty()
+  }
+
+  lengths = runs.filter_map(run => run.length).sorted()
+  lengths.get(lengths.size / 2)
+}

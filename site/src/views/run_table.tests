@@ -1,0 +1,40 @@
+import test_tabs { css }
+import ../bench_helpers { grind, inspect, open_bench, open_saved, runs_shown, shown }
+import ../rules/helpers { mirror_of, rough, smooth }
+import ../rules/journal { Event }
+import ../rules/shelf { Shelf }
+
+with test_tabs
+
+test "the runs are listed in order, and follow each entry that's removed or put back" {
+  tab = open_bench(depth: "1")
+  expect tab.is_visible("Your first spell will start a run.")
+  tab.click("320 grit")
+  grind(tab, 3)
+  inspect(tab, "No leftover pits")
+  grind(tab, 1)
+  tab.click("60 grit")
+  grind(tab, 2)
+  expect runs_shown(tab) == ["320 grit, 4, 3", "60 grit, 2, None"]
+  expect shown(tab, ".runs hgroup p").ends_with("The usual length is 3 spells.")
+
+  (removed, first_run) = each(
+    ("Spell 2 of 320 grit", "320 grit, 3, 2"),
+    ("No leftover pits", "320 grit, 4, None"),
+    ("Depth 1.000 mm", "320 grit, 4, None"),
+  )
+  tab.click("Remove {removed}")
+  expect runs_shown(tab) == [first_run, "60 grit, 2, None"]
+  tab.click("Put it back")
+  expect runs_shown(tab) == ["320 grit, 4, 3", "60 grit, 2, None"]
+}
+
+test "a long list of runs goes on to another page" {
+  events = List.filled_by(26, i => Event.spell(if i % 2 == 0 { rough } else { smooth }))
+  tab = open_saved(Shelf { mirrors: [mirror_of(events, smooth)] })
+  expect runs_shown(tab).size == 25
+  tab.click(css(`.runs [aria-label="Next page"]`))
+  expect runs_shown(tab) == ["120 grit, 1, None"]
+  tab.press("backspace")
+  expect runs_shown(tab).size == 25
+}
