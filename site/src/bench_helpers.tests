@@ -64,3 +64,6 @@ pub fn inspect(tab: BrowserTab, finding: Str) {
 pub fn runs_shown(tab: BrowserTab) -> List<Text> {
   tab.texts(css(".runs tbody tr > *")).chunks(3).map(cells => cells.join(", "))
 }
+
+// These are the spells with this grit and to polish, as in "20 and 110".
+pub fn counts_shown(tab: BrowserTab) -> Text { tab.texts(css(".counts dd")).join(" and ") }

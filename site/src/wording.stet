@@ -1,6 +1,7 @@
 // The advice and the forecast, in words.
 import ./figures
 import ./rules/advice { Advice, Doubt }
+import ./rules/counts { Counts }
 import ./rules/forecast { Forecast }
 import ./rules/kit { Kit }
 import ./rules/mirror { Mirror }
@@ -45,6 +46,11 @@ pub fn about_missed_tolerance(leeway: Int) -> Text {
 pub fn about_slow_progress(grit: Grit, owned: Kit) -> Text {
   remedy = if owned.has_coarser_than(grit) { ", or try a coarser grit" } else { "" }
   "This is very slow. Check the last reading{remedy}."
+}
+
+pub fn about_finer_grits(left: Counts) -> Text {
+  hedge = if left.is_guess { ", at a guess" } else { "" }
+  "Then {left.finer_grits.with_noun("spell", "spells")} for the finer grits{hedge}."
 }
 
 // What the voice says after a tap. It gives the advice only if that's more than to keep going.

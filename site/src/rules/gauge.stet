@@ -16,10 +16,10 @@ const telltale_jumps = 5
 // gauge. Near the curve it's worth waiting for a slower grit, since going back to a coarser one
 // undoes whole stages.
 table fair_trial(grit: Grit, is_near_curve: Bool) -> Int {
-  _                                 | false => 20
-  :grit_60 or :grit_80 or :grit_120 or :grit_180 | true  => 20
-  :grit_220                         | true  => 40
-  _                                 | true  => 60
+  _         | false                                     => 20
+  :grit_60 or :grit_80 or :grit_120 or :grit_180 | true => 20
+  :grit_220 | true                                      => 40
+  _         | true                                      => 60
 }
 
 // The rule of thumb is that the disk on top becomes hollow.

@@ -53,3 +53,9 @@ pub fn Kit.has_coarser_than(self, used: Grit) -> Bool {
 
   @grits.any(grit => used.is_finer_than(grit))
 }
+
+pub fn Kit.count_finer_than(self, used: Grit) -> Size {
+  claim result == Grit.all.count(grit => @has(grit) and Int(grit) > Int(used))
+
+  Grit.all.count(grit => @has(grit) and grit.is_finer_than(used))
+}

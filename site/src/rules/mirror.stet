@@ -1,11 +1,13 @@
 // One mirror, and all that follows from its journal.
 import json { Json }
 import ./advice { Advice }
+import ./counts { Counts }
 import ./credit { Progress }
 import ./curve { Curve }
 import ./fairness { pace_from }
 import ./forecast { Estimate, Forecast }
 import ./gauge { TrustedPaces }
+import ./inspections
 import ./journal { Journal, Microns }
 import ./kit { Kit, usual_kit }
 import ./runs { Run }
@@ -32,6 +34,7 @@ pub data Outlook {
   forecast: Forecast,
   advice: Advice,
   runs: List<Run>,
+  counts: Counts?,
 }
 
 // The depth that it starts with is its first reading.
@@ -140,15 +143,34 @@ pub fn Mirror.outlook(self) -> Outlook {
   claim if result.forecast == :depth_unknown { @blind_coarse_spells(result.trusted) >= 6 }
   claim if result.forecast == :depth_unknown { result.advice is :measure(_) }
 
+  // The counts to polish go by this mirror's runs and kit.
+  claim result.runs == runs.runs_in(@journal.entries, @goal)
+  claim result.counts
+    == counts.counts_under(result.forecast, @journal.entries, result.runs, @in_use.grit, @kit)
+
+  // Only an inspection finishes a grit. Until one does, there's always a spell left to grind.
+  claim if result.forecast == :reached
+      and not inspections.is_vouched_for(@journal.entries, @in_use.grit) {
+    result.counts is some(left) and left.this_grit is some(spells) and spells >= 1
+  }
+
+  // She isn't told to move on beside a count that says to stay.
+  claim if result.advice is :go_finer(_) | :polish and result.counts is some(left) {
+    left.this_grit == 0
+  }
+
   entries = @journal.entries
   progress = credit.progress_of(entries)
   trusted = TrustedPaces(progress, entries, @goal)
   estimate = forecast.estimate_of(entries, trusted)
+  expected = forecast.forecast_of(@goal, estimate, @in_use, trusted)
+  made = runs.runs_in(entries, @goal)
 
   Outlook {
-    forecast: forecast.forecast_of(@goal, estimate, @in_use, trusted),
+    forecast: expected,
     advice: advice.advise(entries, @goal, @in_use, @kit, trusted),
-    runs: runs.runs_in(entries, @goal),
+    counts: counts.counts_under(expected, entries, made, @in_use.grit, @kit),
+    runs: made,
     estimate,
     trusted,
     progress,
@@ -160,4 +182,13 @@ pub proof fn outlook_is_never_stale(one: Mirror, other: Mirror) {
   require one.journal.entries == other.journal.entries
   require one.goal == other.goal and one.in_use == other.in_use and one.kit == other.kit
   claim identical(one.outlook(), other.outlook())
+}
+
+// A change of kit changes no pace, no estimate and no run, nor the forecast for the curve.
+pub proof fn kit_changes_no_figure(one: Mirror, other: Mirror) {
+  require one.journal.entries == other.journal.entries
+  require one.goal == other.goal and one.in_use == other.in_use
+
+  spec (before, after) = (one.outlook(), other.outlook())
+  claim identical(after, Outlook { ..before, advice: after.advice, counts: after.counts })
 }

@@ -1,8 +1,8 @@
 // These tests put the rules together, with a make-believe maker who does just what she's advised.
 import random
 import ./helpers {
-  Burst, Few, Rounds, Step, Way, Wobbles, events_of, journal_of, kit_with, mirror_of, one_millimeter, rough,
-  steps_near_curve, steps_of,
+  Burst, Few, Rounds, Step, Way, Wobbles, events_of, journal_of, kit_with, mirror_of,
+  one_millimeter, rough, steps_near_curve, steps_of,
 }
 import ./journal { Inspection }
 import ./paces { Paces }
@@ -16,18 +16,18 @@ type Glass { nanometers: Int = 0, spells_with_grit: Int = 0 }
 
 // How many of its spells cut as much as one of 60 grit.
 table slowness(grit: Grit) -> Int {
-  :grit_60 => 1
-  :grit_80 => 2
-  :grit_120 => 4
-  :grit_180 => 6
-  :grit_220 => 8
-  :grit_320 => 16
+  :grit_60   => 1
+  :grit_80   => 2
+  :grit_120  => 4
+  :grit_180  => 6
+  :grit_220  => 8
+  :grit_320  => 16
   :micron_25 => 24
   :micron_15 => 32
   :micron_12 => 48
-  :micron_9 => 64
-  :micron_5 => 128
-  :micron_3 => 256
+  :micron_9  => 64
+  :micron_5  => 128
+  :micron_3  => 256
 }
 
 // `vigor` is the microns that a spell of 80 grit cuts.
@@ -87,7 +87,8 @@ fn follow_advice(
         expect not work.in_use.grit.shapes_curve
         needed = Setup { ..work.in_use, top: if aim == :deepen { :mirror } else { :tool } }
         expect work.journal.entries.count(entry => entry.spell() == needed) >= 60
-        coarser = Grit.all[..Int(work.in_use.grit)].last_where(grit => owned.has(grit)) else panic("she began with a coarse grit")
+        coarser = Grit.all[..Int(work.in_use.grit)].last_where(grit => owned.has(grit))
+          else panic("she began with a coarse grit")
         (work.in_use.grit, glass.spells_with_grit) = (coarser, 0)
         setbacks += 1
       }
@@ -99,11 +100,10 @@ fn follow_advice(
 }
 
 fn Outcome.is_finished(self) -> Bool {
-  @work.outlook().advice == :polish
-    and Grit.all[1..].all(grit => {
-      spells = @work.journal.stage_count(grit)
-      if @work.kit.has(grit) { spells >= 15 } else { spells == 0 }
-    })
+  @work.outlook().advice == :polish and Grit.all[1..].all(grit => {
+    spells = @work.journal.stage_count(grit)
+    if @work.kit.has(grit) { spells >= 15 } else { spells == 0 }
+  })
 }
 
 fn Outcome.nanometers_off(self) -> Int { (@glass.nanometers - @work.goal.depth() * 1000).abs() }

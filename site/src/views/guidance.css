@@ -7,6 +7,12 @@ ul { display: grid; gap: .2rem; margin: .3rem 0 0; padding: 0; color: var(--mute
 li { display: flex; align-items: center; gap: .5rem; margin: 0; }
 button { min-height: 3rem; margin-top: .3rem; font-size: 1.1rem; }
 
+.counts { display: grid; grid-template-columns: 1fr 1fr; gap: 1rem; margin: .2rem 0 0; }
+.counts > div { display: block; }
+dt, .guess, .finer { color: var(--muted-foreground); font-size: 1rem; }
+dd { margin: 0; color: var(--brass); font-size: clamp(2.5rem, 3.8vw, 3.25rem); font-weight: 800; line-height: 1; }
+.guess { font-size: .9rem; }
+
 .advice { border-color: var(--tone); background: color-mix(in srgb, var(--tone) 12%, var(--card)); }
 .advice strong { color: var(--tone); }
 .steady { --tone: var(--glass); }

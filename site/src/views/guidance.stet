@@ -5,6 +5,7 @@ import widgets/shortcuts
 import ../commands { Command }
 import ../figures
 import ../rules/advice { Advice }
+import ../rules/counts { Counts }
 import ../rules/gauge
 import ../rules/journal { Entry }
 import ../rules/mirror { Mirror, Outlook }
@@ -52,8 +53,26 @@ pub view Guidance(current: Mirror, outlook: Outlook) {
       if outlook.forecast is :spells_left(spells) {
         <TimeLeft entries={current.journal.entries} spells={spells}/>
       }
+      if outlook.counts is some(left) {
+        <ToPolish entries={current.journal.entries} left={left}/>
+      }
     </section>
   </div>
+}
+
+view ToPolish(entries: [Entry], left: Counts) {
+  if left.this_grit is some(spells) {
+    <dl class="counts">
+      <div><dt>"With this grit"</dt><dd>{spells.with_commas()}</dd></div>
+      <div><dt>"To polish"</dt><dd>{left.total().with_commas()}</dd></div>
+    </dl>
+    if left.is_guess {
+      <small class="guess">"These counts are a guess, until a run teaches a length."</small>
+    }
+    <TimeLeft entries={entries} spells={left.total()}/>
+  } else {
+    <p class="finer">{wording.about_finer_grits(left)}</p>
+  }
 }
 
 view TimeLeft(entries: [Entry], spells: Int) {

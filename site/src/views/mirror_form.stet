@@ -70,14 +70,18 @@ pub view MirrorForm(edited: Mirror? = none, can_cancel: Bool = false, on.done) {
             <input
               type="checkbox"
               checked={@ticked.has(grit)}
-              on.change={if checked { @ticked.push(grit) } else { @ticked.retain(it => it != grit) }}
+              on.change={
+                if checked { @ticked.push(grit) } else { @ticked.retain(it => it != grit) }
+              }
             />
             {grit.label}
           </label>
         }
       </div>
       <p class="kit-problem warning" role="status">
-        if @owned is none { "Tick a grit of 15 µm or finer. Coarser ones leave the glass too rough to polish." }
+        if @owned is none {
+          "Tick a grit of 15 µm or finer. Coarser ones leave the glass too rough to polish."
+        }
       </p>
     </fieldset>
     <footer>
