@@ -91,6 +91,12 @@ pub fn advise(
 
   claim if result is :keep_shaping(_) | :flip_to(_) { blind_spells(entries, known).size < 6 }
 
+  // She moves on only from the curve, and does nothing but measure while the depth is unknown.
+  claim if forecast.estimate_of(entries, known) is some(estimate) {
+    (if result is :go_finer(_) | :polish { goal.standing(estimate.measured) == :on_curve })
+      and (if estimate.has_lost_track() { result is :measure(_) })
+  }
+
   // She's never sent to deepen a hollow that measured too deep, or to flatten a shallow one.
   claim if result is :keep_shaping(aim) | :flip_to(aim) | :stalled(aim) {
     entries.find_last_where(entry => entry.event is :reading(_)) is some(latest)

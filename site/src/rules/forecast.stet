@@ -107,6 +107,10 @@ pub fn forecast_of(
     estimate is some(depth) and goal.standing(depth.measured) == :on_curve
   }
 
+  claim if result is :spells_left(_) {
+    estimate is some(depth) and goal.standing(depth.measured) != :on_curve
+  }
+
   claim if result is :reached | :spells_left(_) | :depth_unknown {
     estimate is some(depth) and (result == :depth_unknown) == depth.has_lost_track()
   }

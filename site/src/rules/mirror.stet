@@ -163,12 +163,19 @@ pub fn Mirror.outlook(self) -> Outlook {
   progress = credit.progress_of(entries)
   trusted = TrustedPaces(progress, entries, @goal)
   estimate = forecast.estimate_of(entries, trusted)
+  prove if estimate is some(depth) {
+    @blind_coarse_spells(trusted)
+      == depth.unlearned.count(used => Int(used.grit) <= Int(Grit.grit_220))
+  }
+
   expected = forecast.forecast_of(@goal, estimate, @in_use, trusted)
+  given = advice.advise(entries, @goal, @in_use, @kit, trusted)
+  prove if given is :go_finer(_) | :polish { expected is not :spells_left(_) }
   made = runs.runs_in(entries, @goal)
 
   Outlook {
     forecast: expected,
-    advice: advice.advise(entries, @goal, @in_use, @kit, trusted),
+    advice: given,
     counts: counts.counts_under(expected, entries, made, @in_use.grit, @kit),
     runs: made,
     estimate,
@@ -189,6 +196,7 @@ pub proof fn kit_changes_no_figure(one: Mirror, other: Mirror) {
   require one.journal.entries == other.journal.entries
   require one.goal == other.goal and one.in_use == other.in_use
 
-  spec (before, after) = (one.outlook(), other.outlook())
-  claim identical(after, Outlook { ..before, advice: after.advice, counts: after.counts })
+  claim if one.outlook() returns before and other.outlook() returns after {
+    identical(after, Outlook { ..before, advice: after.advice, counts: after.counts })
+  }
 }
