@@ -97,10 +97,6 @@ pub fn usual_length(runs: [Run]) -> Size? {
   lengths = runs.filter_map(run => run.length).sorted()
   middle = lengths.size / 2
   median = try lengths.get(middle)
-  prove lengths[middle..].count(length => length < median) == 0
-  prove lengths[..middle + 1].count(length => length <= median) == middle + 1
-  proof count_join(lengths[..middle], lengths[middle..], length => length < median)
-  proof count_join(lengths[..middle + 1], lengths[middle + 1..], length => length <= median)
   prove lengths.count(length => length < median) <= middle
   prove lengths.count(length => length <= median) > middle
   median
