@@ -13,6 +13,11 @@ spec fn spells_among(entries: [Entry], grit: Grit) -> Int {
   entries.count(entry => entry.event is :spell(used) and used.grit == grit)
 }
 
+spec fn latest_depth(entries: [Entry]) -> Int? {
+  latest = try entries.find_last_where(entry => entry.event is :reading(_))
+  if entries[latest].event is :reading(measured) { Int(measured) } else { none }
+}
+
 // The rule for a run. It starts with a spell, and goes on until one with another grit.
 pub spec fn is_run(run: Run, entries: [Entry]) -> Bool {
   run.from < run.to <= entries.size
@@ -27,8 +32,7 @@ pub spec fn is_run(run: Run, entries: [Entry]) -> Bool {
 
 // The rule for a length. The run began on the curve, and its last inspection is clean.
 pub spec fn lesson_of(before: [Entry], own: [Entry], grit: Grit, goal: Curve) -> Int? {
-  latest = try before.find_last_where(entry => entry.event is :reading(_))
-  :reading(measured) = before[latest].event else return none
+  measured = try latest_depth(before)
   if (measured - goal.depth()).abs() > goal.leeway() { return none }
   look = try own.find_last_where(entry => entry.event is :inspection(seen) and seen.grit == grit)
   if own[look].event != :inspection(Inspection { grit, pits: :clean }) { return none }
@@ -48,8 +52,12 @@ pub fn runs_in(entries: [Entry], goal: Curve) -> List<Run> {
 
   var runs = List<Run>()
   var from = entries.find_where(entry => entry.is_spell()) else return []
+  var depth = last_reading(entries[..from])
   while from < entries.size {
-    run = run_from(from, entries, goal)
+    invariant depth == latest_depth(entries[..from])
+
+    run = run_from(from, entries, depth, goal)
+    if last_reading(entries[from..run.to]) is some(measured) { depth = measured }
     from = run.to
     runs.push(run)
   }
@@ -57,29 +65,33 @@ pub fn runs_in(entries: [Entry], goal: Curve) -> List<Run> {
   runs
 }
 
-fn run_from(from: Size, entries: [Entry], goal: Curve) -> Run {
+fn last_reading(entries: [Entry]) -> Int? {
+  claim result == latest_depth(entries)
+
+  Int(try entries[try entries.find_last_where(entry => entry.is_reading())].depth())
+}
+
+// `depth` is the latest reading before the run. One that began off the curve spent some of its
+// spells on shaping, so it teaches nothing.
+fn run_from(from: Size, entries: [Entry], depth: Int?, goal: Curve) -> Run {
   grit = entries[from].spell()?.grit else panic("a run starts with a spell")
   rest = entries[from..]
   size = rest.find_where(entry => entry.is_spell() and not entry.is_spell_with(grit)) else rest.size
   own = entries[from..from + size]
+  began_on_curve = depth is some(measured) and goal.standing(measured) == :on_curve
 
   Run {
     grit,
     from,
     to: from + size,
     spells: own.count(entry => entry.is_spell_with(grit)),
-    length: length_taught(entries[..from], own, grit, goal),
+    length: if began_on_curve { spells_until_clean(own, grit) } else { none },
   }
 }
 
-// A run that began off the curve spent some of its spells on shaping, so it teaches nothing.
-fn length_taught(before: [Entry], own: [Entry], grit: Grit, goal: Curve) -> Size? {
-  claim result == lesson_of(before, own, grit, goal)
-
+fn spells_until_clean(own: [Entry], grit: Grit) -> Size? {
   look = try own.find_last_where(entry => entry.inspection()?.grit == grit)
   if own[look].inspection()?.pits != :clean { return none }
-  latest = try before.find_last_where(entry => entry.is_reading())
-  if goal.standing(try before[latest].depth()) != :on_curve { return none }
   own[..look].count(entry => entry.is_spell_with(grit))
 }
 
