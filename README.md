@@ -1,8 +1,8 @@
 # Mirror Grinding Companion
 
 A big-key bench log for grinding a telescope mirror. It counts your spells, tells you how far to
-turn the glass, learns what each grit and stroke does, and forecasts when you'll reach the curve.
-It runs in the browser, with no server, and keeps your mirrors there.
+turn the glass, learns what each grit and stroke does, and forecasts when you'll reach the curve
+and be ready to polish. It runs in the browser, with no server, and keeps your mirrors there.
 
 It's written in Stet, whose pages are experimental. It has been tried only in Chromium.
 
@@ -41,15 +41,16 @@ It's written in Stet, whose pages are experimental. It has been tried only in Ch
 
 ## Using it
 
-Give your mirror's diameter and focal ratio, or look around with the example. Then use the keyboard,
-or the same keys on the screen.
+Give your mirror's diameter and focal ratio and tick your grits, or look around with the example.
+Then use the keyboard, or the same keys on the screen.
 
 - **Space**, after each spell. The dial shows where to turn the mirror's mark.
 - **D** enters the hollow's depth, and **P** the pits that you see under a magnifier.
 - **F** says that you've flipped the pieces, and **S** that you've changed stroke. Press a grit to
   change to it, or **G** when a finer one is advised.
 - **Backspace** removes the last tap. Any entry can be removed from the log at the foot of the page.
-- **V** speaks the prompts aloud, **M** lists your mirrors and backs them up, and **?** is help.
+- **V** speaks the prompts aloud, and **?** is help. **M** lists your mirrors, to back one up or
+  change its curve or its kit.
 
 Outside the mirror form and a yes-or-no question, each press of Space counts one spell and records
 nothing else, even with Shift, Ctrl or Alt. So use Enter to press a button that has the focus. In
@@ -77,12 +78,27 @@ that:
 When a pace of zero, or one that goes the unusual way, is trusted is only tested.
 
 **A finer grit is never advised while the latest inspection shows leftover pits.** This is proved,
-for polishing too. So is that no grit is skipped, and that going finer is advised only when it's
-due: the latest reading is within tolerance, the latest inspection is clean and at the grit in use,
-that grit made the surface, and no other has touched it since. It's also proved that once it's due,
-it *is* advised, unless there are spells since the last reading and the page asks for another first.
-It's proved to ask if any of those used 220 grit or coarser and has no trusted pace. When else it
-asks is only tested.
+for polishing too. So is that going finer is advised only when it's due: the latest reading is
+within tolerance, the latest inspection is clean and at the grit in use, that grit made the surface,
+and no other has touched it since. It's also proved that once it's due, it *is* advised, unless
+there are spells since the last reading and the page asks for another first. It's proved to ask if
+any of those used 220 grit or coarser and has no trusted pace. When else it asks is only tested.
+
+**You're never advised a grit outside your kit, or to pass over one in it.** It's proved that "Go
+finer" names the kit's next finer grit, and that "Ready to polish" comes only when it has none, and
+never after a grit coarser than 15 µm. So is that saving the form changes only a mirror's name, curve
+and kit, and that no pace, run or forecast for the curve depends on the kit. That the ticks reach the
+kit, and that the words suggest a coarser grit only if you have one, is only tested.
+
+**Only an inspection finishes a grit.** It's proved that under "Curve reached" the count with this
+grit is at least one until an inspection allows going finer, and that going finer is never advised
+beside any count with this grit but zero. The advice is worked out without the counts. It's also
+proved that the counts, their being a guess and the messages that have them are as in the owner's
+rules. When the next inspection is due, which is their floor, is only tested.
+
+**A length counts only the spells of its own run, before its clean inspection.** It's proved that
+each spell is in just one run, that a run teaches just when and what the owner's rule says, and that
+the usual length is their median. A test also compares the runs and the counts with a plain model.
 
 **Removing a mistaken tap changes that stage's count by exactly one and refreshes the forecast.**
 It's proved that:
@@ -91,8 +107,8 @@ It's proved that:
 - "Remove last tap" takes the latest spell, whatever readings and inspections have followed it.
 - Putting an entry back returns it to its place, once, even if more was recorded meanwhile. The page
   only ever puts back an entry that it removed from that mirror.
-- The forecast and the advice depend only on the log as it stands, the intended curve and the set-up
-  in use, so they keep nothing of a removed tap.
+- The forecast and the advice depend only on the log as it stands, the intended curve, the kit and
+  the set-up in use. So do the runs and the counts, so they all keep nothing of a removed tap.
 
 That Backspace and the log's buttons reach those rules, on the right mirror, and that the screen is
 then redrawn, is only tested. One test compares the page with a plain list after each random step.
@@ -100,8 +116,8 @@ then redrawn, is only tested. One test compares the page with a plain list after
 **You're never shown "Curve reached" or spells to go after six unmeasured coarse spells of unknown
 effect.** Those are spells since the latest reading that used 220 grit or coarser and have no trusted
 pace. It's proved that the forecast is neither of those then, and that it never says "Depth unknown"
-sooner. That message takes their place and asks for a reading, with no time, date or forecast line.
-That it leaves the other messages alone is only tested.
+sooner. The advice above that message is proved to be "Measure the depth". That it has no time, date,
+forecast line or "Now" dot, and that it leaves the other messages alone, is only tested.
 
 **Deleting a mirror removes the one that you were asked about, and no other.** It's proved that the
 page's delete is called only after a yes to a question that names that mirror, and only with its id.
@@ -125,12 +141,13 @@ The proofs are about calls that return, and don't cover what's drawn. The foreca
 its times and dates, the rest of the advice, the keys, two tabs at once, saving, backups, their
 reminder and all that the page shows are tested. Space is tried on each control of the bench and of
 its dialogs. The spoken words are tested, but not their sound. Keeping the screen awake, for half an
-hour after each tap, was only tried by hand. That a saved log or a backup is in order is checked each
-time that it's read.
+hour after each tap, was only tried by hand. That a saved log or a backup is in order, and that its
+kit has a fine enough grit, is checked each time that it's read.
 
 A simulated maker follows the advice from flat glass to polish, on two mirrors of about 150 mm. Her
 gauges step by 0.001 to 0.05 mm, round to the nearest step or down, and are misread by up to
-0.012 mm. She has to finish within the tolerance plus her gauge's own error. Her glass is a simple
+0.012 mm. She has to finish within the tolerance plus her gauge's own error. She has the default kit,
+and with a fine gauge also tries all twelve grits and a kit of four. Her glass is a simple
 model, and no real maker has tried the advice. A second simulated maker changes set-up and measures
 whenever she likes. Her glass moves by at least 4 µm a spell, and must never be called stalled.
 
@@ -156,6 +173,7 @@ whenever she likes. Her glass moves by at least 4 µm a spell, and must never be
   last four weeks. There's no date until a day after your first tap, or for more than two years ahead.
 - "Depth unknown" asks for a reading in place of any other advice, so also of "Flip the pieces" and
   "Look for pits". The chart's line to the "Now" dot goes with the dot.
+- The advice on a stall, like the warning, leaves out "a coarser grit" if the kit has none.
 - 180 grit is coarser than 220, so it counts as shaping the curve and gets a trial of 20 spells.
 - Two quick taps both count, and the page asks whether that was a slip. A held key counts once.
 - A backup opens as another mirror, and never replaces one. A mirror counts as backed up once its
@@ -168,6 +186,7 @@ credit and paces for the claims, and mirror.stet has the claims about what the p
 store.stet saves the mirrors, commands.stet is what the keys do, and site/src/views draws the page.
 
 It uses Stet's look, data table, dialogs, toasts, tabs, tooltips, shortcuts, file button and icons.
-Two parts that might fit were left. The mirrors are in a dialog and not a menu, because each has
-several buttons. extra/undo goes back through whole copies in order, but here any one entry is
-removed or put back while later taps stay.
+Three parts that might fit were left. The kit is twelve checkboxes and not a MultiSelect, so that
+all of it is in sight and wet hands needn't type. The mirrors are in a dialog and not a menu,
+because each has several buttons. extra/undo goes back through whole copies in order, but here any
+one entry is removed or put back while later taps stay.
