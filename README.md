@@ -87,8 +87,8 @@ any of those used 220 grit or coarser and has no trusted pace. When else it asks
 **You're never advised a grit outside your kit, or to pass over one in it.** It's proved that "Go
 finer" names the kit's next finer grit, and that "Ready to polish" comes only when it has none, and
 never after a grit coarser than 15 µm. So is that saving the form changes only a mirror's name, curve
-and kit, and that no pace, run or forecast for the curve depends on the kit. That the ticks reach the
-kit, and that the words suggest a coarser grit only if you have one, is only tested.
+and kit, and that no pace, run or forecast for the curve depends on the kit. That the form reaches those
+rules, and that the words suggest a coarser grit only if you have one, is only tested.
 
 **Only an inspection finishes a grit.** It's proved that under "Curve reached" the count with this
 grit is at least one until an inspection allows going finer, and that going finer is never advised

@@ -57,6 +57,9 @@ pub fn runs_in(entries: [Entry], goal: Curve) -> List<Run> {
     invariant depth == latest_depth(entries[..from])
 
     run = run_from(from, entries, depth, goal)
+
+    // This saves the prover a long search.
+    prove run.length == lesson_of(entries[..from], entries[from..run.to], run.grit, goal)
     if last_reading(entries[from..run.to]) is some(measured) { depth = measured }
     from = run.to
     runs.push(run)
@@ -74,6 +77,8 @@ fn last_reading(entries: [Entry]) -> Int? {
 // `depth` is the latest reading before the run. One that began off the curve spent some of its
 // spells on shaping, so it teaches nothing.
 fn run_from(from: Size, entries: [Entry], depth: Int?, goal: Curve) -> Run {
+  claim result.from == from and is_run(result, entries)
+
   grit = entries[from].spell()?.grit else panic("a run starts with a spell")
   rest = entries[from..]
   size = rest.find_where(entry => entry.is_spell() and not entry.is_spell_with(grit)) else rest.size
