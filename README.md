@@ -38,6 +38,14 @@ It's written in Stet, whose pages are experimental. It has been tried only in Ch
   length for each finer grit in the kit, and gets a time and a date. "Spells to go" has one line for
   those finer grits alone. No other message has these counts, and a total of zero isn't shown.
 - **Under "Depth unknown"** the advice is "Measure the depth", and the chart has no "Now" dot.
+- **A reading can be entered late.** The depth dialog's "Spells ago" is how many spells you've tapped
+  since you measured, whatever their grit. It's 0 each time the dialog opens, and empty means 0. It's a
+  whole number up to all of the mirror's spells, and anything else is refused with the reason. The
+  reading counts as taken then, after anything else from that pause: in the log, the chart, the advice
+  and the forecast, and in the dialog's remark and its warning of a big jump. Its "When" is the time
+  that you typed it, and it's removed like any other. D, a figure and Enter save a reading as of now.
+  Entering a reading never adds, removes or changes a spell.
+- **At 1280×800 the row of keys is whole** without a scroll, also under "Go finer" and its two counts.
 
 ## Using it
 
