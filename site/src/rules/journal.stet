@@ -17,7 +17,16 @@ pub table Pits | label: Str {
 
 pub data Inspection { grit: Grit, pits: Pits }
 pub type Event = spell(Setup) | reading(Microns) | inspection(Inspection)
-pub data Entry { id: Size, at: Moment, event: Event }
+
+// A reading that was entered late has the id of the spell that it stands `before`. That keeps its
+// place even if the spell is removed, and no other entry has to change its id to make room.
+pub data Entry { id: Size, at: Moment, event: Event, before: Size? = none }
+  where if before is some(next_spell) { event is :reading(_) and next_spell < id }
+
+// A late reading comes after all else that's before its spell, as its own id is the larger.
+fn Entry.place(self) -> (Int, Int) {
+  if @before is some(next_spell) { (next_spell - 1, @id) } else { (@id, @id) }
+}
 
 pub fn Entry.spell(self) -> Setup? {
   if @event is :spell(used) { used } else { none }
@@ -39,10 +48,16 @@ pub fn Entry.is_spell_with(self, grit: Grit) -> Bool {
   @event is :spell(used) and used.grit == grit
 }
 
-// The ids give the order, since a device's clock can be set back.
+// The places give the order, since a device's clock can be set back.
 pub type Journal { pub readonly entries: List<Entry>, next_id: Size }
-  claim every i in 1..@entries.size { @entries[i - 1].id < @entries[i].id }
+  claim every i in 1..@entries.size { @entries[i - 1].place() < @entries[i].place() }
   claim every entry in @entries { entry.id < @next_id }
+  // No two share an id. The order sees to that, except between a late reading and what follows it.
+  // allow(slow-guard): the inner loop runs only for late readings, which are few beside the spells.
+  claim every i in 0..@entries.size {
+    @entries[i].before is none
+      or every later in i + 1..@entries.size { @entries[later].id != @entries[i].id }
+  }
 
 pub Journal is Json
 
@@ -65,6 +80,59 @@ pub fn Journal.record(edit self, event: Event, at: Moment) {
   @next_id += 1
 }
 
+// The position that ends the pause of that many spells ago, if there was such a pause.
+pub fn Journal.end_of_pause(self, spells_ago: Int) -> Size? {
+  claim (result is not none) == (0 <= spells_ago <= @spell_count())
+  claim if result is some(end) { ends_pause(end, @entries, spells_ago) }
+
+  if spells_ago == 0 { return @entries.size }
+  var passed = 0
+  for position, entry in reverse @entries {
+    if not entry.is_spell() { continue }
+    passed += 1
+    if passed == spells_ago { return position }
+  }
+
+  none
+}
+
+// Just that many spells follow, and nothing else comes before the first of them.
+pub spec fn ends_pause(position: Int, entries: [Entry], spells_ago: Int) -> Bool {
+  0 <= position <= entries.size
+    and entries[position..].count(entry => entry.event is :spell(_)) == spells_ago
+    and (position == entries.size or entries[position].event is :spell(_))
+}
+
+// Returns false if there aren't that many spells to go back over.
+pub fn Journal.record_reading(edit self, depth: Microns, spells_ago: Int, at: Moment) -> Bool {
+  claim result == (0 <= spells_ago <= (old self).spell_count())
+  claim if (old self).end_of_pause(spells_ago) is some(end) {
+    @entries.size == (old @entries).size + 1
+      and @entries[..end] + @entries[end + 1..] == old @entries
+      and @entries[end].id == old @next_id
+      and @entries[end].event == :reading(depth)
+      and @entries[end].at == at
+      and @next_id == old @next_id + 1
+  } else {
+    identical(self, old self)
+  }
+
+  // A reading as of now is recorded like any other entry.
+  claim if spells_ago == 0 {
+    @entries == old @entries + [Entry { id: old @next_id, at, event: :reading(depth) }]
+  }
+
+  // No spell is added, removed or changed.
+  claim @entries.filter(entry => entry.event is :spell(_))
+    == (old @entries).filter(entry => entry.event is :spell(_))
+
+  position = @end_of_pause(spells_ago) else return false
+  before = @entries.get(position)?.id
+  @entries.insert(position, Entry { id: @next_id, at, event: :reading(depth), before })
+  @next_id += 1
+  true
+}
+
 // A backup's ids can't be relied on to leave room for more.
 pub fn Journal.renumbered(self) -> Journal {
   claim result.next_id == @entries.size and result.entries.size == @entries.size
@@ -73,7 +141,7 @@ pub fn Journal.renumbered(self) -> Journal {
   }
 
   Journal {
-    entries: List.filled_by(@entries.size, id => Entry { ..@entries[id], id }),
+    entries: List.filled_by(@entries.size, id => Entry { ..@entries[id], id, before: none }),
     next_id: @entries.size,
   }
 }
@@ -135,7 +203,7 @@ pub fn Journal.restore(edit self, entry: Entry) {
   }
 
   if entry.id >= @next_id or @entries.any(other => other.id == entry.id) { return }
-  position = @entries.find_where(other => other.id > entry.id) else @entries.size
+  position = @entries.find_where(other => other.place() > entry.place()) else @entries.size
   @entries.insert(position, entry)
 }
 
@@ -151,13 +219,49 @@ pub fn putting_back_undoes_removal(start: Journal, id: Int, meanwhile: Event?, a
     mended.record(event, at)
   }
 
-  spec place = start.entries.find_where(entry => entry.id == id) else 0
-  prove untouched.entries[place] == removed
-  prove mended.entries == untouched.entries[..place] + untouched.entries[place + 1..]
+  spec position = start.entries.find_where(entry => entry.id == id) else 0
+  prove untouched.entries[position] == removed
+  prove mended.entries == untouched.entries[..position] + untouched.entries[position + 1..]
   prove every i in 0..mended.entries.size {
-    if i < place { mended.entries[i].id < id } else { mended.entries[i].id > id }
+    other = mended.entries[i].place()
+    if i < position { other < removed.place() } else { other > removed.place() }
   }
 
   mended.restore(removed)
   mended == untouched
+}
+
+// It also returns to its place among the others if what she recorded meanwhile was a late reading.
+pub fn putting_back_allows_for_late_reading(
+  start: Journal,
+  id: Int,
+  depth: Microns,
+  spells_ago: Int,
+  at: Moment,
+) -> Bool {
+  claim result
+
+  var mended = copy start
+  removed = mended.remove(id) else return true
+  spec position = start.entries.find_where(entry => entry.id == id) else 0
+  spec rest = mended.entries
+  prove rest == start.entries[..position] + start.entries[position + 1..]
+  prove every i in 0..rest.size {
+    if i < position { rest[i].place() < removed.place() } else { rest[i].place() > removed.place() }
+  }
+
+  spec end = mended.end_of_pause(spells_ago) else 0
+  if not mended.record_reading(depth, spells_ago, at) { return true }
+  spec with_reading = mended.entries
+  prove with_reading == rest[..end] + [with_reading[end]] + rest[end..]
+  mended.restore(removed)
+  spec back =
+    with_reading.find_where(other => other.place() > removed.place()) else with_reading.size
+  prove mended.entries == with_reading[..back] + [removed] + with_reading[back..]
+  prove if end < back { back == position + 1 } else { back == position }
+  spec late = if end < back { end } else { end + 1 }
+  prove mended.entries[late].id == start.next_id
+  prove mended.entries[..late] + mended.entries[late + 1..] == start.entries
+  _ = mended.remove(start.next_id)
+  mended.entries == start.entries
 }
