@@ -55,6 +55,18 @@ pub fn measure(tab: BrowserTab, depth: Str) {
   tab.press("enter")
 }
 
+// This leaves the dialog open.
+pub fn type_late_reading(tab: BrowserTab, depth: Str, spells_ago: Str) {
+  tab.press("d")
+  tab.type("Depth in mm", depth)
+  tab.type("Spells ago", spells_ago)
+}
+
+pub fn measure_late(tab: BrowserTab, depth: Str, spells_ago: Str) {
+  type_late_reading(tab, depth, spells_ago)
+  tab.press("enter")
+}
+
 pub fn inspect(tab: BrowserTab, finding: Str) {
   tab.click("Enter pits")
   tab.click(finding)

@@ -27,6 +27,14 @@ pub fn read_depth(typed: Str) -> Microns? {
   Microns.of(try "{whole}{decimals.pad_end(3, fill: '0')}".parse_digits(10))
 }
 
+pub fn spells_ago_hint(spell_count: Int) -> Text {
+  "“Spells ago” must be a whole number from 0 to {spell_count}, this mirror's spells so far."
+}
+
+pub fn read_spells_ago(typed: Str) -> Int? {
+  if typed.is_blank() { 0 } else { try typed.trim().parse_digits(10) }
+}
+
 pub fn bench_time(length: Duration) -> Text {
   minutes = length.ms().ceil_div(60_000)
   if minutes < 60 { return "{minutes} min" }
@@ -43,6 +51,9 @@ expect [20s, 2h, 61m].map(bench_time) == ["1 min", "2 h", "1 h 1 min"]
 expect [14_050, -49, -7500].map(small_change) == ["+14.1 µm", "0.0 µm", "−7.5 µm"]
 expect design(Curve { diameter: 150, focal_ratio: 8, tolerance: 2 }) == "150 mm f/8"
 expect design(Curve { diameter: 254, focal_ratio: 4.7, tolerance: 2 }) == "254 mm f/4.7"
+
+expect ["", " ", "0", "05", " 12 "].map(typed => read_spells_ago(typed)) == [0, 0, 0, 5, 12]
+expect read_spells_ago(each("-1", "+1", "1.5", "1,000", "1e1", "x", "9".repeat(30))) is none
 
 test "a depth may be typed in several ways" {
   expect read_depth(each("0.5", ".5", " 0,500 ", "00.50")) == 500

@@ -84,6 +84,16 @@ pub fn record(id: Str, event: Event) {
   @saved.change(it => if edit it.find(id) is some(found) { found.journal.record(event, now) })
 }
 
+// Returns false if it wasn't recorded, as when another tab has just removed some of those spells.
+pub fn record_reading(id: Str, depth: Microns, spells_ago: Int) -> Bool {
+  now = Clock.now()
+  @saved.change(it => if edit it.find(id) is some(found) {
+    found.journal.record_reading(depth, spells_ago, now)
+  } else {
+    false
+  })
+}
+
 pub fn redesign(id: Str, name: Str, goal: Curve, owned: Kit) {
   @saved.change(it => if edit it.find(id) is some(found) { found.redesign(name, goal, owned) })
 }

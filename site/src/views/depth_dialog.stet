@@ -1,4 +1,4 @@
-// Takes a depth reading, from the keyboard or from a pad of big keys.
+// Takes a depth reading, as of now or some spells ago, from the keyboard or from a pad of big keys.
 import icons { Icon }
 import widgets/dialog
 import widgets/toasts
@@ -13,7 +13,10 @@ const pad_keys: List<Text> = ["7", "8", "9", "4", "5", "6", "1", "2", "3", "0", 
 
 pub view DepthDialog(current: Mirror, estimate: Estimate?, on.close) {
   var typed = ""
+  var typed_ago = "0"
   live depth = figures.read_depth(@typed)
+  live spells_ago = figures.read_spells_ago(@typed_ago)
+  live position: Size? = current.journal.end_of_pause(try @spells_ago)
 
   // The focus goes back to the field, so that Enter saves and doesn't press the same key again.
   fn set_typed(text: Str) {
@@ -22,12 +25,11 @@ pub view DepthDialog(current: Mirror, estimate: Estimate?, on.close) {
   }
 
   fn save() {
-    store.record(current.id, :reading(@depth else return))
-    on.close()
+    if store.record_reading(current.id, @depth else return, @spells_ago else return) { on.close() }
   }
 
   fn hear_tap(event: KeyEvent) {
-    has_figure = @typed.bytes.any(byte => byte.is_digit())
+    has_figure = @typed.bytes.any(byte => byte.is_digit()) or (@spells_ago else 0) > 0
     if commands.count_if_space(event) and has_figure {
       toasts.show("Space counted a spell. The reading wasn't saved.", kind: :warning)
     }
@@ -53,8 +55,21 @@ pub view DepthDialog(current: Mirror, estimate: Estimate?, on.close) {
         />
         "mm"
       </div>
+      <div class="ago">
+        <label for="spells-ago">"Spells ago"</label>
+        <input
+          id="spells-ago"
+          inputmode="none"
+          autocomplete="off"
+          aria-invalid={@position is none}
+          value={edit @typed_ago}
+          on.keydown={ignore_held_key(event)}
+        />
+      </div>
       <p class="remark" role="status">
-        if @depth is some(microns) {
+        if @position is none {
+          <span class="warning">{figures.spells_ago_hint(current.journal.spell_count())}</span>
+        } else if @depth is some(microns) {
           if estimate is some(expected) {
             <Comparison microns={microns} expected={expected} goal={current.goal}/>
           }
@@ -81,7 +96,9 @@ pub view DepthDialog(current: Mirror, estimate: Estimate?, on.close) {
       </div>
       <div class="big-buttons">
         <button type="button" on.click={on.close()}>"Cancel"</button>
-        <button class="primary" disabled={@depth is none}>"Save reading"</button>
+        <button class="primary" disabled={@depth is none or @position is none}>
+          "Save reading"
+        </button>
       </div>
     </form>
   </dialog.Dialog>

@@ -1,0 +1,165 @@
+// A reading that's entered some spells after it was taken.
+import json
+import test_tabs { BrowserTab, css, open_tab, role, wait }
+import ../bench_helpers {
+  counts_shown, grind, inspect, measure, measure_late, open_bench, open_saved, runs_shown,
+  saved_shelf, shown, type_late_reading,
+}
+import ../rules/helpers { with_spells }
+import ../rules/shelf { Shelf }
+
+with test_tabs
+
+fn headlines(tab: BrowserTab) -> Text { shown(tab, ".advice strong, .forecast strong") }
+fn paces(tab: BrowserTab) -> Text { shown(tab, ".paces tbody tr > :last-child") }
+fn likely_now(tab: BrowserTab) -> Text { tab.texts(css(".hollow dd"))[2] }
+fn logged(tab: BrowserTab) -> List<Text> { tab.texts(css(".log tbody tr > :first-child")) }
+
+// She read 0.300 mm after ten spells, and typed it after fifteen.
+fn open_with_late_reading() -> BrowserTab {
+  tab = open_bench()
+  grind(tab, 15)
+  measure_late(tab, "0.3", "5")
+  tab
+}
+
+fn expect_reading_after_ten_spells(tab: BrowserTab) {
+  expect shown(tab, ".count, .forecast strong") == "15 | 19 spells to go"
+  expect paces(tab) == "+30.0 µm" and likely_now(tab) == "0.450 mm"
+  expect logged(tab)[4..7] == ["Spell 11 of 80 grit", "Depth 0.300 mm", "Spell 10 of 80 grit"]
+  expect shown(tab, ".across") == "0 | 10 | 20 | 30 | 40"
+  expect tab.attribute(css("circle.reading:last-of-type"), "cx") == "25.0%"
+}
+
+test "a late reading counts as taken then, also after a reload and in a backup" {
+  tab = open_with_late_reading()
+  expect_reading_after_ten_spells(tab)
+  tab.reload()
+  expect_reading_after_ten_spells(tab)
+
+  tab.press("m")
+  tab.click("Back up Vega")
+  backup = tab.downloads()[0]
+  phone = open_tab("/", browser: "phone")
+  phone.add_file(backup.name, "application/json", backup.body)
+  phone.type("Open a backup", backup.name)
+  expect_reading_after_ten_spells(phone)
+}
+
+test "its time is when it was typed, and every other entry stays as it was" {
+  tab = open_bench()
+  grind(tab, 3)
+  before = saved_shelf(tab).mirrors[0].journal.entries
+  wait(1h)
+  measure_late(tab, "0.1", "2")
+  var after = copy saved_shelf(tab).mirrors[0].journal.entries
+  expect 0s <= Clock.now() - after.remove(2).at < 10s and after == before
+  times = tab.texts(css(".log tbody tr > :nth-child(3)"))
+  expect times[1].ends_with("9:04 AM") and times[2].ends_with("10:06 AM")
+}
+
+test "left at 0 or emptied, the reading is as of now" {
+  tab = open_bench()
+  grind(tab, 15)
+  if each(true, false) { measure(tab, "0.3") } else { measure_late(tab, "0.3", "") }
+  expect paces(tab) == "+20.0 µm" and shown(tab, ".forecast strong") == "35 spells to go"
+  expect logged(tab)[0] == "Depth 0.300 mm"
+}
+
+test "the next reading is as of now again, and goes on from the late one" {
+  tab = open_with_late_reading()
+  grind(tab, 5)
+  tab.press("d")
+  expect tab.value("Spells ago") == "0"
+  for key in ["0", ".", "7"] { tab.press(key) }
+  expect shown(tab, ".remark") == "+0.400 mm over 10 spells."
+  tab.press("enter")
+  expect paces(tab) == "+35.0 µm" and shown(tab, ".forecast strong") == "9 spells to go"
+}
+
+test "the spells since a late reading may already have reached the curve" {
+  (spells_ago, depth, wanted) = each(
+    ("2", "1.045 mm", "Measure the depth | Probably there"),
+    ("0", "0.950 mm", "Keep going | 2 spells to go"),
+  )
+  tab = open_bench()
+  grind(tab, 22)
+  measure_late(tab, "0.95", spells_ago)
+  expect likely_now(tab) == depth and headlines(tab) == wanted
+}
+
+test "a reading from before a flip teaches only the side that was on top then" {
+  tab = open_bench()
+  grind(tab, 10)
+  tab.press("f")
+  grind(tab, 2)
+  measure_late(tab, "0.5", "2")
+  expect paces(tab) == "+50.0 µm | Still learning"
+  expect shown(tab, ".advice strong") == "Flip the pieces"
+  tab.press("f")
+  expect shown(tab, ".forecast strong") == "10 spells to go"
+}
+
+test "a reading from before a change of grit lets the new grit's run teach its length" {
+  tab = open_bench()
+  grind(tab, 4)
+  tab.click("320 grit")
+  grind(tab, 3)
+  inspect(tab, "No leftover pits")
+  measure_late(tab, "1", "3")
+  expect runs_shown(tab)[1] == "320 grit, 3, 3" and counts_shown(tab) == "0 and 9"
+}
+
+test "anything but a whole number up to the mirror's spells is refused, and the dialog says why" {
+  tab = open_bench()
+  grind(tab, 3)
+  before = saved_shelf(tab)
+  measure_late(tab, "0.1", each("4", "-1", "1.5", "x", "9".repeat(30)))
+  expect shown(tab, ".remark")
+    == "“Spells ago” must be a whole number from 0 to 3, this mirror's spells so far."
+  expect tab.is_disabled("Save reading") and saved_shelf(tab) == before
+  tab.type("Spells ago", "3")
+  tab.press("enter")
+  expect logged(tab)[2..] == ["Spell 1 of 80 grit", "Depth 0.100 mm", "Depth 0.000 mm"]
+}
+
+test "a late reading is removed, and put back, like any other" {
+  tab = open_with_late_reading()
+  tab.click("Remove Depth 0.300 mm")
+  expect shown(tab, ".count") == "15" and headlines(tab) == "Measure the depth | Learning your pace"
+  tab.click("Put it back")
+  expect_reading_after_ten_spells(tab)
+}
+
+test "a tap that was removed before a late reading was entered can still be put back" {
+  tab = open_bench()
+  grind(tab, 15)
+  tab.click("Remove Spell 13 of 80 grit")
+  measure_late(tab, "0.3", "4")
+  tab.click("Put it back")
+  expect_reading_after_ten_spells(tab)
+}
+
+test "the spells are counted back in the newest log, even if this tab hasn't heard of it" {
+  tab = open_saved(Shelf { mirrors: [with_spells(5)] })
+  type_late_reading(tab, "0.1", "4")
+  spells = each(3, 8)
+  newest = Shelf { mirrors: [with_spells(spells)] }
+  tab.store(:unsent, "mirrors", json.encode(newest), is_heard: false)
+  tab.press("enter")
+  if spells == 3 {
+    expect saved_shelf(tab) == newest and tab.has_text(css(".remark"), "from 0 to 3,")
+  } else {
+    expect logged(tab)[3..6] == ["Spell 5 of 80 grit", "Depth 0.100 mm", "Spell 4 of 80 grit"]
+  }
+}
+
+test "Space in Spells ago counts a spell, and says that the reading wasn't saved" {
+  tab = open_bench()
+  grind(tab, 3)
+  type_late_reading(tab, each("0.1", ""), "2")
+  tab.press("space")
+  expect shown(tab, ".count, #detail-enter_depth") == "4 | Last 0.000 mm"
+  expect tab.is_visible("Space counted a spell. The reading wasn't saved.")
+  expect tab.count(role(:dialog)) == 0
+}
