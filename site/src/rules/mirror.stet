@@ -75,6 +75,23 @@ pub fn Mirror.is_due_for_backup(self) -> Bool {
   @journal.spell_count() - @spells_at_backup >= spells_between_backups
 }
 
+// The estimate as it was at that point in the log, by the paces that had been learned then.
+pub fn Mirror.estimate_before(self, position: Size) -> Estimate? {
+  require position <= @journal.entries.size
+
+  // It starts from the reading before that point, and counts only the spells between the two.
+  spec past = @journal.entries[..position]
+  claim match past.find_last_where(entry => entry.event is :reading(_)) {
+    none => result is none
+    some(at) => result is some(depth)
+      and past[at].event == :reading(depth.measured)
+      and depth.spells_since == forecast.spells_in(past[at..]).size
+  }
+
+  entries = @journal.entries[..position]
+  forecast.estimate_of(entries, TrustedPaces(credit.progress_of(entries), entries, @goal))
+}
+
 // The nanometers from the latest reading, moved on by each spell since, to the intended depth.
 spec fn Mirror.gap(self, trusted: TrustedPaces) -> Int? {
   entries = @journal.entries

@@ -4,8 +4,9 @@ import ./helpers {
   Burst, Few, Rounds, Step, Way, Wobbles, events_of, journal_of, kit_with, mirror_of,
   one_millimeter, rough, steps_near_curve, steps_of,
 }
-import ./journal { Inspection }
+import ./journal { Event, Inspection }
 import ./paces { Paces }
+import ./plot
 import ./setup { Grit }
 
 // This is the mirror that the page first offers. Its depth is 1172 µm, give or take 23.
@@ -275,4 +276,28 @@ test "with a tap gone from between two readings, the others did all the work" {
   tap = work.journal.entries.filter(entry => entry.is_spell())[each(0..10)]
   _ = work.journal.remove(tap.id)
   expect work.outlook().forecast == :spells_left(38)
+}
+
+test "a late reading is expected, and then counts, just as if it had been entered at the time" (
+  earlier: Rounds,
+  unmeasured: Few,
+  later: Rounds,
+  way: Way,
+  depth: Microns,
+) {
+  before = (steps_of(earlier) + [Step.grind(unmeasured - 1, way.setup)]).flat_map(events_of)
+  after = ([Step.grind(1, way.setup)] + steps_of(later)).flat_map(events_of)
+  spells_ago = after.count(event => event is :spell(_))
+  var late = mirror_of(before + after, way.setup)
+  position = late.journal.end_of_pause(spells_ago) else panic("there are that many spells")
+  expect late.estimate_before(position) == mirror_of(before, way.setup).outlook().estimate
+
+  expect late.journal.record_reading(depth, spells_ago, Moment.epoch())
+  on_time = mirror_of(before + [Event.reading(depth)] + after, way.setup)
+  (seen, wanted) = (late.outlook(), on_time.outlook())
+
+  // The credits hold the spells' ids, which are all that differs.
+  expect Outlook { ..seen, progress: wanted.progress } == wanted
+  expect seen.progress.paces == wanted.progress.paces
+  expect plot.plot_of(late, seen) == plot.plot_of(on_time, wanted)
 }

@@ -17,6 +17,12 @@ pub view DepthDialog(current: Mirror, estimate: Estimate?, on.close) {
   live depth = figures.read_depth(@typed)
   live spells_ago = figures.read_spells_ago(@typed_ago)
   live position: Size? = current.journal.end_of_pause(try @spells_ago)
+  live is_late = @spells_ago != 0
+  live estimate_then: Estimate? = if @is_late {
+    current.estimate_before(try @position)
+  } else {
+    estimate
+  }
 
   // The focus goes back to the field, so that Enter saves and doesn't press the same key again.
   fn set_typed(text: Str) {
@@ -70,12 +76,13 @@ pub view DepthDialog(current: Mirror, estimate: Estimate?, on.close) {
         if @position is none {
           <span class="warning">{figures.spells_ago_hint(current.journal.spell_count())}</span>
         } else if @depth is some(microns) {
-          if estimate is some(expected) {
+          if @estimate_then is some(expected) {
             <Comparison microns={microns} expected={expected} goal={current.goal}/>
           }
         } else if @typed.trim() is "" | "." | "," {
-          if estimate is some(expected) {
-            "The last reading was {figures.depth(expected.measured)}."
+          if @estimate_then is some(expected) {
+            which = if @is_late { "The last reading before then" } else { "The last reading" }
+            "{which} was {figures.depth(expected.measured)}."
           }
         } else {
           <span class="warning">{figures.depth_hint}</span>

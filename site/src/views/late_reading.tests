@@ -163,3 +163,52 @@ test "Space in Spells ago counts a spell, and says that the reading wasn't saved
   expect tab.is_visible("Space counted a spell. The reading wasn't saved.")
   expect tab.count(role(:dialog)) == 0
 }
+
+test "the remark goes by where the reading will stand" {
+  tab = open_bench()
+  grind(tab, 15)
+  type_late_reading(tab, "0.3", "5")
+  expect shown(tab, ".remark") == "+0.300 mm over 10 spells."
+  tab.press("enter")
+
+  // The reading of 0.300 mm is now the latest, but it isn't before every pause.
+  tab.press("d")
+  for (depth, spells_ago, remark) in [
+    ("0.2", "8", "+0.200 mm over 7 spells."),
+    ("0.35", "4", "+0.050 mm over 1 spell."),
+    ("", "6", "The last reading before then was 0.000 mm."),
+    ("", "5", "The last reading before then was 0.300 mm."),
+    ("", "", "The last reading was 0.300 mm."),
+  ] {
+    tab.type("Depth in mm", depth)
+    tab.type("Spells ago", spells_ago)
+    expect shown(tab, ".remark") == remark
+  }
+
+  tab.type("Depth in mm", "0.31")
+  tab.type("Spells ago", "5")
+  expect shown(tab, ".remark").starts_with("No spells lie between")
+}
+
+test "so does the warning of a big jump" {
+  // At 50 µm a spell, it was 0.3 mm ten spells ago and is 0.8 mm now.
+  (depth, spells_ago, is_jump) =
+    each(("0.3", "10", false), ("0.3", "0", true), ("0.8", "10", true), ("0.8", "0", false))
+  tab = open_bench()
+  grind(tab, 4)
+  measure(tab, "0.2")
+  grind(tab, 12)
+  type_late_reading(tab, depth, spells_ago)
+  expect shown(tab, ".remark").starts_with("That's a big jump") == is_jump
+}
+
+test "with no reading before it there's nothing to remark on, and it can still be saved" {
+  tab = open_bench()
+  grind(tab, 6)
+  measure(tab, "0.3")
+  tab.click("Remove Depth 0.000 mm")
+  type_late_reading(tab, "0.1", "4")
+  expect shown(tab, ".remark") == ""
+  tab.press("enter")
+  expect paces(tab) == "+50.0 µm"
+}
