@@ -74,6 +74,7 @@ test "Space counts once if it's held, or if her elbow catches another key with i
   (key, control) = each(
     ("f", "Flip the pieces"),
     ("d", "Erase"),
+    ("d", "One spell more"),
     ("p", "No leftover pits"),
     ("m", "Delete Vega"),
     ("?", "Close"),

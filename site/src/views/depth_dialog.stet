@@ -1,4 +1,5 @@
 // Takes a depth reading, as of now or some spells ago, from the keyboard or from a pad of big keys.
+import browser
 import icons { Icon }
 import widgets/dialog
 import widgets/toasts
@@ -11,9 +12,13 @@ import ../store
 
 const pad_keys: List<Text> = ["7", "8", "9", "4", "5", "6", "1", "2", "3", "0", "."]
 
+// Each name is also its field's id.
+type Field = depth | spells_ago
+
 pub view DepthDialog(current: Mirror, estimate: Estimate?, on.close) {
   var typed = ""
   var typed_ago = "0"
+  var chosen = Field.depth  // The pad types into the field that last had the focus.
   live depth = figures.read_depth(@typed)
   live spells_ago = figures.read_spells_ago(@typed_ago)
   live position: Size? = current.journal.end_of_pause(try @spells_ago)
@@ -25,9 +30,32 @@ pub view DepthDialog(current: Mirror, estimate: Estimate?, on.close) {
   }
 
   // The focus goes back to the field, so that Enter saves and doesn't press the same key again.
-  fn set_typed(text: Str) {
-    @typed = text
-    Window.focus("depth")
+  fn refocus() { Window.focus(@chosen.name) }
+
+  fn add_key(key: Str) {
+    match @chosen {
+      :depth => @typed += key
+      :spells_ago => @typed_ago = if @typed_ago == "0" { key } else { @typed_ago + key }
+    }
+
+    refocus()
+  }
+
+  fn erase() {
+    match @chosen {
+      :depth => @typed = without_last_character(@typed)
+      :spells_ago => @typed_ago = without_last_character(@typed_ago)
+    }
+
+    refocus()
+  }
+
+  // These keys stop at either end, and bring a figure that was refused back into range.
+  fn step_ago(step: Int) {
+    most = current.journal.spell_count()
+    from = min(@spells_ago else 0, most + 1)
+    @typed_ago = "{(from + step).clamp(0, most)}"
+    refocus()
   }
 
   fn save() {
@@ -57,20 +85,29 @@ pub view DepthDialog(current: Mirror, estimate: Estimate?, on.close) {
           autocomplete="off"
           autofocus
           value={edit @typed}
+          on.focus={@chosen = :depth}
           on.keydown={ignore_held_key(event)}
         />
         "mm"
       </div>
       <div class="ago">
-        <label for="spells-ago">"Spells ago"</label>
+        <label for="spells_ago">"Spells ago"</label>
+        <StepKey aria-label="One spell fewer" on.click={step_ago(-1)}>
+          <Icon name={icons.minus}/>
+        </StepKey>
         <input
-          id="spells-ago"
+          id="spells_ago"
           inputmode="none"
           autocomplete="off"
           aria-invalid={@position is none}
           value={edit @typed_ago}
+          on.focus={@chosen = :spells_ago}
+          on.click={if @typed_ago == "0" { select_field(event) }}
           on.keydown={ignore_held_key(event)}
         />
+        <StepKey aria-label="One spell more" on.click={step_ago(1)}>
+          <Icon name={icons.plus}/>
+        </StepKey>
       </div>
       <p class="remark" role="status">
         if @position is none {
@@ -90,14 +127,9 @@ pub view DepthDialog(current: Mirror, estimate: Estimate?, on.close) {
       </p>
       <div class="pad">
         for digit in pad_keys {
-          <button type="button" class="keycap" on.click={set_typed(@typed + digit)}>{digit}</button>
+          <button type="button" class="keycap" on.click={add_key(digit)}>{digit}</button>
         }
-        <button
-          type="button"
-          class="keycap"
-          aria-label="Erase"
-          on.click={set_typed(without_last_character(@typed))}
-        >
+        <button type="button" class="keycap" aria-label="Erase" on.click={erase()}>
           <Icon name={icons.delete}/>
         </button>
       </div>
@@ -109,6 +141,11 @@ pub view DepthDialog(current: Mirror, estimate: Estimate?, on.close) {
       </div>
     </form>
   </dialog.Dialog>
+}
+
+// Tab passes over it, and so goes straight from the depth to "Spells ago".
+view StepKey(children: view(), ...button) {
+  <button type="button" class="keycap" tabindex="-1" ...>children()</button>
 }
 
 view Comparison(microns: Int, expected: Estimate, goal: Curve) {
@@ -127,6 +164,13 @@ view Comparison(microns: Int, expected: Estimate, goal: Curve) {
 // The key that opened the dialog may still be down, and would fill the field with its letter.
 fn ignore_held_key(event: KeyEvent) {
   if event.repeat and event.key.char_count() == 1 { event.prevent_default() }
+}
+
+// A click may leave the caret before the 0, where typing 5 would make it 50.
+fn select_field(event: PointerEvent) {
+  if browser.event_of(event.handle)?.target?.as<HTMLInputElement>() is some(field) {
+    field.select()
+  }
 }
 
 fn without_last_character(text: Str) -> Text { text.first_bytes(max(0, text.size - 1)) }

@@ -191,6 +191,8 @@ test "the remark goes by where the reading will stand" {
 }
 
 test "so does the warning of a big jump" {
+  set_time_limit(120s)
+
   // At 50 µm a spell, it was 0.3 mm ten spells ago and is 0.8 mm now.
   (depth, spells_ago, is_jump) =
     each(("0.3", "10", false), ("0.3", "0", true), ("0.8", "10", true), ("0.8", "0", false))
@@ -211,4 +213,94 @@ test "with no reading before it there's nothing to remark on, and it can still b
   expect shown(tab, ".remark") == ""
   tab.press("enter")
   expect paces(tab) == "+50.0 µm"
+}
+
+fn click_keys(tab: BrowserTab, keys: [Str]) {
+  for key in keys { tab.click(role(:button, key)) }
+}
+
+test "the keyboard alone enters a late reading" {
+  set_time_limit(120s)
+  tab = open_bench()
+
+  // Measuring moves the test to Chromium, where Tab selects what's in a field.
+  expect tab.bounding_box("Spell done").height >= 240.0
+  grind(tab, 15)
+  for key in ["d", "0", ".", "3", "tab", "5"] { tab.press(key) }
+  expect tab.value("Spells ago") == "5"
+  tab.press("enter")
+  expect_reading_after_ten_spells(tab)
+}
+
+test "a digit replaces the 0, wherever in the field she clicks" {
+  set_time_limit(120s)
+  tab = open_bench()
+  tab.press("d")
+  tab.point_at("Spells ago", each(6.0, 66.0), 20.0)
+  tab.pointer_down()
+  tab.pointer_up()
+  tab.press("5")
+  expect tab.value("Spells ago") == "5"
+}
+
+test "the minus and plus keys step it, and leave the pad and Enter as they were" {
+  tab = open_bench()
+  grind(tab, 15)
+  tab.click("Enter depth")
+  click_keys(tab, [".", "One spell fewer"])
+  for _ in 0..6 { tab.click("One spell more") }
+  click_keys(tab, ["One spell fewer", "3"])
+  expect (tab.value("Depth in mm"), tab.value("Spells ago")) == (".3", "5")
+  tab.press("enter")
+  expect_reading_after_ten_spells(tab)
+}
+
+test "those keys keep within the mirror's spells" {
+  (typed, key, wanted) = each(
+    ("0", "One spell fewer", "0"),
+    ("3", "One spell more", "3"),
+    ("", "One spell more", "1"),
+    ("x", "One spell fewer", "0"),
+    ("4", "One spell fewer", "3"),
+    ("{Int.max_value()}", "One spell more", "3"),
+  )
+  tab = open_bench()
+  grind(tab, 3)
+  type_late_reading(tab, "0.1", typed)
+  tab.click(key)
+  expect tab.value("Spells ago") == wanted
+}
+
+test "the pad types into whichever figure she last chose" {
+  set_time_limit(120s)
+  tab = open_bench()
+  grind(tab, 15)
+  tab.click("Enter depth")
+  tab.click("Spells ago")
+  click_keys(tab, ["1", "2"])
+  expect (tab.value("Depth in mm"), tab.value("Spells ago")) == ("", "12")
+  click_keys(tab, ["Erase", "Erase", "5"])
+  tab.click("Depth in mm")
+  click_keys(tab, [".", "3", "Save reading"])
+  expect_reading_after_ten_spells(tab)
+}
+
+test "the dialog fits a phone with its longest remarks, and its keys are big" {
+  set_time_limit(120s)
+  (width, height) = each((360, 740), (375, 667), (360, 640))
+  tab = open_bench()
+  tab.resize(width, height)
+  grind(tab, 3)
+  tab.press("d")
+  for (depth, spells_ago) in [("", "0"), ("0.1", "4"), ("9", "1"), ("0.1", "3")] {
+    tab.type("Depth in mm", depth)
+    tab.type("Spells ago", spells_ago)
+    expect not tab.overflows_horizontally(css("dialog"))
+    frame = tab.bounding_box(css("dialog"))
+    expect 0.0 <= frame.y <= F64(height) - frame.height
+    for control in tab.bounding_boxes(css("dialog button, dialog input")) {
+      expect control.y >= frame.y and control.y + control.height <= frame.y + frame.height
+      expect control.width >= 48.0 and control.height >= 48.0
+    }
+  }
 }
