@@ -114,7 +114,7 @@ pub view DepthDialog(current: Mirror, estimate: Estimate?, on.close) {
           <span class="warning">{figures.spells_ago_hint(current.journal.spell_count())}</span>
         } else if @depth is some(microns) {
           if @estimate_then is some(expected) {
-            <Comparison microns={microns} expected={expected} goal={current.goal}/>
+            <Comparison microns={microns} expected={expected} goal={current.goal} is_late={@is_late}/>
           }
         } else if @typed.trim() is "" | "." | "," {
           if @estimate_then is some(expected) {
@@ -148,7 +148,7 @@ view StepKey(children: view(), ...button) {
   <button type="button" class="keycap" tabindex="-1" ...>children()</button>
 }
 
-view Comparison(microns: Int, expected: Estimate, goal: Curve) {
+view Comparison(microns: Int, expected: Estimate, goal: Curve, is_late: Bool) {
   change = microns - expected.measured
 
   if expected.is_far_from(microns, goal) {
@@ -157,7 +157,8 @@ view Comparison(microns: Int, expected: Estimate, goal: Curve) {
   if expected.spells_since > 0 {
     "{figures.change(change)} over {expected.spells_since.with_noun("spell", "spells")}."
   } else if change != 0 {
-    "No spells lie between this reading and the last. If that one was wrong, remove it from the log."
+    other = if is_late { "the one before" } else { "the last" }
+    "No spells lie between this reading and {other}. If that one was wrong, remove it from the log."
   }
 }
 

@@ -187,7 +187,7 @@ test "the remark goes by where the reading will stand" {
 
   tab.type("Depth in mm", "0.31")
   tab.type("Spells ago", "5")
-  expect shown(tab, ".remark").starts_with("No spells lie between")
+  expect shown(tab, ".remark").starts_with("No spells lie between this reading and the one before.")
 }
 
 test "so does the warning of a big jump" {
