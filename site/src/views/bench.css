@@ -1,6 +1,11 @@
 main { display: grid; grid-template-columns: minmax(0, 1fr); gap: 1rem; }
 .at-hand { display: grid; grid-template-columns: 1.1fr .95fr 1.1fr; gap: 1rem; }
 
+/* On a laptop the guidance gets wider and shorter, so that the row of keys stays whole. */
+@media (width > 70rem) and (max-height: 55rem) {
+  .at-hand { grid-template-columns: 1fr .95fr 1.2fr; }
+}
+
 @media (max-width: 60rem) {
   .at-hand { grid-template-columns: 1fr 1fr; }
 }

@@ -185,3 +185,28 @@ test "the counts are large, and leave the keys on a laptop's screen" {
   expect tab.bounding_boxes(css(".counts dd")).map(box => box.height >= 40.0) == [true, true]
   expect tab.bounding_boxes(css(".keycap")).all(key => key.y + key.height <= 800.0)
 }
+
+test "the row of keys is whole under Go finer, with the counts, their times and any guess" {
+  set_time_limit(120s)
+  (is_guess, pause) = each((false, 0s), (true, 30h))
+  tab = open_bench(depth: if is_guess { "0" } else { "1" })
+
+  // A scroll bar may take fifteen pixels of the width.
+  tab.resize(each(1280, 1265), 800)
+  tab.click("320 grit")
+  grind(tab, 7)
+  wait(pause)
+  grind(tab, 7)
+  if is_guess { measure(tab, "1") }
+  tab.press("p")
+  tab.click(clean)
+  expect shown(tab, ".advice strong") == "Go finer" and is_called_a_guess(tab) == is_guess
+  expect counts_shown(tab) == if is_guess { "0 and 90" } else { "0 and 42" }
+  expect tab.count(css(".forecast li")) == 2
+  expect tab.bounding_boxes(css(".counts dd")).map(box => box.height >= 40.0) == [true, true]
+
+  // Each key has an edge of five pixels below its box, and the page hasn't scrolled.
+  keys = tab.bounding_boxes(css(".key-row .keycap"))
+  expect keys.size == 5 and keys.all(key => key.y + key.height + 5.0 <= 800.0)
+  expect tab.bounding_box("Your mirrors").y >= 0.0
+}

@@ -19,6 +19,11 @@ dd { margin: 0; color: var(--brass); font-size: clamp(2.5rem, 3.8vw, 3.25rem); f
 .onward { --tone: var(--brass); }
 .stop { --tone: light-dark(#b3401e, #ff9d80); box-shadow: inset 0 0 0 2px var(--tone); }
 
+@media (width > 70rem) and (max-height: 55rem) {
+  .guidance { gap: .75rem; }
+  .guidance > .panel { padding-block: .7rem; }
+}
+
 @media (40rem < width <= 60rem) {
   .guidance { grid-column: 1 / -1; grid-template-columns: 1fr 1fr; }
 }

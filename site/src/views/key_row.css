@@ -4,3 +4,7 @@
 .picture :global(svg) { width: auto; height: 2.25rem; }
 strong { grid-column: 1 / -1; font-size: 1.15rem; }
 small { grid-column: 1 / -1; color: var(--muted-foreground); font-size: 1rem; }
+
+@media (width > 70rem) and (max-height: 55rem) {
+  .keycap { padding: .6rem .75rem; }
+}
