@@ -1,6 +1,6 @@
 import random
 import test_tabs { BrowserTab, css, role, wait }
-import ../bench_helpers { grind, inspect, measure, open_bench, shown }
+import ../bench_helpers { grind, inspect, measure, measure_late, open_bench, shown }
 import ../rules/helpers { Headway, mirror_of, rough }
 import ../rules/journal { Event }
 import ../rules/kit { usual_kit }
@@ -87,17 +87,18 @@ test "each of the log's tabs opens at its newest entries" {
 // The log's first page has the ten newest entries.
 type RowNumber = Int where 1 <= it <= 10
 type Removal = backspace | from_log(RowNumber)
-type Deed = tap | flip | swap_grit | gauge(Headway) | remove(Removal) | put_back
+type Deed = tap | flip | swap_grit | gauge(Headway) | gauge_late | remove(Removal) | put_back
 
 // A few long sessions cost far less than the hundreds of short ones that a parameter would draw.
 fn draw_deed(edit luck: random.Rng) -> Deed {
-  match luck.below(12) {
+  match luck.below(14) {
     0 => :flip
     1 => :swap_grit
     2 => :gauge(luck.below(151))
     3 => :remove(:backspace)
     4 | 5 => :remove(:from_log(1 + luck.below(10)))
     6 | 7 => :put_back
+    8 | 9 => :gauge_late
     else => :tap
   }
 }
@@ -149,6 +150,16 @@ test "the counts, the forecast and the advice follow a plain list of what was do
         depth += headway
         measure(tab, "{depth / 1000}.{(depth % 1000).zero_pad(3)}")
         events.push(:reading(depth))
+      }
+      :gauge_late => {
+        // It goes just before a spell, and so after a removed tap from that pause.
+        position = events[..luck.below(events.size + 1)].find_last_where(
+          event => event is :spell(_)
+        ) else continue
+        spells_ago = events[position..].count(event => event is :spell(_))
+        measure_late(tab, "0.1", "{spells_ago}")
+        events.insert(position, :reading(100))
+        if edit removed is some((at, _)) and position < at { at += 1 }
       }
       :remove(how) => {
         wait(1m)  // Any earlier offer to put a tap back runs out.
