@@ -227,7 +227,10 @@ pub fn putting_back_undoes_removal(start: Journal, id: Int, meanwhile: Event?, a
     if i < position { other < removed.place() } else { other > removed.place() }
   }
 
+  spec rest = mended.entries
+  prove (rest.find_where(other => other.place() > removed.place()) else rest.size) == position
   mended.restore(removed)
+  prove mended.entries == rest[..position] + [removed] + rest[position..]
   mended == untouched
 }
 

@@ -114,7 +114,12 @@ pub view DepthDialog(current: Mirror, estimate: Estimate?, on.close) {
           <span class="warning">{figures.spells_ago_hint(current.journal.spell_count())}</span>
         } else if @depth is some(microns) {
           if @estimate_then is some(expected) {
-            <Comparison microns={microns} expected={expected} goal={current.goal} is_late={@is_late}/>
+            <Comparison
+              microns={microns}
+              expected={expected}
+              goal={current.goal}
+              is_late={@is_late}
+            />
           }
         } else if @typed.trim() is "" | "." | "," {
           if @estimate_then is some(expected) {
