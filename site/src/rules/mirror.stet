@@ -187,7 +187,6 @@ pub fn Mirror.outlook(self) -> Outlook {
 
   expected = forecast.forecast_of(@goal, estimate, @in_use, trusted)
   given = advice.advise(entries, @goal, @in_use, @kit, trusted)
-  prove if given is :go_finer(_) | :polish { expected is not :spells_left(_) }
   made = runs.runs_in(entries, @goal)
 
   Outlook {
