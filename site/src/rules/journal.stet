@@ -71,6 +71,7 @@ pub fn Journal.spell_count(self) -> Size { @entries.count(entry => entry.is_spel
 
 pub fn Journal.record(edit self, event: Event, at: Moment) {
   claim @entries == old @entries + [Entry { id: old @next_id, at, event }]
+  claim @next_id == old @next_id + 1
   claim every grit: Grit {
     added = if event is :spell(used) and used.grit == grit { 1 } else { 0 }
     @stage_count(grit) == (old self).stage_count(grit) + added
@@ -150,6 +151,7 @@ pub fn Journal.renumbered(self) -> Journal {
 pub fn Journal.remove(edit self, id: Int) -> Entry? {
   claim (result is none) == (old @entries).all(entry => entry.id != id)
   claim if result is some(removed) { removed.id == id } else { identical(self, old self) }
+  claim @next_id == old @next_id
   claim if (old @entries).find_where(entry => entry.id == id) is some(at) {
     result == (old @entries)[at] and @entries == (old @entries)[..at] + (old @entries)[at + 1..]
   }
@@ -190,9 +192,8 @@ pub fn Journal.remove_last_tap(edit self) -> Entry? {
 pub fn Journal.restore(edit self, entry: Entry) {
   spec is_missing = entry.id < old @next_id and (old @entries).all(other => other.id != entry.id)
   claim if is_missing {
-    any at in 0..=(old @entries).size {
-      @entries == (old @entries)[..at] + [entry] + (old @entries)[at..]
-    }
+    at = (old @entries).find_where(other => other.place() > entry.place()) else (old @entries).size
+    @entries == (old @entries)[..at] + [entry] + (old @entries)[at..] and @next_id == old @next_id
   } else {
     identical(self, old self)
   }
@@ -207,6 +208,12 @@ pub fn Journal.restore(edit self, entry: Entry) {
   @entries.insert(position, entry)
 }
 
+spec fn goes_at(position: Int, entry: Entry, others: [Entry]) -> Bool {
+  every i in 0..others.size {
+    if i < position { others[i].place() < entry.place() } else { others[i].place() > entry.place() }
+  }
+}
+
 // A claim can't make calls that edit, so this function makes them for it. An entry that's put back
 // leaves the journal as if it had never been removed, even if she has recorded something meanwhile.
 pub fn putting_back_undoes_removal(start: Journal, id: Int, meanwhile: Event?, at: Moment) -> Bool {
@@ -214,23 +221,22 @@ pub fn putting_back_undoes_removal(start: Journal, id: Int, meanwhile: Event?, a
 
   var untouched = copy start, mended = copy start
   removed = mended.remove(id) else return true
+  spec position = start.entries.find_where(entry => entry.id == id) else 0
+  prove mended.entries == start.entries[..position] + start.entries[position + 1..]
+  prove goes_at(position, removed, mended.entries)
   if meanwhile is some(event) {
     untouched.record(event, at)
     mended.record(event, at)
   }
 
-  spec position = start.entries.find_where(entry => entry.id == id) else 0
-  prove untouched.entries[position] == removed
-  prove mended.entries == untouched.entries[..position] + untouched.entries[position + 1..]
-  prove every i in 0..mended.entries.size {
-    other = mended.entries[i].place()
-    if i < position { other < removed.place() } else { other > removed.place() }
-  }
-
   spec rest = mended.entries
+  prove goes_at(position, removed, rest)
+  prove untouched.entries == rest[..position] + [removed] + rest[position..]
   prove (rest.find_where(other => other.place() > removed.place()) else rest.size) == position
+  prove rest.all(other => other.id != id)
   mended.restore(removed)
   prove mended.entries == rest[..position] + [removed] + rest[position..]
+  prove mended.next_id == untouched.next_id
   mended == untouched
 }
 
@@ -249,9 +255,7 @@ pub fn putting_back_allows_for_late_reading(
   spec position = start.entries.find_where(entry => entry.id == id) else 0
   spec rest = mended.entries
   prove rest == start.entries[..position] + start.entries[position + 1..]
-  prove every i in 0..rest.size {
-    if i < position { rest[i].place() < removed.place() } else { rest[i].place() > removed.place() }
-  }
+  prove goes_at(position, removed, rest)
 
   spec end = mended.end_of_pause(spells_ago) else 0
   if not mended.record_reading(depth, spells_ago, at) { return true }
