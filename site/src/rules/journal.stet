@@ -229,14 +229,8 @@ pub fn putting_back_undoes_removal(start: Journal, id: Int, meanwhile: Event?, a
     mended.record(event, at)
   }
 
-  spec rest = mended.entries
-  prove goes_at(position, removed, rest)
-  prove untouched.entries == rest[..position] + [removed] + rest[position..]
-  prove (rest.find_where(other => other.place() > removed.place()) else rest.size) == position
-  prove rest.all(other => other.id != id)
+  prove mended.entries.all(other => other.id != id)
   mended.restore(removed)
-  prove mended.entries == rest[..position] + [removed] + rest[position..]
-  prove mended.next_id == untouched.next_id
   mended == untouched
 }
 
