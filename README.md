@@ -53,7 +53,9 @@ Give your mirror's diameter and focal ratio and tick your grits, or look around 
 Then use the keyboard, or the same keys on the screen.
 
 - **Space**, after each spell. The dial shows where to turn the mirror's mark.
-- **D** enters the hollow's depth, and **P** the pits that you see under a magnifier.
+- **D** enters the hollow's depth, and **P** the pits that you see under a magnifier. If you
+  measured earlier, Tab to "Spells ago" and type it, or press its − and + keys. The pad on the screen
+  types into whichever figure you last chose.
 - **F** says that you've flipped the pieces, and **S** that you've changed stroke. Press a grit to
   change to it, or **G** when a finer one is advised.
 - **Backspace** removes the last tap. Any entry can be removed from the log at the foot of the page.
@@ -85,6 +87,19 @@ that:
 
 When a pace of zero, or one that goes the unusual way, is trusted is only tested.
 
+**Entering a reading never adds, removes or changes a spell.** This is proved. So is that:
+
+- A reading is taken just when its "Spells ago" is from 0 to the mirror's spells, and otherwise the
+  log stays as it was.
+- It stands with just that many spells after it, and after all else from that pause. Every other
+  entry stays as it was, and in its order. With 0, it's added at the end as any entry is.
+- The estimate behind a late reading's remark starts from the reading before that place, and counts
+  only the spells between the two.
+
+Reading the two figures, that the dialog reaches those rules, the remark's words and the warning of a
+big jump are only tested. One test compares a late reading's paces, advice, forecast and chart with
+those of the same reading entered on time.
+
 **A finer grit is never advised while the latest inspection shows leftover pits.** This is proved,
 for polishing too. So is that going finer is advised only when it's due: the latest reading is
 within tolerance, the latest inspection is clean and at the grit in use, that grit made the surface,
@@ -113,8 +128,8 @@ It's proved that:
 
 - The tap's stage loses one, and every other count and entry stays as it was.
 - "Remove last tap" takes the latest spell, whatever readings and inspections have followed it.
-- Putting an entry back returns it to its place, once, even if more was recorded meanwhile. The page
-  only ever puts back an entry that it removed from that mirror.
+- Putting an entry back returns it to its place, once, even if more was recorded meanwhile, a late
+  reading included. The page only ever puts back an entry that it removed from that mirror.
 - The forecast and the advice depend only on the log as it stands, the intended curve, the kit and
   the set-up in use. So do the runs and the counts, so they all keep nothing of a removed tap.
 
@@ -183,6 +198,10 @@ whenever she likes. Her glass moves by at least 4 µm a spell, and must never be
   "Look for pits". The chart's line to the "Now" dot goes with the dot.
 - The advice on a stall, like the warning, leaves out "a coarser grit" if the kit has none.
 - 180 grit is coarser than 220, so it counts as shaping the curve and gets a trial of 20 spells.
+- A late reading's remark and warning are those that you'd have had at the time. They go by the
+  readings before it and the paces known then, and don't compare it with a later reading.
+- "Spells ago" counts back through the log as it is when you save, so a removed tap isn't counted.
+  The reading then keeps its place among the other entries, whichever are removed or put back.
 - Two quick taps both count, and the page asks whether that was a slip. A held key counts once.
 - A backup opens as another mirror, and never replaces one. A mirror counts as backed up once its
   download starts, since the page can't tell whether you kept the file.
