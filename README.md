@@ -45,7 +45,7 @@ It's written in Stet, whose pages are experimental. It has been tried only in Ch
   and the forecast, and in the dialog's remark and its warning of a big jump. Its "When" is the time
   that you typed it, and it's removed like any other. D, a figure and Enter save a reading as of now.
   Entering a reading never adds, removes or changes a spell.
-- **At 1280×800 the row of keys is whole** without a scroll, also under "Go finer" and its two counts.
+- **At 1280×800 the row of keys is whole** without a scroll under "Go finer" and its two counts.
 
 ## Using it
 
