@@ -73,79 +73,97 @@ typed a figure, a notice says that it wasn't saved.
 
 ## The rules that it keeps
 
+The proofs cover the calculations. That the keys, dialogs and forms hand them the right figures for
+the right mirror, and that the page words and draws their answers rightly, is only tested. Nor do the
+proofs rule out a crash.
+
+A *set-up* is a grit, a stroke and which disk is on top. Its *pace* is how much one spell changes the
+depth. The *rule of thumb* is that the mirror on top deepens the hollow, and the tool on top flattens
+it. A pace that follows that rule is *trusted* as soon as it's learned, and any other needs more
+evidence. The *latest* reading is the one that stands last in the log, whenever you typed it.
+
 **Progress between two measurements is credited only to spells recorded between them.** It's proved
 that:
 
-- Each pair of neighboring readings credits each spell between them once, and no other, and those
-  credits add up to the change in depth. With no spells between them, nothing is credited.
-- The change is divided, and each pace is learned, as described below and from those credits alone.
-  So a spell before the first reading or after the last has no part in any pace.
-- The forecast and the advice use those paces, and hold one back only if it's zero or goes the
-  unusual way. The spells to go are the fewest that close the estimated gap, and they're given
-  whenever the last reading is off the curve and the usual side is closing that gap, unless the
-  depth is unknown.
+- Each spell between two neighboring readings is credited once, and those credits add up to the
+  change in depth. With no spells between the two, nothing is credited.
+- The change is divided, and the paces are learned from those credits alone, as given under "What the
+  brief left open". So a spell before the first reading or after the latest has no part in any pace.
+- The forecast and the advice use those paces. They ignore one only if it's zero or goes against the
+  rule of thumb.
+- The spells to go are the fewest that close the estimated gap. You get them whenever the latest
+  reading is out of tolerance and your set-up is closing the gap by the rule of thumb, unless it's
+  "Depth unknown".
 
-When a pace of zero, or one that goes the unusual way, is trusted is only tested.
+When such a pace has enough evidence to be trusted is only tested.
 
-**Entering a reading never adds, removes or changes a spell.** This is proved. So is that:
+**Entering a reading never adds, removes or changes a spell.** This is proved, and so is that:
 
-- A reading is taken just when its "Spells ago" is from 0 to the mirror's spells, and otherwise the
-  log stays as it was.
+- A reading is saved if its "Spells ago" is from 0 to the mirror's spells. Otherwise nothing changes.
 - It stands with just that many spells after it, and after all else from that pause. Every other
-  entry stays as it was, and in its order. With 0, it's added at the end as any entry is.
-- The estimate behind a late reading's remark starts from the reading before that place, and counts
-  only the spells between the two.
+  entry stays as it was, and in its order.
+- A late reading's remark is worked out from the reading before that place, and the number of spells
+  between the two.
 
-Reading the two figures, that the dialog reaches those rules, the remark's words and the warning of a
-big jump are only tested. One test compares a late reading's paces, advice, forecast and chart with
-those of the same reading entered on time.
+The warning of a big jump is only tested. One test compares a late reading's paces, advice, forecast
+and chart with those of the same reading entered on time.
 
 **A finer grit is never advised while the latest inspection shows leftover pits.** This is proved,
-for polishing too. So is that going finer is advised only when it's due: the latest reading is
-within tolerance, the latest inspection is clean and at the grit in use, that grit made the surface,
-and no other has touched it since. It's also proved that once it's due, it *is* advised, unless
-there are spells since the last reading and the page asks for another first. It's proved to ask if
-any of those used 220 grit or coarser and has no trusted pace. When else it asks is only tested.
+for polishing too. It's proved that you're told to move on only when all of these hold:
 
-**You're never advised a grit outside your kit, or to pass over one in it.** It's proved that "Go
-finer" names the kit's next finer grit, and that "Ready to polish" comes only when it has none, and
-never after a grit coarser than 15 µm. So is that saving the form changes only a mirror's name, curve
-and kit, and that no pace, run or forecast for the curve depends on the kit. That the form reaches those
-rules, and that the words suggest a coarser grit only if you have one, is only tested.
+- The latest reading is within tolerance.
+- The latest inspection is clean, and at the grit in use. It may be any number of spells old.
+- The last spell before that inspection used this grit, and so did every spell since. One is enough.
 
-**Only an inspection finishes a grit.** It's proved that under "Curve reached" the count with this
-grit is at least one until an inspection allows going finer, and that going finer is never advised
-beside any count with this grit but zero. The advice is worked out without the counts. It's also
-proved that the counts, their being a guess and the messages that have them are as in the owner's
-rules. When the next inspection is due, which is their floor, is only tested.
+It's also proved that you *are* then told to move on, unless you've ground since the latest reading
+and the page asks for another. It always asks if one of those spells used 220 grit or coarser with no
+trusted pace. When else it asks is only tested.
 
-**A length counts only the spells of its own run, before its clean inspection.** It's proved that
-each spell is in just one run, that a run teaches just when and what the owner's rule says, and that
-the usual length is their median. A test also compares the runs and the counts with a plain model.
+**You're never sent to a grit outside your kit, or past one that's in it.** It's proved that:
+
+- "Go finer" names the kit's next finer grit. "Ready to polish" comes only when there's none, and
+  never after a grit coarser than 15 µm.
+- Editing a mirror changes only its name, curve and kit.
+- No pace, run or forecast for the curve depends on the kit.
+
+That a coarser grit is suggested only if you have one is only tested.
+
+**Only an inspection finishes a grit.** It's proved that:
+
+- Under "Curve reached", "With this grit" is at least one until an inspection allows going finer.
+  You're never told to go finer while it's above zero.
+- The two counts, where they appear and when they're called a guess are as in the owner's rules. They
+  have no effect on the advice.
+
+The spells until the next inspection, which "With this grit" can't go below, are only tested.
+
+**A run's length counts only its own spells, before its clean inspection.** It's proved that each
+spell is in just one run, and that the lengths and the usual length are as in the owner's rules. A
+test also compares the runs and the counts with a plain model.
 
 **Removing a mistaken tap changes that stage's count by exactly one and refreshes the forecast.**
 It's proved that:
 
 - The tap's stage loses one, and every other count and entry stays as it was.
 - "Remove last tap" takes the latest spell, whatever readings and inspections have followed it.
-- Putting an entry back returns it to its place, once, even if more was recorded meanwhile, a late
-  reading included. The page only ever puts back an entry that it removed from that mirror.
-- The forecast and the advice depend only on the log as it stands, the intended curve, the kit and
-  the set-up in use. So do the runs and the counts, so they all keep nothing of a removed tap.
+- The forecast, the advice, the runs and the counts keep nothing of a removed tap. They depend only on
+  the log as it stands, the intended curve, the kit and the set-up in use.
+- "Put it back" adds only an entry that was removed from that mirror, and only once. The entry returns
+  to its place among those that were there, even if you've recorded more since.
 
-That Backspace and the log's buttons reach those rules, on the right mirror, and that the screen is
-then redrawn, is only tested. One test compares the page with a plain list after each random step.
+If you've meanwhile entered a late reading just where that entry was, the entry goes back before the
+reading. That isn't proved. One test compares the page with a plain list after each random step.
 
 **You're never shown "Curve reached" or spells to go after six unmeasured coarse spells of unknown
 effect.** Those are spells since the latest reading that used 220 grit or coarser and have no trusted
-pace. It's proved that the forecast is neither of those then, and that it never says "Depth unknown"
-sooner. The advice above that message is proved to be "Measure the depth". That it has no time, date,
-forecast line or "Now" dot, and that it leaves the other messages alone, is only tested.
+pace. This is proved. So is that "Depth unknown" never comes sooner, and that its advice is "Measure
+the depth". That it has no time, date, forecast line or "Now" dot, and replaces no other message, is
+only tested.
 
-**Deleting a mirror removes the one that you were asked about, and no other.** It's proved that the
-page's delete is called only after a yes to a question that names that mirror, and only with its id.
-So is that taking an id off the list keeps every other mirror. That the delete reaches that rule, and
-that each row's buttons act on the mirror in that row, is only tested.
+**Deleting a mirror removes the one that you were asked about, and no other.** It's proved that a
+mirror is deleted only after a yes to a question with its name, and that every other mirror is kept.
+But two mirrors can share a name, as an opened backup does with its original, and the question doesn't
+tell them apart.
 
 These are proved as well:
 
@@ -156,16 +174,16 @@ These are proved as well:
   that, rounded down to a micron, and never under 0.01 mm.
 - You're told to deepen the hollow only if it last measured shallow, and to flatten it only if it
   measured deep. The side that's advised does that, by its trusted pace or else the rule of thumb.
-- You aren't told to go on shaping once six spells since the last reading have no trusted pace.
+- You aren't told to go on deepening or flattening once six spells since the latest reading have no
+  trusted pace. You may still be told to go on smoothing.
 - If you flip the pieces when you're told to, you aren't told to flip straight back.
-- The curve is called reached only if the latest reading is within tolerance.
+- "Curve reached" is shown only if the latest reading is within tolerance.
 
-The proofs are about calls that return, and don't cover what's drawn. The forecast's other messages,
-its times and dates, the rest of the advice, the keys, two tabs at once, saving, backups, their
-reminder and all that the page shows are tested. Space is tried on each control of the bench and of
-its dialogs. The spoken words are tested, but not their sound. Keeping the screen awake, for half an
-hour after each tap, was only tried by hand. That a saved log or a backup is in order, and that its
-kit has a fine enough grit, is checked each time that it's read.
+The forecast's other messages, its times and dates, the rest of the advice, two tabs at once, saving,
+backups and their reminder are only tested. Space is tried on each control of the bench and of its
+dialogs. The spoken words are tested, but not their sound. Keeping the screen awake, for half an hour
+after each tap, was only tried by hand. That a saved log or a backup is in order, and that its kit has
+a fine enough grit, is checked each time that it's read.
 
 A simulated maker follows the advice from flat glass to polish, on two mirrors of about 150 mm. Her
 gauges step by 0.001 to 0.05 mm, round to the nearest step or down, and are misread by up to
