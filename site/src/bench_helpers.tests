@@ -79,3 +79,26 @@ pub fn runs_shown(tab: BrowserTab) -> List<Text> {
 
 // These are the spells with this grit and to polish, as in "20 and 110".
 pub fn counts_shown(tab: BrowserTab) -> Text { tab.texts(css(".counts dd")).join(" and ") }
+
+pub fn press_keys(tab: BrowserTab, keys: [Str]) {
+  for key in keys { tab.press(key) }
+}
+
+pub type Pointer = mouse | finger
+
+// The point is measured from the target's top left corner. What's outside a dialog counts as its
+// own, since its backdrop is there.
+pub fn press_at(tab: BrowserTab, pointer: Pointer, target: Str, x: F64, y: F64) {
+  wait(1s)  // Any sooner, and it might be dropped as the second half of a double press.
+  match pointer {
+    :mouse => {
+      tab.point_at(target, x, y)
+      tab.pointer_down()
+      tab.pointer_up()
+    }
+    :finger => {
+      tab.finger_down(target, x, y)
+      tab.finger_up()
+    }
+  }
+}
