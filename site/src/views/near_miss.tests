@@ -1,5 +1,6 @@
 // A click or a touch that misses a dialog's controls.
-import test_tabs { BrowserTab, css, role }
+import random
+import test_tabs { BoundingBox, BrowserTab, css, role }
 import ../bench_helpers {
   Pointer, grind, inspect, measure, open_bench, press_at, press_keys, saved_shelf, shown,
 }
@@ -47,5 +48,116 @@ test "a typed depth outlasts a press outside, and can be finished after one on t
   before = saved_shelf(tab)
   tab.press("d")
   press_outside(tab, pointer)
+  expect tab.count(role(:dialog)) == 0 and saved_shelf(tab) == before
+}
+
+// Presses each of the dialog's texts and its disabled keys, and then points that are drawn from all
+// over it. With `reach`, those may lie that far outside it.
+fn miss_the_controls(tab: BrowserTab, pointer: Pointer, reach: Int, after_each: fn()) {
+  frame = tab.bounding_box(css("dialog"))
+  controls = tab.bounding_boxes(css("dialog :is(button:enabled, input, label)"))
+  texts = tab.bounding_boxes(css("dialog :is(h2, p, button:disabled)"))
+  var spots = texts.map(box => (box.x + box.width / 2.0, box.y + box.height / 2.0))
+  var luck = random.new(u64(Int(pointer)))
+  for _ in 0..16 {
+    (width, height) = (frame.width + F64(2 * reach), frame.height + F64(2 * reach))
+    spots.push(
+      (frame.x - F64(reach) + luck.float() * width, frame.y - F64(reach) + luck.float() * height)
+    )
+  }
+
+  for (x, y) in spots {
+    fingertip = BoundingBox { x: x - 4.0, y: y - 4.0, width: 8.0, height: 8.0 }
+    if controls.any(control => control.overlaps(fingertip)) { continue }
+    press_at(tab, pointer, css("dialog"), x - frame.x, y - frame.y)
+    after_each()
+  }
+}
+
+test "wherever she misses, what she has typed stays, and the next key adds to it" {
+  set_time_limit(120s)
+  (opening, field, typed) = each(
+    ("d", "Depth in mm", "0.3"),
+    ("d", "Depth in mm", "."),
+    ("d", "Spells ago", "1"),
+    ("New mirror", "Name", "Deneb"),
+    ("Edit Vega", "Focal ratio", "8."),
+  )
+  tab = open_bench()
+  grind(tab, 2)
+  if opening == "d" {
+    tab.press("d")
+  } else {
+    tab.press("m")
+    tab.click(opening)
+  }
+
+  tab.type(field, typed)
+  miss_the_controls(tab, each(Pointer.all), 50, () => {
+    expect tab.value(field) == typed and tab.is_focused(field)
+  })
+
+  tab.press("5")
+  expect tab.value(field) == "{typed}5"
+}
+
+test "wherever she misses in a dialog with nothing typed, its keys work as they did" {
+  set_time_limit(120s)
+  (opener, focused) = each(
+    ("Enter depth", "Depth in mm"),
+    ("Enter pits", "Cancel"),
+    ("Your mirrors", "Work on Vega"),
+    ("Help and keys", "Close"),
+    ("120 grit", "Stay with 80 grit"),
+  )
+  tab = open_bench()
+  inspect(tab, "Many pits")
+  tab.click(opener)
+  miss_the_controls(tab, each(Pointer.all), 0, () => { expect tab.is_focused(focused) })
+  press_outside(tab, :mouse)
+  expect tab.count(css("dialog")) == if opener == "120 grit" { 1 } else { 0 }
+}
+
+test "a press on a notice leaves the dialog under it as it was" {
+  set_time_limit(120s)
+  tab = open_bench()
+  grind(tab, 2)
+  press_keys(tab, ["backspace", "d", "0", "."])
+  target = each(css(".toast span"), "Put it back")
+  press_at(tab, each(Pointer.all), target, 10.0, 10.0)
+  press_keys(tab, ["1", "enter"])
+  expect shown(tab, "#detail-enter_depth") == "Last 0.100 mm"
+  expect shown(tab, ".count") == if target == "Put it back" { "2" } else { "1" }
+}
+
+test "a ticked grit outlasts a press outside the form, but an untouched form still closes" {
+  set_time_limit(120s)
+  tab = open_bench()
+  tab.press("m")
+  tab.click("Edit Vega")
+  tab.click(role(:checkbox, "180 grit"))
+  press_outside(tab, :mouse)
+  expect tab.is_checked(role(:checkbox, "180 grit"))
+  tab.click("Cancel")
+  if each(false, true) { tab.click("New mirror") }
+  press_outside(tab, :mouse)
+  expect tab.count(role(:dialog)) == 0
+}
+
+test "Escape still closes a dialog in which she has typed, and saves nothing" {
+  set_time_limit(120s)
+  tab = open_bench()
+  before = saved_shelf(tab)
+  if each(false, true) {
+    tab.press("d")
+  } else {
+    tab.press("m")
+    tab.click("Edit Vega")
+  }
+
+  tab.press("1")
+  press_outside(tab, :mouse)
+  expect tab.count(role(:dialog)) == 1
+  tab.press("escape")
   expect tab.count(role(:dialog)) == 0 and saved_shelf(tab) == before
 }
