@@ -45,6 +45,10 @@ It's written in Stet, whose pages are experimental. It has been tried only in Ch
   and the forecast, and in the dialog's remark and its warning of a big jump. Its "When" is the time
   that you typed it, and it's removed like any other. D, a figure and Enter save a reading as of now.
   Entering a reading never adds, removes or changes a spell.
+- **A click or touch that misses a dialog's controls** never loses what you've typed there, or stops
+  its keys working. Typing goes on in the figure that you last chose. A press outside does nothing
+  once you've typed in the depth, "Spells ago" isn't 0, or you've changed the mirror form. Otherwise
+  it closes any dialog but a yes-or-no question.
 - **At 1280×800 the row of keys is whole** without a scroll under "Go finer" and its two counts.
 
 ## Using it

@@ -60,6 +60,11 @@ button kbd kbd { border-color: color-mix(in srgb, currentColor 35%, transparent)
 
 .alert:has(button) { flex-wrap: wrap; align-items: center; }
 
+/* A long touch that selects text, or a press on a disabled button, would move the focus without
+   focus.stet hearing of it. */
+dialog { user-select: none; }
+dialog button:disabled { pointer-events: none; }
+
 .big-buttons { display: flex; gap: .5rem; }
 .big-buttons button { flex: 1; min-height: 3.5rem; font-size: 1.15rem; }
 

@@ -89,7 +89,7 @@ pub type Pointer = mouse | finger
 // The point is measured from the target's top left corner. What's outside a dialog counts as its
 // own, since its backdrop is there.
 pub fn press_at(tab: BrowserTab, pointer: Pointer, target: Str, x: F64, y: F64) {
-  wait(1s)  // Any sooner, and it might be dropped as the second half of a double press.
+  wait(600ms)  // Any sooner, and it might be dropped as the second half of a double press.
   match pointer {
     :mouse => {
       tab.point_at(target, x, y)

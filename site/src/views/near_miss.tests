@@ -67,7 +67,8 @@ fn miss_the_controls(tab: BrowserTab, pointer: Pointer, reach: Int, after_each: 
   }
 
   for (x, y) in spots {
-    fingertip = BoundingBox { x: x - 4.0, y: y - 4.0, width: 8.0, height: 8.0 }
+    // The browser takes a touch that's this near a control for a touch on it.
+    fingertip = BoundingBox { x: x - 10.0, y: y - 10.0, width: 20.0, height: 20.0 }
     if controls.any(control => control.overlaps(fingertip)) { continue }
     press_at(tab, pointer, css("dialog"), x - frame.x, y - frame.y)
     after_each()
@@ -92,6 +93,8 @@ test "wherever she misses, what she has typed stays, and the next key adds to it
     tab.click(opening)
   }
 
+  // The window has room around the tallest dialog.
+  tab.resize(1280, 900)
   tab.type(field, typed)
   miss_the_controls(tab, each(Pointer.all), 50, () => {
     expect tab.value(field) == typed and tab.is_focused(field)
@@ -106,7 +109,7 @@ test "wherever she misses in a dialog with nothing typed, its keys work as they 
   (opener, focused) = each(
     ("Enter depth", "Depth in mm"),
     ("Enter pits", "Cancel"),
-    ("Your mirrors", "Work on Vega"),
+    ("Your mirrors", css("dialog .stack")),
     ("Help and keys", "Close"),
     ("120 grit", "Stay with 80 grit"),
   )

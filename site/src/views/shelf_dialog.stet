@@ -12,15 +12,21 @@ type Mode = listing | adding | editing(Mirror)
 
 pub view ShelfDialog(on.close) {
   var mode = Mode.listing
+  var is_form_changed = false
+
+  fn leave_form() { (@mode, @is_form_changed) = (:listing, false) }
 
   fn choose(id: Str) {
     store.choose(id)
     on.close()
   }
 
+  // Escape sends `on.cancel` as well as `on.close`, and a press outside sends only `on.close`.
   <dialog.Dialog
     aria-label="Mirrors"
-    on.close={on.close()}
+    on.cancel={on.close()}
+    on.close={if not @is_form_changed { on.close() }}
+    on.input={@is_form_changed = @mode is not :listing}
     on.keydown={if @mode is :listing { _ = commands.count_if_space(event) }}
   >
     <div class="stack" tabindex="-1">
@@ -44,11 +50,11 @@ pub view ShelfDialog(on.close) {
         }
         :adding => {
           <h2>"A new mirror"</h2>
-          <MirrorForm can_cancel on.done={@mode = :listing}/>
+          <MirrorForm can_cancel on.done={leave_form()}/>
         }
         :editing(edited) => {
           <h2>"Change this mirror"</h2>
-          <MirrorForm edited={edited} can_cancel on.done={@mode = :listing}/>
+          <MirrorForm edited={edited} can_cancel on.done={leave_form()}/>
         }
       }
     </div>

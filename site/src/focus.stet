@@ -1,0 +1,17 @@
+// Decides which control the keyboard is on, where the browser's own choice would lead her astray.
+import browser
+
+// A press on anything else would move the focus to the dialog itself, where her keys do nothing.
+const dialog_controls = "dialog :is(button, input):not(.toasts *)"
+
+task ignore_near_misses {
+  document.on_mousedown(
+    event => {
+      is_on_control = event.target?.as<Element>()?.closest(dialog_controls) is not none
+      if document.query_selector("dialog") is not none and not is_on_control {
+        event.prevent_default()
+      }
+    },
+    capture: true,
+  )
+}
