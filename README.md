@@ -49,6 +49,8 @@ It's written in Stet, whose pages are experimental. It has been tried only in Ch
   its keys working. Typing goes on in the figure that you last chose. A press outside does nothing
   once you've typed in the depth, "Spells ago" isn't 0, or you've changed the mirror form. Otherwise
   it closes any dialog but a yes-or-no question.
+- **After a dialog closes, Enter does nothing** until you've chosen a key again, by Tab or a click.
+  Tab goes on from the start of the row of keys.
 - **At 1280×800 the row of keys is whole** without a scroll under "Go finer" and its two counts.
 
 ## Using it

@@ -2,7 +2,6 @@ import widgets/dialog
 import widgets/toasts
 import widgets/tooltips
 import ./commands
-import ./focus
 import ./store
 import ./views/backups
 import ./views/bench { Bench }

@@ -2,6 +2,7 @@
 import widgets/dialog
 import widgets/shortcuts
 import widgets/toasts
+import ./focus
 import ./rules/inspections
 import ./rules/journal { Entry, Event }
 import ./rules/mirror { Mirror }
@@ -46,6 +47,11 @@ task close_dialog_with_its_mirror {
   close_dialog()
 }
 
+fn show_dialog(kind: DialogKind) {
+  focus.leave_key()
+  @open_dialog = kind
+}
+
 pub fn close_dialog() { @open_dialog = none }
 
 pub fn press(event: KeyEvent) {
@@ -74,15 +80,15 @@ pub fn run(command: Command) {
   current = store.on_bench else return
   match command {
     :count_spell => count_spell(current.id)
-    :enter_depth => @open_dialog = :depth
-    :enter_pits => @open_dialog = :pits
+    :enter_depth => show_dialog(:depth)
+    :enter_pits => show_dialog(:pits)
     :flip => store.flip(current.id)
     :next_stroke => store.next_stroke(current.id)
     :go_finer => if current.outlook().advice is :go_finer(next) { change_grit(next) }
     :remove_tap => remove_last_tap(current.id)
-    :show_mirrors => @open_dialog = :mirrors
+    :show_mirrors => show_dialog(:mirrors)
     :toggle_voice => voice.toggle()
-    :show_help => @open_dialog = :help
+    :show_help => show_dialog(:help)
   }
 }
 
@@ -99,6 +105,7 @@ pub action change_grit(grit: Grit) {
   current = store.on_bench else return
   has_pits = inspections.latest(current.journal.entries)?.pits is some(:few | :many)
   if has_pits and grit.is_finer_than(current.in_use.grit) {
+    focus.leave_key()
     is_sure = await dialog.confirm(
       "The last inspection showed leftover pits",
       detail: "A finer grit takes far longer to grind them out, and may never do it.",

@@ -1,4 +1,4 @@
-.key-row { display: flex; flex-wrap: wrap; gap: .75rem; }
+.key-row { display: flex; flex-wrap: wrap; gap: .75rem; outline: none; }
 .keycap { flex: 1 1 8.5rem; display: grid; grid-template-columns: 1fr auto; align-content: start; align-items: start; gap: 0; padding: .85rem 1rem; text-align: left; }
 .picture { height: 2.75rem; color: var(--glass); }
 .picture :global(svg) { width: auto; height: 2.25rem; }

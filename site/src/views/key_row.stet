@@ -11,7 +11,7 @@ import ./setup_pictures { StackPicture, StrokePicture }
 pub view KeyRow(current: Mirror, estimate: Estimate?) {
   live seen = inspections.latest(current.journal.entries)
 
-  <div class="key-row">
+  <div id="key-row" class="key-row" role="group" aria-label="Keys" tabindex="-1">
     <Key
       command={:enter_depth}
       detail={estimate.map(it => "Last {figures.depth(it.measured)}") else "No reading yet"}

@@ -38,7 +38,7 @@ test "nor does it add a spell, or remove one after an inspection" {
   expect saved_shelf(tab).mirrors[0].journal.entries.count(entry => entry.is_inspection()) == 1
 }
 
-// Each opens a dialog and closes it in some way. A step with a capital letter is a click.
+// Each opens a dialog and closes it in some way. A step with a capital or a space is a click.
 const visits: List<List<Text>> = [
   ["d", "1", "enter"],
   ["d", "1", "Save reading"],
@@ -60,29 +60,33 @@ const visits: List<List<Text>> = [
 
 test "however a dialog closes, and whichever key had the focus, Enter then does nothing" {
   set_time_limit(120s)
-  key = each(
+  visit = each(visits)
+  tab = open_bench()
+  inspect(tab, "A few pits")
+  grind(tab, 3)
+  tab.press("backspace")
+  start = tab.stored(:unsent, "mirrors")
+  for key in [
+    "Put it back",
     "Spell done",
     "Flip the pieces",
     "Change stroke",
     "Remove last tap",
     "60 grit",
     "Remove Spell 1 of 80 grit",
-    "Put it back",
-  )
-  tab = open_bench()
-  inspect(tab, "A few pits")
-  grind(tab, 3)
-  tab.press("backspace")
-  tab.focus(key)
-  for step in each(visits) {
-    if step == step.lower_ascii() { tab.press(step) } else { tab.click(step) }
-  }
+  ] {
+    tab.store(:unsent, "mirrors", start)
+    tab.focus(key)
+    for step in visit {
+      if step.has(' ') or step != step.lower_ascii() { tab.click(step) } else { tab.press(step) }
+    }
 
-  before = saved_shelf(tab)
-  for pause in [0s, 2s] {
-    wait(pause)
-    tab.press("enter")
-    expect saved_shelf(tab) == before and tab.count(css("dialog")) == 0
+    before = saved_shelf(tab)
+    for pause in [0s, 2s] {
+      wait(pause)
+      tab.press("enter")
+      expect saved_shelf(tab) == before and tab.count(css("dialog")) == 0
+    }
   }
 }
 
