@@ -1,6 +1,7 @@
 // The row of keys stays under her finger.
+import random
 import test_tabs { BrowserTab, css, wait }
-import ../bench_helpers { Pointer, grind, measure, open_bench, press_at, shown }
+import ../bench_helpers { Pointer, grind, measure, open_bench, press_at, press_keys, shown }
 
 with test_tabs
 
@@ -36,4 +37,58 @@ test "two touches on one spot of Remove last tap remove two taps" {
 
   expect shown(tab, ".count, .forecast strong, #detail-flip, #detail-next_stroke")
     == "32 | 2 spells to go | Mirror on top | Chordal"
+}
+
+// Each is a key of the row, and what she then types in its dialog. Between them they bring short
+// and long advice, warnings, times and counts.
+const presses: List<(Text, List<Text>)> = [
+  ("Flip the pieces", []),
+  ("Change stroke", []),
+  ("Remove last tap", []),
+  ("Enter depth", [".", "0", "0", "1", "enter"]),
+  ("Enter depth", [".", "3", "enter"]),
+  ("Enter depth", ["1", "enter"]),
+  ("Enter pits", ["1"]),
+  ("Enter pits", ["3"]),
+]
+
+test "whichever key of the row she presses, on any screen, the row stays where it is" {
+  set_time_limit(120s)
+
+  // The page scrolls to the keys on the first three, and is mostly at its top on the others.
+  (width, height) = each((360, 640), (390, 844), (844, 390), (768, 1024), (1280, 800), (1920, 1080))
+  tab = open_bench()
+  grind(tab, 10)
+  measure(tab, "0.3")
+  tab.resize(width, height)
+
+  // The flips come first, so that the forecast shrinks before anything has scrolled the page.
+  var drawn = presses + presses, luck = random.new(u64(width))
+  luck.shuffle(edit drawn)
+  var forecasts = Set<Text>()
+  for (key, typed) in [presses[0], presses[0]] + drawn {
+    scroll_until_foot(tab, key, height)
+    (row, box) = (tab.bounding_box(css(".key-row")), tab.bounding_box(key))
+    press_spot(tab, if luck.below(2) == 0 { :mouse } else { :finger }, box.x + 30.0, box.y + 30.0)
+    press_keys(tab, typed)
+    expect (tab.bounding_box(css(".key-row")).y - row.y).abs() <= 1.0
+    forecasts.add(shown(tab, ".forecast strong"))
+    if luck.below(3) == 0 { tab.press("space") }
+  }
+
+  expect forecasts.size >= 3
+}
+
+test "on a laptop, the row stays without a scroll when an inspection brings Go finer" {
+  set_time_limit(120s)
+  tab = open_bench()
+  grind(tab, 3)
+  wait(30h)
+  grind(tab, 3)
+  measure(tab, "1")
+  before = tab.bounding_box(css(".key-row")).y
+  tab.click("Enter pits")
+  tab.press("1")
+  expect shown(tab, ".advice strong") == "Go finer"
+  expect tab.bounding_box(css(".key-row")).y == before and tab.bounding_box(css("html")).y == 0.0
 }
