@@ -51,6 +51,11 @@ It's written in Stet, whose pages are experimental. It has been tried only in Ch
   it closes any dialog but a yes-or-no question.
 - **After a dialog closes, Enter does nothing** until you've chosen a key again, by Tab or a click.
   Tab goes on from the start of the row of keys.
+- **The row of keys stays where it is on the screen** when you press one of them there, and through
+  the dialog that it opens, however the advice and the forecast change. The page scrolls to make up
+  the difference, or at its top leaves a gap until the next change. The limit is a window so tall
+  that the page can't scroll any further down: there, longer advice still pushes the row down. The
+  keyboard's shortcuts don't scroll the page, so they may move the row.
 - **At 1280×800 the row of keys is whole** without a scroll under "Go finer" and its two counts.
 
 ## Using it

@@ -68,7 +68,7 @@ pub fn measure_late(tab: BrowserTab, depth: Str, spells_ago: Str) {
 }
 
 pub fn inspect(tab: BrowserTab, finding: Str) {
-  tab.click("Enter pits")
+  tab.press("p")
   tab.click(finding)
 }
 

@@ -5,15 +5,12 @@ import browser
 const dialog_controls = "dialog :is(button, input):not(.toasts *)"
 
 task ignore_near_misses {
-  document.on_mousedown(
-    event => {
-      is_on_control = event.target?.as<Element>()?.closest(dialog_controls) is not none
-      if document.query_selector("dialog") is not none and not is_on_control {
-        event.prevent_default()
-      }
-    },
-    capture: true,
-  )
+  document.on_mousedown(event => {
+    is_on_control = event.target?.as<Element>()?.closest(dialog_controls) is not none
+    if document.query_selector("dialog") is not none and not is_on_control {
+      event.prevent_default()
+    }
+  }, capture: true)
 }
 
 // Call this before opening a dialog. The browser gives the focus back when that closes, and if it

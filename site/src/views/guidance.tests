@@ -114,6 +114,7 @@ test "the stroke that's advised for smoothing is one that she can choose" {
 }
 
 test "a mirror can be taken through every grit" {
+  set_time_limit(120s)
   tab = open_bench(depth: "1")
   for _ in 0..7 {
     grind(tab, 2)

@@ -1,6 +1,6 @@
 // The row of keys stays under her finger.
 import random
-import test_tabs { BrowserTab, css, wait }
+import test_tabs { BrowserTab, css, open_tab, wait }
 import ../bench_helpers { Pointer, grind, measure, open_bench, press_at, press_keys, shown }
 
 with test_tabs
@@ -91,4 +91,13 @@ test "on a laptop, the row stays without a scroll when an inspection brings Go f
   tab.press("1")
   expect shown(tab, ".advice strong") == "Go finer"
   expect tab.bounding_box(css(".key-row")).y == before and tab.bounding_box(css("html")).y == 0.0
+}
+
+test "the row may go while its dialog is open, as when another tab deletes the mirror" {
+  set_time_limit(120s)
+  tab = open_bench()
+  tab.click("Enter depth")
+  other = open_tab("/")
+  for button in ["Your mirrors", "Delete Vega", "Delete it"] { other.click(button) }
+  expect tab.is_visible("Start grinding") and tab.count(css("dialog")) == 0
 }
