@@ -1,6 +1,6 @@
 // The space bar counts a spell wherever she has strayed to.
 import test_tabs { BrowserTab, css, role }
-import ../bench_helpers { grind, open_bench, saved_shelf, shown }
+import ../bench_helpers { grind, open_bench, press_at, saved_shelf, shown }
 import ../commands { Command }
 
 with test_tabs
@@ -155,4 +155,32 @@ test "Space counts straight after she leaves the mirror form, though its field h
   tab.press("enter")
   tab.press("space")
   expect shown(tab, "h1, .count") == "Big Vega | 1" and tab.count(role(:dialog)) == 0
+}
+
+test "Space counts after a click on the log's rows per page" {
+  set_time_limit(120s)
+  tab = open_bench()
+  grind(tab, 3)
+  press_at(tab, :mouse, css(`.log [aria-label="Rows per page"]`), 20.0, 15.0)
+  grind(tab, 5)
+  expect shown(tab, ".count") == "8"
+}
+
+// Stet draws this notice by itself, outside the page's own markup.
+fn bring_notice_of_lost_text(tab: BrowserTab) {
+  tab.press("backspace")
+  tab.press("m")
+  tab.click("Edit Vega")
+  tab.type("Focal ratio", "f/6")
+  tab.click("Put it back")
+  tab.press("escape")
+  expect tab.has_text(css("#notices"), "This page has changed")
+}
+
+test "Space counts on the Dismiss of a notice that the page has changed" {
+  set_time_limit(120s)
+  tab = open_bench()
+  grind(tab, 3)
+  bring_notice_of_lost_text(tab)
+  expect_one_spell(tab, () => tab.press_in(css("#notices button"), "space"))
 }
