@@ -1,7 +1,10 @@
 // The space bar counts a spell wherever she has strayed to.
 import test_tabs { BrowserTab, css, role }
-import ../bench_helpers { grind, open_bench, press_at, saved_shelf, shown }
+import ../bench_helpers { grind, open_bench, open_saved, press_at, saved_shelf, shown }
 import ../commands { Command }
+import ../rules/helpers { mirror_of, rough, smooth }
+import ../rules/journal { Event }
+import ../rules/shelf { Shelf }
 
 with test_tabs
 
@@ -183,4 +186,35 @@ test "Space counts on the Dismiss of a notice that the page has changed" {
   grind(tab, 3)
   bring_notice_of_lost_text(tab)
   expect_one_spell(tab, () => tab.press_in(css("#notices button"), "space"))
+}
+
+test "Space counts after a click on any control of the tables, on a laptop or a phone" {
+  set_time_limit(120s)
+
+  // There are enough runs for a second page, and the window is tall enough to show every control.
+  events = List.filled_by(26, i => Event.spell(if i % 2 == 0 { rough } else { smooth }))
+  tab = open_saved(Shelf { mirrors: [mirror_of(events, smooth)] })
+  tab.resize(each(1280, 360), 12_000)
+  controls = css(each(".paces", ".runs", ".log") + " :is(button, select, input):not(tbody *)")
+  var clicks = 0
+  while tab.bounding_boxes(controls).get(clicks) is some(box) {
+    press_at(tab, :mouse, css("html"), box.x + box.width / 2.0, box.y + box.height / 2.0)
+    expect_one_spell(tab, () => tab.press("space"))
+    clicks += 1
+  }
+}
+
+test "Space counts wherever Tab leads while a notice shows, on the bench or in a dialog" {
+  set_time_limit(120s)
+  opening = each("", "d", "p", "m", "?")
+  tab = open_bench()
+  grind(tab, 1)
+  bring_notice_of_lost_text(tab)
+  for tabs in 1..=4 {
+    if opening.is_empty() { tab.focus(css("#notices button")) } else { tab.press(opening) }
+    for _ in 0..tabs { tab.press("shift+tab") }
+    expect_one_spell(tab, () => tab.press("space"))
+    if not opening.is_empty() { tab.press(opening) }
+    expect_one_spell(tab, () => tab.press_in(css("#notices button"), "space"))
+  }
 }
