@@ -76,7 +76,8 @@ Then use the keyboard, or the same keys on the screen.
 Outside the mirror form and a yes-or-no question, each press of Space counts one spell and records
 nothing else, even with Shift, Ctrl or Alt. So use Enter to press a button that has the focus. In
 the depth, pits and help dialogs and the list of mirrors, Space also closes the dialog. If you had
-typed a figure, a notice says that it wasn't saved.
+typed a figure, a notice says that it wasn't saved. The tables have buttons for their rows per page
+and their order, since a list that's open would keep Space for itself.
 
     stet run --watch    # serves the page
     stet prove --thorough && stet test --thorough --scripts
@@ -242,7 +243,8 @@ credit and paces for the claims, and mirror.stet has the claims about what the p
 store.stet saves the mirrors, commands.stet is what the keys do, and site/src/views draws the page.
 
 It uses Stet's look, data table, dialogs, toasts, tabs, tooltips, shortcuts, file button and icons.
-Three parts that might fit were left. The kit is twelve checkboxes and not a MultiSelect, so that
+Some parts that might fit were left. The data table's footer and its "Sort by" have the browser's
+lists, and a menus.Select has its own use for Space, so buttons take their place. The kit is twelve checkboxes and not a MultiSelect, so that
 all of it is in sight and wet hands needn't type. The mirrors are in a dialog and not a menu,
 because each has several buttons. extra/undo goes back through whole copies in order, but here any
 one entry is removed or put back while later taps stay.

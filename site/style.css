@@ -41,6 +41,10 @@
 .panel { min-width: 0; padding: 1.25rem; border: 1px solid var(--border); border-radius: 18px; background: var(--card); }
 .panel tr { --row-background: var(--card); }
 .panel thead, .panel th { background: var(--card); }
+
+/* The data table's own "Sort by" is a list, so table_controls.stet draws buttons in its place. */
+.panel .data-table .table-order { display: none; }
+
 h2 { font: 600 1.5rem/1.2 var(--font-heading); }
 
 /* A button that looks and moves like a key. */

@@ -1,4 +1,5 @@
 // What can be done at the bench. The keyboard and the keys on the screen both come through here.
+import browser
 import widgets/dialog
 import widgets/shortcuts
 import widgets/toasts
@@ -58,8 +59,7 @@ pub fn press(event: KeyEvent) {
   if store.on_bench is none or @open_dialog is not none { return }
   if count_if_space(event) { return }
 
-  // The bench's only fields are the tables' selects, which mustn't swallow a key.
-  command = @listener.press(KeyEvent { ..event, in_text_field: false }, @with_keys) else return
+  command = @listener.press(event, @with_keys) else return
 
   // An elbow that rests on a key is still one press.
   if not event.repeat { run(command) }
@@ -74,6 +74,17 @@ pub fn count_if_space(event: KeyEvent) -> Bool {
   close_dialog()
   run(:count_spell)
   true
+}
+
+// Stet draws its own notices outside the page's markup, so `press` hears no key on their buttons.
+task count_space_on_notices {
+  document.on_keydown(event => {
+    is_on_notice = event.target?.as<Element>()?.matches("button:not(.page *)") == true
+    if event.key == " " and is_on_notice and store.on_bench is not none {
+      event.prevent_default()
+      if not event.repeat { run(:count_spell) }
+    }
+  })
 }
 
 pub fn run(command: Command) {

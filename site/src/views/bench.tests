@@ -204,17 +204,21 @@ test "Space counts after a click on any control of the tables, on a laptop or a 
   }
 }
 
-test "Space counts wherever Tab leads while a notice shows, on the bench or in a dialog" {
+test "Space counts on a notice's button over any dialog, and once if it's held" {
   set_time_limit(120s)
-  opening = each("", "d", "p", "m", "?")
   tab = open_bench()
   grind(tab, 1)
   bring_notice_of_lost_text(tab)
-  for tabs in 1..=4 {
-    if opening.is_empty() { tab.focus(css("#notices button")) } else { tab.press(opening) }
-    for _ in 0..tabs { tab.press("shift+tab") }
-    expect_one_spell(tab, () => tab.press("space"))
-    if not opening.is_empty() { tab.press(opening) }
+  for opening in ["d", "p", "m", "?"] {
+    tab.press(opening)
+    expect tab.count(role(:dialog)) == 1
     expect_one_spell(tab, () => tab.press_in(css("#notices button"), "space"))
   }
+
+  tab.focus(css("#notices button"))
+  expect_one_spell(tab, () => {
+    tab.key_down("space")
+    tab.key_repeat("space")
+    tab.key_up("space")
+  })
 }

@@ -10,6 +10,7 @@ import ../rules/journal { Entry }
 import ../rules/mirror { Mirror }
 import ../rules/rows { EntryRow }
 import ./pace_table { Amount }
+import ./table_controls { TableFooter }
 
 table Showing | label: Str {
   everything  | "Everything"
@@ -63,7 +64,7 @@ pub view LogTable(current: Mirror, progress: Progress) {
           />
         }
       </data_table.Table>
-      <data_table.Footer table={@table}/>
+      <TableFooter table={@table}/>
     </tabs.Panel>
   </section>
 }

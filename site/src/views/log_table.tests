@@ -71,7 +71,7 @@ test "with its only reading removed, the page asks for one" {
 test "the space bar still counts while the table's page size has the focus" {
   tab = open_bench()
   grind(tab, 30)
-  tab.press_in(css(".log select"), "space")
+  tab.press_in(css(".log .segmented [aria-pressed=true]"), "space")
   expect shown(tab, ".count") == "31"
 }
 
@@ -180,4 +180,18 @@ test "the counts, the forecast and the advice follow a plain list of what was do
     expect shown(tab, ".advice strong")
       == wording.of_advice(fresh.advice, in_use, usual_kit).headline
   }
+}
+
+test "she can choose how many rows a page has, and the footer says which are showing" {
+  tab = open_bench()
+  grind(tab, 30)
+  expect shown(tab, ".log .footer p, .log [aria-pressed=true]") == "1–10 of 31 | 10"
+  tab.click(role(:button, "25"))
+  expect tab.count(css(".log tbody tr")) == 25
+  tab.click("Next page")
+  expect shown(tab, ".log .footer p, .log [aria-pressed=true]") == "26–31 of 31 | 25"
+  tab.click(role(:button, "50"))
+  expect shown(tab, ".log .footer p") == "1–31 of 31"
+  tab.click(role(:tab, "Inspections"))
+  expect tab.count(css(".log .footer")) == 0
 }

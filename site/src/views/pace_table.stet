@@ -4,6 +4,7 @@ import ../figures
 import ../rules/credit { Progress }
 import ../rules/mirror { Mirror }
 import ../rules/rows { PaceRow }
+import ./table_controls { SortButtons }
 
 pub view PaceTable(current: Mirror, progress: Progress) {
   // One page has room for every set-up that there is.
@@ -28,6 +29,7 @@ pub view PaceTable(current: Mirror, progress: Progress) {
         "A plus deepens the hollow, and a minus flattens it. The pace follows your latest readings."
       </p>
     </hgroup>
+    <SortButtons table={@table}/>
     <data_table.Table table={@table} label="Paces" empty="Your first spell will start this table.">
       view cell(row, field) {
         match field {

@@ -1,6 +1,7 @@
 // The runs in order, and what they've taught about how long a grit takes.
 import extra/data_table
 import ../rules/runs { Run }
+import ./table_controls { TableFooter }
 
 const rows_at_first = 25
 
@@ -39,6 +40,6 @@ pub view RunTable(listed: List<Run>) {
       }
     </data_table.Table>
     // The footer stays while it has a page to turn, or a page size to take back.
-    if listed.size > min(rows_at_first, @query.page_size) { <data_table.Footer table={@table}/> }
+    if listed.size > min(rows_at_first, @query.page_size) { <TableFooter table={@table}/> }
   </section>
 }
