@@ -83,6 +83,7 @@ test "wherever she misses, what she has typed stays, and the next key adds to it
     ("d", "Spells ago", "1"),
     ("New mirror", "Name", "Deneb"),
     ("Edit Vega", "Focal ratio", "8."),
+    ("Edit Vega", "Focal ratio", "f/6"),
   )
   tab = open_bench()
   grind(tab, 2)
@@ -163,4 +164,14 @@ test "Escape still closes a dialog in which she has typed, and saves nothing" {
   expect tab.count(role(:dialog)) == 1
   tab.press("escape")
   expect tab.count(role(:dialog)) == 0 and saved_shelf(tab) == before
+}
+
+test "a press on the margin brings the keys back, after Tab has taken them out of the page" {
+  set_time_limit(120s)
+  tab = open_bench()
+  press_keys(tab, ["d", "0", ".", "shift+tab"])
+  expect not tab.is_focused("Depth in mm")
+  press_margin(tab, each(Pointer.all))
+  tab.press("3")
+  expect tab.value("Depth in mm") == "0.3"
 }
