@@ -1,15 +1,26 @@
-// Decides which control the keyboard is on, where the browser's own choice would lead her astray.
+// Keeps a stray press from taking the keyboard, or what she has typed, away from her.
 import browser
 
-// A press on anything else would move the focus to the dialog itself, where her keys do nothing.
 const dialog_controls = "dialog :is(button, input):not(.toasts *)"
 
+var last_focused: Element? = none
+
 task ignore_near_misses {
+  document.on_focusin(event => @last_focused = event.target?.as<Element>(), capture: true)
+
+  // The browser would move the focus to the dialog itself, where her keys do nothing. The control
+  // is focused again in case Tab has left the page since.
   document.on_mousedown(event => {
     is_on_control = event.target?.as<Element>()?.closest(dialog_controls) is not none
-    if document.query_selector("dialog") is not none and not is_on_control {
-      event.prevent_default()
-    }
+    if is_on_control or document.query_selector("dialog") is none { return }
+    event.prevent_default()
+    if @last_focused is some(control) { control.focus(prevent_scroll: true) }
+  }, capture: true)
+
+  // A click outside a dialog goes to the dialog itself, and would close it. One that holds
+  // something she has typed says so by this class, and never hears the click.
+  document.on_click(event => {
+    if event.target?.as<Element>()?.matches("dialog.has-entry") == true { event.stop_propagation() }
   }, capture: true)
 }
 

@@ -69,11 +69,10 @@ pub view DepthDialog(current: Mirror, estimate: Estimate?, on.close) {
     }
   }
 
-  // Escape sends `on.cancel` as well as `on.close`, and a press outside sends only `on.close`.
   <dialog.Dialog
     aria-label="Depth reading"
-    on.cancel={on.close()}
-    on.close={if @typed.is_blank() and not @is_late { on.close() }}
+    class.has-entry={not @typed.is_blank() or @is_late}
+    on.close={on.close()}
     on.keydown={hear_tap(event)}
   >
     <form on.submit={save()}>

@@ -21,11 +21,10 @@ pub view ShelfDialog(on.close) {
     on.close()
   }
 
-  // Escape sends `on.cancel` as well as `on.close`, and a press outside sends only `on.close`.
   <dialog.Dialog
     aria-label="Mirrors"
-    on.cancel={on.close()}
-    on.close={if not @is_form_changed { on.close() }}
+    class.has-entry={@is_form_changed}
+    on.close={on.close()}
     on.input={@is_form_changed = @mode is not :listing}
     on.keydown={if @mode is :listing { _ = commands.count_if_space(event) }}
   >
