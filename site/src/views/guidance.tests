@@ -232,3 +232,39 @@ test "nor does the advice on a stall" {
   change_kit(tab, ["60 grit"])
   expect advice_on(tab) == "{advised}."
 }
+
+test "a sum that comes out even gives just that many spells, and then Probably there" {
+  tab = open_bench()
+  grind(tab, 15)
+  measure(tab, "0.5")
+  for (spells, wanted) in [(0, "15 spells to go"), (14, "1 spell to go"), (1, "Probably there")] {
+    grind(tab, spells)
+    expect shown(tab, ".forecast strong") == wanted
+  }
+
+  // She's there whatever she means to do next.
+  tab.press("f")
+  expect shown(tab, ".forecast strong") == "Probably there"
+}
+
+test "the pace isn't rounded for the forecast, though the table shows it rounded" {
+  (spells, depth, wanted) = each(
+    (6, "0.1", "54 spells to go | +16.7 µm"),
+    (12, "0.001", "11,988 spells to go | +0.1 µm"),
+    (7, "0.3", "17 spells to go | +42.9 µm"),
+  )
+  tab = open_bench()
+  grind(tab, spells)
+  measure(tab, depth)
+  expect shown(tab, ".forecast strong, .paces tbody tr > :last-child") == wanted
+}
+
+test "nor is it rounded when she's flattening" {
+  tab = open_bench(depth: "1.3")
+  tab.press("f")
+  grind(tab, 6)
+  measure(tab, "1.1")
+  expect shown(tab, ".forecast strong") == "3 spells to go"
+  grind(tab, 3)
+  expect shown(tab, ".forecast strong") == "Probably there"
+}
