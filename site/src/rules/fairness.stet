@@ -42,6 +42,17 @@ pub spec fn pace_from(stretches: [Stretch], used: Setup) -> Int? {
   if -50_000_000 <= pace <= 50_000_000 { pace } else { none }
 }
 
+// The nanometers and the spells that such a pace is the average of. A stretch with just one set-up
+// gives it the whole change between two readings.
+pub spec fn totals_from(stretches: [Stretch], used: Setup) -> (Int, Int) {
+  taught = teaching(used, stretches)
+  recent = taught[max(0, taught.size - 3)..]
+  (
+    recent.sum(stretch => earned_by(used, stretch.credits)),
+    recent.sum(stretch => spells_with(used, stretch.credits)),
+  )
+}
+
 // The pace that each of a stretch's spells had, by the stretches before it.
 pub spec fn paces_before(credits: [Credit], earlier: [Stretch]) -> [Int?] {
   credits.map(credit => if credit.spell.event is :spell(used) {

@@ -1,4 +1,5 @@
-import ./helpers { Step, journal_of, rough, rough_flipped, smooth, one_millimeter }
+import ./helpers { Step, journal_of, mirror_of, rough, rough_flipped, smooth, one_millimeter }
+import ./journal { Event }
 import ./setup { Setup }
 
 fn forecast_after(steps: [Step], in_use: Setup = rough) -> Forecast {
@@ -73,4 +74,46 @@ test "a reading is questioned beyond a quarter of the depth, or three quarters i
   direction = each(1, -1)
   expect not expected.is_far_from(800 + direction * believable, one_millimeter)
   expect expected.is_far_from(800 + direction * (believable + 1), one_millimeter)
+}
+
+// `stretches` has the spells from each reading to the next, and the microns that they gained. The
+// last reading leaves `gap` microns to go.
+fn expect_as_by_hand(stretches: [(Int, Int)], gap: Int, used: Setup) {
+  direction = if used.top == :mirror { 1 } else { -1 }
+  var depth = 1000 - direction * (gap + stretches.sum(stretch => stretch.1))
+  var events: List<Event> = [:reading(depth)]
+  for (spells, microns) in stretches {
+    depth += direction * microns
+    events += List.filled(spells, Event.spell(used)) + [Event.reading(depth)]
+  }
+
+  recent = stretches[max(0, stretches.size - 3)..]
+  needed = (gap * recent.sum(stretch => stretch.0)).ceil_div(recent.sum(stretch => stretch.1))
+  for done in [0, 1, needed - 1, needed, needed + 1] {
+    wanted: Forecast = if done < needed { :spells_left(needed - done) } else { :probably_there }
+    work = mirror_of(events + List.filled(done, Event.spell(used)), used)
+    expect work.outlook().forecast == wanted
+  }
+}
+
+type Length = Int where 3 <= it <= 30
+type Gain = Int where 1 <= it <= 100
+type Gap = Int where 21 <= it <= 100
+type Stretches = List<(Length, Gain)> where 1 <= it.size <= 5
+
+test "with one set-up, the forecast is what the readings give by hand" (
+  drawn: Stretches,
+  gap: Gap,
+) {
+  stretches = drawn.map(((spells, microns)) => (Int(spells), Int(microns)))
+  used = each(rough, rough_flipped)
+  expect_as_by_hand(stretches, gap, used)
+
+  // A drawn sum seldom comes out even, but this one does.
+  gained = stretches[max(0, stretches.size - 3)..].sum(stretch => stretch.1)
+  expect_as_by_hand(stretches, gained * gap.ceil_div(gained), used)
+}
+
+test "that holds for a pace of less than a nanometer too" {
+  expect_as_by_hand([(1001, 1)], 21, each(rough, rough_flipped))
 }

@@ -4,7 +4,7 @@ import ./advice { Advice }
 import ./counts { Counts }
 import ./credit { Progress }
 import ./curve { Curve }
-import ./fairness { pace_from }
+import ./fairness { pace_from, totals_from }
 import ./forecast { Estimate, Forecast }
 import ./gauge { TrustedPaces }
 import ./inspections
@@ -197,6 +197,33 @@ pub fn Mirror.outlook(self) -> Outlook {
     estimate,
     trusted,
     progress,
+  }
+}
+
+// With one set-up since the latest reading, the forecast is what she'd get by hand. That's for any
+// pace that leads to the curve and moved a gauge, if it's trusted or follows the rule of thumb.
+pub proof fn forecast_is_as_by_hand(work: Mirror, used: Setup) {
+  claim if work.outlook() returns seen
+      and seen.estimate is some(depth)
+      and work.journal.entries.find_last_where(entry => entry.event is :reading(_)) is some(at)
+      and forecast.spells_in(work.journal.entries[at..]).all(spell => spell == used)
+      and pace_from(seen.progress.stretches, used) is not none {
+    (change, spells) = totals_from(seen.progress.stretches, used)
+    standing = work.goal.standing(depth.measured)
+    done = forecast.spells_in(work.journal.entries[at..]).size
+
+    // This is the gap times the pace's spells, so nothing is divided.
+    gap = (work.goal.depth() - depth.measured) * 1000 * spells
+    leads_there =
+      (standing == :too_shallow and change >= 1000) or (standing == :too_deep and change <= -1000)
+    is_usual = (used.top == :mirror) == (change > 0)
+    if leads_there and (is_usual or seen.trusted.of(used) is not none) {
+      is_there = if change > 0 { done * change >= gap } else { done * change <= gap }
+      (seen.forecast == :probably_there) == is_there
+        and if not is_there and used == work.in_use {
+          seen.forecast is :spells_left(count) and forecast.just_closes(done + count, gap, change)
+        }
+    }
   }
 }
 
