@@ -45,6 +45,11 @@ It's written in Stet, whose pages are experimental. It has been tried only in Ch
   and the forecast, and in the dialog's remark and its warning of a big jump. Its "When" is the time
   that you typed it, and it's removed like any other. D, a figure and Enter save a reading as of now.
   Entering a reading never adds, removes or changes a spell.
+- **The spells to go, and the change to "Probably there", are what you'd get by hand** from the
+  readings, with nothing rounded until the end, for deepening and flattening alike. That's where each
+  stretch that taught the pace used one set-up, and every spell since the latest reading used it too.
+  Mixed work is rounded: a mixed stretch is shared out in whole nanometers, and so is what each
+  set-up has made since the reading. The table of paces shows them to 0.1 µm.
 - **A click or touch that misses a dialog's controls** never loses what you've typed there, or stops
   its keys working. Typing goes on in the figure that you last chose. A press outside does nothing
   once you've typed in the depth, "Spells ago" isn't 0, or you've changed the mirror form. Otherwise
@@ -106,8 +111,12 @@ that:
 - The spells to go are the fewest that close the estimated gap. You get them whenever the latest
   reading is out of tolerance and your set-up is closing the gap by the rule of thumb, unless it's
   "Depth unknown".
+- If every spell since that reading used one set-up, whose pace leads to the curve, is trusted and
+  comes from at least a micron, nothing is rounded. The spells to go with it are exactly the fewest
+  that close the gap, and "Probably there" comes just when that many are done.
 
-When such a pace has enough evidence to be trusted is only tested.
+When such a pace has enough evidence to be trusted is only tested. A test also works the forecast out
+from drawn readings alone.
 
 **Entering a reading never adds, removes or changes a spell.** This is proved, and so is that:
 
@@ -192,8 +201,9 @@ These are proved as well:
 - "Curve reached" is shown only if the latest reading is within tolerance.
 
 The forecast's other messages, its times and dates, the rest of the advice, two tabs at once, saving,
-backups and their reminder are only tested. Space is tried on each control of the bench and of its
-dialogs. The spoken words are tested, but not their sound. Keeping the screen awake, for half an hour
+backups and their reminder are only tested. So are near misses, Enter after a dialog and the row of
+keys staying put. Space is tried on each control of the bench, its tables and its dialogs, and on a
+notice. The spoken words are tested, but not their sound. Keeping the screen awake, for half an hour
 after each tap, was only tried by hand. That a saved log or a backup is in order, and that its kit has
 a fine enough grit, is checked each time that it's read.
 
@@ -240,7 +250,8 @@ whenever she likes. Her glass moves by at least 4 µm a spell, and must never be
 
 site/src/rules has the rules and their claims, with no vars or views. There, fairness.stet defines
 credit and paces for the claims, and mirror.stet has the claims about what the page is given to show.
-store.stet saves the mirrors, commands.stet is what the keys do, and site/src/views draws the page.
+store.stet saves the mirrors, commands.stet is what the keys do, focus.stet keeps stray presses from
+doing harm, and site/src/views draws the page.
 
 It uses Stet's look, data table, dialogs, toasts, tabs, tooltips, shortcuts, file button and icons.
 Some parts that might fit were left. The data table's footer and its "Sort by" have the browser's

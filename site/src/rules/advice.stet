@@ -5,7 +5,7 @@ import ./gauge { TrustedPaces }
 import ./inspections
 import ./journal { Entry }
 import ./kit { Kit }
-import ./paces { Pace }
+import ./paces { Rate }
 import ./setup { Grit, Setup, Top }
 
 const spells_to_learn = 6
@@ -107,7 +107,7 @@ pub fn advise(
   // Nor is she left with a side that works against that aim.
   claim if result is :keep_shaping(aim) | :flip_to(aim) {
     side = if result is :flip_to(_) { in_use.flipped() } else { in_use }
-    effect = known.of(side) else (if side.top == :mirror { 1 } else { -1 })
+    effect = known.of(side)?.nanometers else (if side.top == :mirror { 1 } else { -1 })
     if aim == :deepen { effect > 0 } else { effect < 0 }
   }
 
@@ -161,7 +161,7 @@ fn doubt_about(depth: Estimate, goal: Curve, grit: Grit) -> Doubt? {
     if measured != :on_curve { return :unknown_change }
   }
 
-  if depth.spells_since >= spells_between_readings { return :overdue }
+  if depth.since.size >= spells_between_readings { return :overdue }
   if depth.has_lost_track() { :unknown_change } else { none }
 }
 
@@ -173,7 +173,7 @@ fn shape(aim: Aim, in_use: Setup, known: TrustedPaces) -> Advice {
 // The rule of thumb stands for each side until that side has a pace to go by.
 fn serves(candidate: Setup, aim: Aim, known: TrustedPaces) -> Bool {
   pace = known.of(candidate) else return (candidate.top == :mirror) == (aim == :deepen)
-  if aim == :deepen { pace > 0 } else { pace < 0 }
+  if aim == :deepen { pace.nanometers > 0 } else { pace.nanometers < 0 }
 }
 
 fn hold_curve(
@@ -197,8 +197,8 @@ fn move_on(grit: Grit, owned: Kit, depth: Estimate) -> Advice {
 }
 
 // Whether one more spell at this pace would take the depth off the curve.
-fn would_stray(depth: Estimate, goal: Curve, pace: Pace?) -> Bool {
-  next = Estimate { ..depth, nanometers: depth.nanometers + (pace else 0) }
+fn would_stray(depth: Estimate, goal: Curve, pace: Rate?) -> Bool {
+  next = Estimate { ..depth, nanometers: depth.nanometers + (pace?.over(1) else 0) }
   goal.standing(next.microns()) != :on_curve
 }
 

@@ -1,7 +1,7 @@
 // Decides which spells get the credit for each change in depth.
 import ./fairness {
   earned_by, follows_from, has_new_side, is_fairly_credited, is_shared_by, pace_from, paces_before,
-  readings_in, spells_with, teaching,
+  readings_in, spells_with, teaching, totals_from,
 }
 import ./journal { Entry, Microns }
 import ./paces { Pace, Paces, Tally }
@@ -30,6 +30,7 @@ spec fn is_tally_of(tally: Tally, used: Setup, credits: [Credit]) -> Bool {
 proof fn pace_follows_lessons(known: Paces, used: Setup, stretches: [Stretch]) {
   require has_learned(known, used, stretches)
   claim known.exact(used) == pace_from(stretches, used)
+  claim known.totals(used) == totals_from(stretches, used)
 }
 
 pub fn progress_of(entries: [Entry]) -> Progress {
@@ -44,6 +45,10 @@ pub fn progress_of(entries: [Entry]) -> Progress {
   // The paces come from those credits alone, so a spell outside the readings teaches nothing.
   claim every used: Setup {
     result.paces.exact(used) == pace_from(result.stretches, used)
+  }
+
+  claim every used: Setup {
+    result.paces.totals(used) == totals_from(result.stretches, used)
   }
 
   // Nor can such a spell sway how a stretch is shared out, or whether it teaches.
@@ -86,6 +91,10 @@ pub fn progress_of(entries: [Entry]) -> Progress {
   }
 
   prove every used: Setup { learned.exact(used) == pace_from(stretches, used) } by {
+    pace_follows_lessons(learned, used, stretches)
+  }
+
+  prove every used: Setup { learned.totals(used) == totals_from(stretches, used) } by {
     pace_follows_lessons(learned, used, stretches)
   }
 

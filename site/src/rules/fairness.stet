@@ -53,6 +53,16 @@ pub spec fn totals_from(stretches: [Stretch], used: Setup) -> (Int, Int) {
   )
 }
 
+// The rule for a pace that's acted on. It's those totals, undivided, unless the pace rounds to zero
+// and they come to less than a micron.
+pub spec fn unrounded(pace: Int?, totals: (Int, Int)) -> (Int, Int)? {
+  if (try pace) == 0 and totals.0.abs() < 1000 { (0, totals.1) } else { totals }
+}
+
+pub spec fn rate_from(stretches: [Stretch], used: Setup) -> (Int, Int)? {
+  unrounded(pace_from(stretches, used), totals_from(stretches, used))
+}
+
 // The pace that each of a stretch's spells had, by the stretches before it.
 pub spec fn paces_before(credits: [Credit], earlier: [Stretch]) -> [Int?] {
   credits.map(credit => if credit.spell.event is :spell(used) {

@@ -3,6 +3,7 @@ import ./credit { nanometers_per_micron }
 import ./curve { Curve, Standing }
 import ./gauge { TrustedPaces }
 import ./journal { Entry, Microns }
+import ./paces { Rate }
 import ./setup { Grit, Setup, Top }
 
 // This many coarse spells with no trusted pace could have taken the depth anywhere.
@@ -13,7 +14,7 @@ const most_plausible_spells = 500
 
 // The latest reading, moved on by the spells since then. `unlearned` has those among them that
 // moved it by nothing, because they have no trusted pace.
-pub data Estimate { measured: Microns, spells_since: Size, unlearned: List<Setup>, nanometers: Int }
+pub data Estimate { measured: Microns, since: List<Setup>, unlearned: List<Setup>, nanometers: Int }
 
 pub type Forecast =
   | unmeasured
@@ -52,10 +53,6 @@ pub spec fn spells_in(entries: [Entry]) -> [Setup] {
   entries.filter_map(entry => if entry.event is :spell(used) { some(used) } else { none })
 }
 
-spec fn moved_by(entries: [Entry], known: TrustedPaces) -> Int {
-  spells_in(entries).sum(used => known.of(used) else 0)
-}
-
 // Whether `count` is the fewest spells that close the gap, from either side.
 pub spec fn just_closes(count: Int, gap: Int, pace: Int) -> Bool {
   if gap > 0 {
@@ -63,6 +60,22 @@ pub spec fn just_closes(count: Int, gap: Int, pace: Int) -> Bool {
   } else {
     gap < 0 and pace < 0 and count * pace <= gap < (count - 1) * pace
   }
+}
+
+// Whether `count` more spells do that, at a pace of `change` in `spells`. The gap has lost what
+// `done` such spells made, which is added back so that its rounding has no part in the count.
+pub spec fn just_finishes(count: Int, gap: Int, done: Int, change: Int, spells: Int) -> Bool {
+  count >= 1
+    and spells >= 1
+    and gap * change > 0
+    and just_closes(done + count, (gap + change * done / spells) * spells, change)
+}
+
+proof fn flattening_mirrors_deepening(count: Int, gap: Int, done: Int, change: Int, spells: Int) {
+  require just_finishes(count, -gap, done, -change, spells)
+  claim just_finishes(count, gap, done, change, spells)
+
+  prove (-change) * done / spells == -(change * done / spells)
 }
 
 // Whether the hollow is off the curve, and the side that usually mends that is doing so.
@@ -78,21 +91,21 @@ pub fn estimate_of(entries: [Entry], known: TrustedPaces) -> Estimate? {
     none => result is none
     some(at) => result is some(depth)
       and entries[at].event == :reading(depth.measured)
-      and depth.spells_since == spells_in(entries[at..]).size
+      and depth.since == spells_in(entries[at..])
       and depth.unlearned == spells_in(entries[at..]).filter(used => known.of(used) is none)
-      and depth.nanometers == max(0, depth.measured * 1000 + moved_by(entries[at..], known))
+      and depth.nanometers
+        == max(0, depth.measured * 1000 + known.exactly_moved_by(spells_in(entries[at..])))
   }
 
   latest = try entries.find_last_where(entry => entry.is_reading())
   measured = try entries[latest].depth()
   since = entries[latest..].filter_map(entry => entry.spell())
-  moved = since.sum(used => known.of(used) else 0)
 
   Estimate {
     measured,
-    spells_since: since.size,
+    since,
     unlearned: since.filter(used => known.of(used) is none),
-    nanometers: max(0, measured * nanometers_per_micron + moved),
+    nanometers: max(0, measured * nanometers_per_micron + known.moved_by(since)),
   }
 }
 
@@ -111,16 +124,26 @@ pub fn forecast_of(
     estimate is some(depth) and goal.standing(depth.measured) != :on_curve
   }
 
+  // "Probably there" comes just when the estimate has got to the curve from a reading that's off
+  // it.
+  claim (result == :probably_there)
+    == (estimate is some(depth) and match goal.standing(depth.measured) {
+      :too_shallow => depth.nanometers >= goal.depth() * 1000
+      :too_deep => depth.nanometers <= goal.depth() * 1000
+      :on_curve => false
+    })
+
   claim if result is :reached | :spells_left(_) | :depth_unknown {
     estimate is some(depth) and (result == :depth_unknown) == depth.has_lost_track()
   }
 
   claim if estimate is some(depth) and known.of(in_use) is some(pace) {
     gap = goal.depth() * 1000 - depth.nanometers
+    done = depth.since.count(used => used == in_use)
     match result {
-      :spells_left(count) => just_closes(count, gap, pace)
+      :spells_left(count) => just_finishes(count, gap, done, pace.nanometers, pace.spells)
       :depth_unknown => true
-      else => not is_closing(goal.standing(depth.measured), in_use.top, gap, pace)
+      else => not is_closing(goal.standing(depth.measured), in_use.top, gap, pace.nanometers)
     }
   } else {
     result is not :spells_left(_)
@@ -128,27 +151,84 @@ pub fn forecast_of(
 
   depth = estimate else return :unmeasured
   pace = known.of(in_use)
+  done = depth.since.count(used => used == in_use)
   gap = goal.depth() * nanometers_per_micron - depth.nanometers
   expected: Forecast = match goal.standing(depth.measured) {
     :on_curve if goal.standing(depth.microns()) == :on_curve => :reached
     :on_curve => :probably_drifted
-    :too_shallow => countdown(gap, pace.map(it => Int(it)))
-    :too_deep => countdown(-gap, pace.map(it => -it))
+    :too_shallow => countdown(gap, done, pace)
+    :too_deep => countdown(-gap, done, pace.map(it => Rate { ..it, nanometers: -it.nanometers }))
+  }
+
+  if expected is :spells_left(count) and pace is some(rate) and gap < 0 {
+    proof flattening_mirrors_deepening(count, gap, done, rate.nanometers, rate.spells)
   }
 
   if expected is :reached | :spells_left(_) and depth.has_lost_track() { return :depth_unknown }
   expected
 }
 
-// Both numbers are measured toward the curve.
-fn countdown(gap: Int, gain: Int?) -> Forecast {
+// The gap and the gain are measured toward the curve. `done` is how many spells have been ground at
+// that rate since the reading.
+fn countdown(gap: Int, done: Size, gain: Rate?) -> Forecast {
   // The count is the fewest spells that close the gap.
-  claim (result is :spells_left(_)) == (gap > 0 and gain is some(step) and step > 0)
+  claim (result is :spells_left(_)) == (gap > 0 and gain is some(rate) and rate.nanometers > 0)
   claim if result is :spells_left(count) {
-    gain is some(step) and (count - 1) * step < gap <= count * step
+    gain is some(rate) and just_finishes(count, gap, done, rate.nanometers, rate.spells)
   }
 
   if gap <= 0 { return :probably_there }
-  step = gain else return :learning
-  if step <= 0 { :not_closing } else { :spells_left(gap.ceil_div(step)) }
+  rate = gain else return :learning
+  if rate.nanometers <= 0 { return :not_closing }
+
+  // Counting from the reading leaves only this one division, at the end.
+  whole_gap = gap + rate.over(done)
+  :spells_left((whole_gap * rate.spells).ceil_div(rate.nanometers) - done)
+}
+
+// What she'd get by hand from the latest reading and the number of spells since, at a pace of
+// `change` nanometers in `spells` that leads to the curve. Nothing is divided, so nothing is
+// rounded.
+pub spec fn is_as_by_hand(
+  shown: Forecast,
+  goal: Curve,
+  depth: Estimate,
+  change: Int,
+  spells: Int,
+  is_in_use: Bool,
+) -> Bool {
+  (gap, done) = ((goal.depth() - depth.measured) * 1000 * spells, depth.since.size)
+  is_there = match goal.standing(depth.measured) {
+    :too_shallow if change > 0 => done * change >= gap
+    :too_deep if change < 0 => done * change <= gap
+    else => return true
+  }
+
+  (shown == :probably_there) == is_there
+    and if is_in_use and not is_there {
+      shown is :spells_left(count) and just_closes(done + count, gap, change)
+    }
+}
+
+pub proof fn one_setup_is_as_by_hand(
+  goal: Curve,
+  depth: Estimate,
+  in_use: Setup,
+  known: TrustedPaces,
+  used: Setup,
+  rate: Rate,
+) {
+  require known.of(used) == rate and depth.since.all(spell => spell == used)
+  require depth.unlearned.is_empty()
+  require depth.nanometers
+    == max(0, depth.measured * 1000 + rate.nanometers * depth.since.size / rate.spells)
+  claim if forecast_of(goal, depth, in_use, known) returns shown {
+    is_as_by_hand(shown, goal, depth, rate.nanometers, rate.spells, used == in_use)
+  }
+
+  // A gap is a whole number of nanometers, so rounding what the spells made can't hide its closing.
+  (gap, made) = ((goal.depth() - depth.measured) * 1000, rate.nanometers * depth.since.size)
+  prove if gap > 0 and made >= 0 { (made / rate.spells >= gap) == (made >= gap * rate.spells) }
+  prove if gap < 0 and made <= 0 { (made / rate.spells <= gap) == (made <= gap * rate.spells) }
+  prove depth.since.count(spell => spell == used) == depth.since.size
 }

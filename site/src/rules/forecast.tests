@@ -66,7 +66,7 @@ test "a reading is questioned beyond a quarter of the depth, or three quarters i
   (unlearned, believable) = each((0, 250), (1, 750))
   expected = Estimate {
     measured: 800,
-    spells_since: 1,
+    since: [rough],
     unlearned: List.filled(unlearned, rough),
     nanometers: 800_000,
   }
@@ -116,4 +116,16 @@ test "with one set-up, the forecast is what the readings give by hand" (
 
 test "that holds for a pace of less than a nanometer too" {
   expect_as_by_hand([(1001, 1)], 21, each(rough, rough_flipped))
+}
+
+test "what rounding leaves over in a mixed stretch isn't taken for headway" {
+  // The fifteen rough spells explain all of the change but ten nanometers.
+  halfway: List<Step> = [:measure(0), :grind(15, rough), :measure(250)]
+  mixed = halfway + [:grind(12, smooth), :grind(15, rough), :measure(500)]
+  expect forecast_after(mixed, in_use: smooth) == :learning
+}
+
+test "a spell with another set-up doesn't bring the rounding back" {
+  arrived: List<Step> = [:measure(0), :grind(15, rough), :measure(500), :grind(15, rough)]
+  expect forecast_after(arrived + [:grind(1, smooth)]) == :probably_there
 }

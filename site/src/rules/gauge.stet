@@ -2,8 +2,9 @@
 // a whole step when the glass has hardly moved at all.
 import ./credit { Progress, Stretch, nanometers_per_micron }
 import ./curve { Curve }
+import ./fairness { unrounded }
 import ./journal { Entry }
-import ./paces { Pace, Tally }
+import ./paces { Rate, Tally }
 import ./setup { Grit, Setup }
 
 // Feeler gauges commonly step by 0.025 or 0.05 mm.
@@ -28,15 +29,17 @@ fn is_usual(used: Setup, change: Int) -> Bool {
 }
 
 // The paces that can be acted on. The forecast and the advice are given these and no others.
-pub type TrustedPaces { by_setup: Map<Setup, Pace> }
+pub type TrustedPaces { by_setup: Map<Setup, Rate> }
 
 pub fn TrustedPaces.new(made: Progress, entries: [Entry], goal: Curve) -> TrustedPaces {
-  claim every used: Setup { result.keeps(used, made.paces.exact(used)) }
+  claim every used: Setup {
+    result.keeps(used, unrounded(made.paces.exact(used), made.paces.totals(used)))
+  }
 
   is_near_curve = entries.filter_map(entry => entry.depth()).last() is some(measured)
     and (measured - goal.depth()).abs() <= goal.leeway() + coarsest_step_microns
 
-  var by_setup = Map<Setup, Pace>()
+  var by_setup = Map<Setup, Rate>()
   for used in made.paces.setups() {
     if trusted_pace(used, made, is_near_curve) is some(pace) { by_setup[used] = pace }
   }
@@ -44,20 +47,44 @@ pub fn TrustedPaces.new(made: Progress, entries: [Entry], goal: Curve) -> Truste
   TrustedPaces { by_setup }
 }
 
-pub fn TrustedPaces.of(self, used: Setup) -> Pace? { try @by_setup.get(used) }
+pub fn TrustedPaces.of(self, used: Setup) -> Rate? { try @by_setup.get(used) }
+
+// The nanometers that these spells made. Each set-up's spells are taken together, so that rounding
+// doesn't add up from one to the next.
+pub fn TrustedPaces.moved_by(self, spells: [Setup]) -> Int {
+  claim result == @exactly_moved_by(spells)
+
+  @by_setup.keys().sum(used => @of(used)?.over(spells.count(spell => spell == used)) else 0)
+}
+
+// This is `moved_by` for claims to use, since its sums can't overflow.
+pub spec fn TrustedPaces.exactly_moved_by(self, spells: [Setup]) -> Int {
+  @by_setup.keys().sum(used => if @of(used) is some(rate) {
+    rate.nanometers * spells.count(spell => spell == used) / rate.spells
+  } else {
+    0
+  })
+}
+
+pub proof fn one_setup_moves_by_its_rate(known: TrustedPaces, spells: [Setup], used: Setup) {
+  require spells.all(spell => spell == used)
+  claim if known.of(used) is some(rate) {
+    known.exactly_moved_by(spells) == rate.nanometers * spells.size / rate.spells
+  }
+}
 
 // A learned pace is never altered, and is held back only if it's zero or goes the unusual way.
-pub spec fn TrustedPaces.keeps(self, used: Setup, learned: Int?) -> Bool {
-  if @of(used) is some(pace) { return learned == pace }
-  held_back = learned else return true
+pub spec fn TrustedPaces.keeps(self, used: Setup, learned: (Int, Int)?) -> Bool {
+  if @of(used) is some(rate) { return learned == some((rate.nanometers, rate.spells)) }
+  (held_back, _) = learned else return true
   if used.top == :mirror { held_back <= 0 } else { held_back >= 0 }
 }
 
 // A pace that goes against the rule of thumb may be only the gauge's doing. It's trusted once the
 // set-up has lost more than a step, or has had a fair trial.
-fn trusted_pace(used: Setup, made: Progress, is_near_curve: Bool) -> Pace? {
-  pace = try made.paces.of(used)
-  if is_usual(used, pace) { return pace }
+fn trusted_pace(used: Setup, made: Progress, is_near_curve: Bool) -> Rate? {
+  pace = try made.paces.rate(used)
+  if is_usual(used, pace.nanometers) { return pace }
   trial = latest_trial(used, made.stretches)
   if trial.nanometers.abs() > coarsest_step_microns * nanometers_per_micron { return pace }
   if trial.spells < fair_trial(used.grit, is_near_curve) { none } else { pace }

@@ -4,7 +4,7 @@ import ./advice { Advice }
 import ./counts { Counts }
 import ./credit { Progress }
 import ./curve { Curve }
-import ./fairness { pace_from, totals_from }
+import ./fairness { pace_from, rate_from, totals_from }
 import ./forecast { Estimate, Forecast }
 import ./gauge { TrustedPaces }
 import ./inspections
@@ -85,7 +85,7 @@ pub fn Mirror.estimate_before(self, position: Size) -> Estimate? {
     none => result is none
     some(at) => result is some(depth)
       and past[at].event == :reading(depth.measured)
-      and depth.spells_since == forecast.spells_in(past[at..]).size
+      and depth.since == forecast.spells_in(past[at..])
   }
 
   entries = @journal.entries[..position]
@@ -97,8 +97,7 @@ spec fn Mirror.gap(self, trusted: TrustedPaces) -> Int? {
   entries = @journal.entries
   latest = try entries.find_last_where(entry => entry.event is :reading(_))
   :reading(measured) = entries[latest].event else return none
-  since = forecast.spells_in(entries[latest..])
-  moved = since.sum(used => trusted.of(used) else 0)
+  moved = trusted.exactly_moved_by(forecast.spells_in(entries[latest..]))
   @goal.depth() * 1000 - max(0, measured * 1000 + moved)
 }
 
@@ -128,21 +127,23 @@ pub fn Mirror.outlook(self) -> Outlook {
   // The estimate and the advice go by the paces that the journal teaches, and by no others.
   claim identical(result.progress, credit.progress_of(@journal.entries))
   claim every used: Setup {
-    result.trusted.keeps(used, pace_from(result.progress.stretches, used))
+    result.trusted.keeps(used, rate_from(result.progress.stretches, used))
   }
 
   claim result.estimate == forecast.estimate_of(@journal.entries, result.trusted)
+  claim result.forecast == forecast.forecast_of(@goal, result.estimate, @in_use, result.trusted)
   claim result.advice == advice.advise(@journal.entries, @goal, @in_use, @kit, result.trusted)
 
   // So does the forecast. Its count is right, and there is one whenever she's closing the gap from
   // a depth that's known.
   claim if result.estimate is some(depth)
       and @gap(result.trusted) is some(gap)
-      and pace_from(result.progress.stretches, @in_use) is some(pace) {
+      and rate_from(result.progress.stretches, @in_use) is some((change, spells)) {
+    done = depth.since.count(used => used == @in_use)
     match result.forecast {
-      :spells_left(count) => forecast.just_closes(count, gap, pace)
+      :spells_left(count) => forecast.just_finishes(count, gap, done, change, spells)
       :depth_unknown => true
-      else => not forecast.is_closing(@goal.standing(depth.measured), @in_use.top, gap, pace)
+      else => not forecast.is_closing(@goal.standing(depth.measured), @in_use.top, gap, change)
     }
   } else {
     result.forecast is not :spells_left(_)
@@ -205,25 +206,21 @@ pub fn Mirror.outlook(self) -> Outlook {
 pub proof fn forecast_is_as_by_hand(work: Mirror, used: Setup) {
   claim if work.outlook() returns seen
       and seen.estimate is some(depth)
-      and work.journal.entries.find_last_where(entry => entry.event is :reading(_)) is some(at)
-      and forecast.spells_in(work.journal.entries[at..]).all(spell => spell == used)
+      and depth.since.all(spell => spell == used)
       and pace_from(seen.progress.stretches, used) is not none {
     (change, spells) = totals_from(seen.progress.stretches, used)
-    standing = work.goal.standing(depth.measured)
-    done = forecast.spells_in(work.journal.entries[at..]).size
-
-    // This is the gap times the pace's spells, so nothing is divided.
-    gap = (work.goal.depth() - depth.measured) * 1000 * spells
-    leads_there =
-      (standing == :too_shallow and change >= 1000) or (standing == :too_deep and change <= -1000)
     is_usual = (used.top == :mirror) == (change > 0)
-    if leads_there and (is_usual or seen.trusted.of(used) is not none) {
-      is_there = if change > 0 { done * change >= gap } else { done * change <= gap }
-      (seen.forecast == :probably_there) == is_there
-        and if not is_there and used == work.in_use {
-          seen.forecast is :spells_left(count) and forecast.just_closes(done + count, gap, change)
-        }
+    if change.abs() >= 1000 and (is_usual or seen.trusted.of(used) is not none) {
+      forecast.is_as_by_hand(seen.forecast, work.goal, depth, change, spells, used == work.in_use)
     }
+  }
+
+  if work.outlook() returns seen
+      and seen.estimate is some(depth)
+      and depth.since.all(spell => spell == used)
+      and seen.trusted.of(used) is some(rate) {
+    gauge.one_setup_moves_by_its_rate(seen.trusted, depth.since, used)
+    forecast.one_setup_is_as_by_hand(work.goal, depth, work.in_use, seen.trusted, used, rate)
   }
 }
 

@@ -164,8 +164,8 @@ view Comparison(microns: Int, expected: Estimate, goal: Curve, is_late: Bool) {
   if expected.is_far_from(microns, goal) {
     <span class="warning">"That's a big jump, so check the decimal point. "</span>
   }
-  if expected.spells_since > 0 {
-    "{figures.change(change)} over {expected.spells_since.with_noun("spell", "spells")}."
+  if not expected.since.is_empty() {
+    "{figures.change(change)} over {expected.since.size.with_noun("spell", "spells")}."
   } else if change != 0 {
     other = if is_late { "the one before" } else { "the last" }
     "No spells lie between this reading and {other}. If that one was wrong, remove it from the log."
