@@ -74,8 +74,6 @@ pub spec fn just_finishes(count: Int, gap: Int, done: Int, change: Int, spells: 
 proof fn flattening_mirrors_deepening(count: Int, gap: Int, done: Int, change: Int, spells: Int) {
   require just_finishes(count, -gap, done, -change, spells)
   claim just_finishes(count, gap, done, change, spells)
-
-  prove (-change) * done / spells == -(change * done / spells)
 }
 
 // Whether the hollow is off the curve, and the side that usually mends that is doing so.

@@ -181,10 +181,6 @@ pub fn Mirror.outlook(self) -> Outlook {
   progress = credit.progress_of(entries)
   trusted = TrustedPaces(progress, entries, @goal)
   estimate = forecast.estimate_of(entries, trusted)
-  prove if estimate is some(depth) {
-    @blind_coarse_spells(trusted)
-      == depth.unlearned.count(used => Int(used.grit) <= Int(Grit.grit_220))
-  }
 
   expected = forecast.forecast_of(@goal, estimate, @in_use, trusted)
   given = advice.advise(entries, @goal, @in_use, @kit, trusted)
