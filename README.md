@@ -53,7 +53,8 @@ It's written in Stet, whose pages are experimental. It has been tried only in Ch
 - **A click or touch that misses a dialog's controls** never loses what you've typed there, or stops
   its keys working. Typing goes on in the figure that you last chose. A press outside does nothing
   once you've typed in the depth, "Spells ago" isn't 0, or you've changed the mirror form. Otherwise
-  it closes any dialog but a yes-or-no question.
+  it closes any dialog but a yes-or-no question. If you press "Put it back" while the mirror form has
+  a figure that it can't read, Stet clears that field and quotes it in a notice.
 - **After a dialog closes, Enter does nothing** until you've chosen a key again, by Tab or a click.
   Tab goes on from the start of the row of keys.
 - **The row of keys stays where it is on the screen** when you press one of them there, and through
@@ -112,8 +113,8 @@ that:
   reading is out of tolerance and your set-up is closing the gap by the rule of thumb, unless it's
   "Depth unknown".
 - If every spell since that reading used one set-up, whose pace leads to the curve, is trusted and
-  comes from at least a micron, nothing is rounded. The spells to go with it are exactly the fewest
-  that close the gap, and "Probably there" comes just when that many are done.
+  comes from at least a micron of credit, that pace isn't rounded. The spells to go with it are
+  exactly the fewest that close the gap, and "Probably there" comes just when that many are done.
 
 When such a pace has enough evidence to be trusted is only tested. A test also works the forecast out
 from drawn readings alone.
@@ -255,7 +256,7 @@ doing harm, and site/src/views draws the page.
 
 It uses Stet's look, data table, dialogs, toasts, tabs, tooltips, shortcuts, file button and icons.
 Some parts that might fit were left. The data table's footer and its "Sort by" have the browser's
-lists, and a menus.Select has its own use for Space, so buttons take their place. The kit is twelve checkboxes and not a MultiSelect, so that
-all of it is in sight and wet hands needn't type. The mirrors are in a dialog and not a menu,
-because each has several buttons. extra/undo goes back through whole copies in order, but here any
-one entry is removed or put back while later taps stay.
+lists, and an open menus.Select takes keys for itself too, so buttons take their place. The kit is
+twelve checkboxes and not a MultiSelect, so that all of it is in sight and wet hands needn't type.
+The mirrors are in a dialog and not a menu, because each has several buttons. extra/undo goes back
+through whole copies in order, but here any one entry is removed or put back while later taps stay.
