@@ -72,6 +72,8 @@ pub fn inspect(tab: BrowserTab, finding: Str) {
   tab.click(finding)
 }
 
+pub fn likely_now(tab: BrowserTab) -> Text { tab.texts(css(".hollow dd"))[2] }
+
 // Each is its grit, its spells and the length that it taught.
 pub fn runs_shown(tab: BrowserTab) -> List<Text> {
   tab.texts(css(".runs tbody tr > *")).chunks(3).map(cells => cells.join(", "))

@@ -21,3 +21,14 @@ test "once it's switched on, the voice calls each count and turn, and any advice
     "Spell 6. Turn to 6 o'clock. Measure the depth.",
   ]
 }
+
+test "the voice counts the spells of the grit in use, and its hour follows every spell"
+    with test_tabs, Speech = Silent {} {
+  tab = open_bench()
+  grind(tab, 3)
+  tab.click("120 grit")
+  tab.press("v")
+  grind(tab, 1)
+  expect Speech.speak.calls.map(call => call.args.words)
+    == ["I'll call out each turn.", "Spell 1. Turn to 1 o'clock."]
+}

@@ -1,5 +1,5 @@
 import test_tabs { BrowserTab, css, open_tab }
-import ../bench_helpers { grind, measure, open_bench, shown }
+import ../bench_helpers { grind, likely_now, measure, open_bench, press_keys, shown }
 
 with test_tabs
 
@@ -24,7 +24,7 @@ test "the hollow's figures and its shape come from the readings" {
   expect shown(tab, "#detail-enter_depth") == "Last 0.200 mm"
   tab.press("f")
   grind(tab, 1)
-  expect tab.texts(css(".hollow dd"))[2] == "Unknown"
+  expect likely_now(tab) == "Unknown"
 }
 
 test "the chart runs through the readings, to now, and on to the forecast" {
@@ -68,5 +68,31 @@ test "one step of the gauge the wrong way isn't carried on into the likely depth
   grind(tab, 3)
   measure(tab, "0.9")
   grind(tab, 5)
-  expect tab.texts(css(".hollow dd"))[2] == "Unknown"
+  expect likely_now(tab) == "Unknown"
+}
+
+test "the likely depth and the forecast allow for each stroke that was used since the reading" {
+  tab = open_bench()
+  grind(tab, 10)
+  measure(tab, "0.3")
+  tab.press("s")
+  grind(tab, 5)
+  measure(tab, "0.4")
+  grind(tab, 3)
+  press_keys(tab, ["s", "s", "s"])
+  grind(tab, 2)
+  expect likely_now(tab) == "0.520 mm"
+  expect shown(tab, ".forecast strong, #detail-next_stroke") == "16 spells to go | Chordal"
+  tab.press("s")
+  expect shown(tab, ".forecast strong, #detail-next_stroke") == "24 spells to go | Long"
+}
+
+test "the likely depth goes up at just half a micron, since its pace isn't rounded" {
+  tab = open_bench()
+  grind(tab, 6)
+  measure(tab, "0.001")
+  grind(tab, 2)
+  expect likely_now(tab) == "0.001 mm"
+  grind(tab, 1)
+  expect likely_now(tab) == "0.002 mm" and shown(tab, ".forecast strong") == "5,991 spells to go"
 }

@@ -2,8 +2,8 @@
 import json
 import test_tabs { BrowserTab, css, open_tab, role, wait }
 import ../bench_helpers {
-  counts_shown, grind, inspect, measure, measure_late, open_bench, open_saved, runs_shown,
-  saved_shelf, shown, type_late_reading,
+  counts_shown, grind, inspect, likely_now, measure, measure_late, open_bench, open_saved,
+  runs_shown, saved_shelf, shown, type_late_reading,
 }
 import ../rules/helpers { with_spells }
 import ../rules/shelf { Shelf }
@@ -12,7 +12,6 @@ with test_tabs
 
 fn headlines(tab: BrowserTab) -> Text { shown(tab, ".advice strong, .forecast strong") }
 fn paces(tab: BrowserTab) -> Text { shown(tab, ".paces tbody tr > :last-child") }
-fn likely_now(tab: BrowserTab) -> Text { tab.texts(css(".hollow dd"))[2] }
 fn logged(tab: BrowserTab) -> List<Text> { tab.texts(css(".log tbody tr > :first-child")) }
 
 // She read 0.300 mm after ten spells, and typed it after fifteen.
@@ -188,6 +187,17 @@ test "the remark goes by where the reading will stand" {
   tab.type("Depth in mm", "0.31")
   tab.type("Spells ago", "5")
   expect shown(tab, ".remark").starts_with("No spells lie between this reading and the one before.")
+}
+
+test "a reading from just one spell ago is late, in its remark and in its pace" {
+  tab = open_bench()
+  grind(tab, 10)
+  type_late_reading(tab, "", "1")
+  expect shown(tab, ".remark") == "The last reading before then was 0.000 mm."
+  tab.type("Depth in mm", "0.3")
+  expect shown(tab, ".remark") == "+0.300 mm over 9 spells."
+  tab.click("Save reading")
+  expect paces(tab) == "+33.3 µm" and shown(tab, ".forecast strong") == "20 spells to go"
 }
 
 test "so does the warning of a big jump" {

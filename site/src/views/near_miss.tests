@@ -175,3 +175,16 @@ test "a press on the margin brings the keys back, after Tab has taken them out o
   tab.press("3")
   expect tab.value("Depth in mm") == "0.3"
 }
+
+test "typing that's no figure outlasts a press outside, but Space drops it without a notice" {
+  set_time_limit(120s)
+  (field, typed) = each(("Depth in mm", "."), ("Spells ago", "x"))
+  tab = open_bench()
+  grind(tab, 3)
+  tab.press("d")
+  tab.type(field, typed)
+  press_outside(tab, :mouse)
+  expect tab.count(role(:dialog)) == 1 and tab.value(field) == typed
+  tab.press("space")
+  expect shown(tab, ".count") == "4" and tab.count(css("dialog, .toast")) == 0
+}

@@ -38,3 +38,18 @@ test "a long list of runs goes on to another page" {
   tab.press("backspace")
   expect runs_shown(tab).size == 25
 }
+
+test "the footer of the runs stays while it has a page size to take back" {
+  set_time_limit(120s)
+  tab = open_bench()
+  for run in 0..26 {
+    tab.click(if run % 2 == 0 { "80 grit" } else { "120 grit" })
+    grind(tab, 1)
+  }
+
+  tab.click(css(".runs .segmented button", text: "10"))
+  for _ in 0..2 { tab.press("backspace") }
+  expect shown(tab, ".runs .footer p") == "1–10 of 24"
+  tab.click(css(".runs .segmented button", text: "25"))
+  expect runs_shown(tab).size == 24 and tab.count(css(".runs .footer")) == 0
+}

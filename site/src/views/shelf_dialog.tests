@@ -26,6 +26,17 @@ test "each mirror has its own log, and a removed tap goes back to the one that i
   expect shown(tab, "h1, .count") == "Vega | 3"
 }
 
+test "a tap that's put back after its mirror was deleted goes to no other mirror" {
+  tab = open_bench()
+  grind(tab, 3)
+  vega = saved_shelf(tab).mirrors[0]
+  start_another(tab)
+  grind(tab, 2)
+  tab.press("backspace")
+  for button in ["Your mirrors", "Delete Deneb", "Delete it", "Put it back"] { tab.click(button) }
+  expect saved_shelf(tab).mirrors == [vega] and shown(tab, "h1, .count") == "Vega | 3"
+}
+
 test "changing the intended curve keeps the log and moves the forecast, unless it's canceled" {
   (button, spells) = each(("Save changes", 36), ("Cancel", 16))
   tab = open_bench()
