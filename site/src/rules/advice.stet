@@ -5,7 +5,7 @@ import ./gauge { TrustedPaces }
 import ./inspections
 import ./journal { Entry }
 import ./kit { Kit }
-import ./paces { Rate }
+import ./paces { Pace }
 import ./setup { Grit, Setup, Top }
 
 const spells_to_learn = 6
@@ -44,9 +44,9 @@ pub spec fn has_unmeasured_spell(entries: [Entry]) -> Bool {
 }
 
 // The spells since the latest reading that could have done anything to the depth.
-spec fn blind_spells(entries: [Entry], known: TrustedPaces) -> [Setup] {
+spec fn blind_spells(entries: [Entry], trusted: TrustedPaces) -> [Setup] {
   latest = entries.find_last_where(entry => entry.event is :reading(_)) else 0
-  forecast.spells_in(entries[latest..]).filter(used => known.of(used) is none)
+  forecast.spells_in(entries[latest..]).filter(used => trusted.of(used) is none)
 }
 
 pub fn advise(
@@ -54,7 +54,7 @@ pub fn advise(
   goal: Curve,
   in_use: Setup,
   owned: Kit,
-  known: TrustedPaces,
+  trusted: TrustedPaces,
 ) -> Advice {
   // Nothing finer is advised while an inspection that showed pits has no later one.
   claim if result is :go_finer(_) | :polish {
@@ -86,13 +86,13 @@ pub fn advise(
 
   // She never leaves a grit while the curve may have moved unseen, or shapes it blind for long.
   claim if result is :go_finer(_) | :polish {
-    every used in blind_spells(entries, known) { Int(used.grit) > Int(Grit.grit_220) }
+    every used in blind_spells(entries, trusted) { Int(used.grit) > Int(Grit.grit_220) }
   }
 
-  claim if result is :keep_shaping(_) | :flip_to(_) { blind_spells(entries, known).size < 6 }
+  claim if result is :keep_shaping(_) | :flip_to(_) { blind_spells(entries, trusted).size < 6 }
 
   // She moves on only from the curve, and does nothing but measure while the depth is unknown.
-  claim if forecast.estimate_of(entries, known) is some(estimate) {
+  claim if forecast.estimate_of(entries, trusted) is some(estimate) {
     (if result is :go_finer(_) | :polish { goal.standing(estimate.measured) == :on_curve })
       and (if estimate.has_lost_track() { result is :measure(_) })
   }
@@ -107,7 +107,7 @@ pub fn advise(
   // Nor is she left with a side that works against that aim.
   claim if result is :keep_shaping(aim) | :flip_to(aim) {
     side = if result is :flip_to(_) { in_use.flipped() } else { in_use }
-    effect = known.of(side)?.nanometers else (if side.top == :mirror { 1 } else { -1 })
+    effect = trusted.of(side)?.nanometers else (if side.top == :mirror { 1 } else { -1 })
     if aim == :deepen { effect > 0 } else { effect < 0 }
   }
 
@@ -124,13 +124,13 @@ pub fn advise(
   // Whatever her kit, she's never sent to polish a surface that's too coarse for it.
   claim if result == :polish { Int(in_use.grit) >= Int(Grit.micron_15) }
 
-  depth = forecast.estimate_of(entries, known) else return :measure(:no_reading)
+  depth = forecast.estimate_of(entries, trusted) else return :measure(:no_reading)
   if doubt_about(depth, goal, in_use.grit) is some(doubt) { return :measure(doubt) }
   match goal.standing(depth.measured) {
-    :too_shallow => shape(:deepen, in_use, known)
-    :too_deep => shape(:flatten, in_use, known)
+    :too_shallow => shape(:deepen, in_use, trusted)
+    :too_deep => shape(:flatten, in_use, trusted)
     :on_curve if inspections.has_cleared(entries, in_use.grit) => move_on(in_use.grit, owned, depth)
-    :on_curve => hold_curve(entries, depth, goal, in_use, known)
+    :on_curve => hold_curve(entries, depth, goal, in_use, trusted)
   }
 }
 
@@ -140,10 +140,10 @@ pub proof fn flips_settle(
   goal: Curve,
   in_use: Setup,
   owned: Kit,
-  known: TrustedPaces,
+  trusted: TrustedPaces,
 ) {
-  claim if advise(entries, goal, in_use, owned, known) is :flip_to(_) | :flip_to_hold {
-    advise(entries, goal, in_use.flipped(), owned, known) is not :flip_to(_) | :flip_to_hold
+  claim if advise(entries, goal, in_use, owned, trusted) is :flip_to(_) | :flip_to_hold {
+    advise(entries, goal, in_use.flipped(), owned, trusted) is not :flip_to(_) | :flip_to_hold
   }
 }
 
@@ -165,14 +165,14 @@ fn doubt_about(depth: Estimate, goal: Curve, grit: Grit) -> Doubt? {
   if depth.has_lost_track() { :unknown_change } else { none }
 }
 
-fn shape(aim: Aim, in_use: Setup, known: TrustedPaces) -> Advice {
-  if serves(in_use, aim, known) { return :keep_shaping(aim) }
-  if serves(in_use.flipped(), aim, known) { :flip_to(aim) } else { :stalled(aim) }
+fn shape(aim: Aim, in_use: Setup, trusted: TrustedPaces) -> Advice {
+  if serves(in_use, aim, trusted) { return :keep_shaping(aim) }
+  if serves(in_use.flipped(), aim, trusted) { :flip_to(aim) } else { :stalled(aim) }
 }
 
 // The rule of thumb stands for each side until that side has a pace to go by.
-fn serves(candidate: Setup, aim: Aim, known: TrustedPaces) -> Bool {
-  pace = known.of(candidate) else return (candidate.top == :mirror) == (aim == :deepen)
+fn serves(candidate: Setup, aim: Aim, trusted: TrustedPaces) -> Bool {
+  pace = trusted.of(candidate) else return (candidate.top == :mirror) == (aim == :deepen)
   if aim == :deepen { pace.nanometers > 0 } else { pace.nanometers < 0 }
 }
 
@@ -181,13 +181,13 @@ fn hold_curve(
   depth: Estimate,
   goal: Curve,
   in_use: Setup,
-  known: TrustedPaces,
+  trusted: TrustedPaces,
 ) -> Advice {
   spells = inspections.spells_until_next(entries, in_use.grit)
   if spells <= 0 { return :inspect }
   is_flip_due = has_had_its_turn(entries, in_use, turn_length(in_use.top, depth, goal))
-    or would_stray(depth, goal, known.of(in_use))
-  is_flip_safe = not would_stray(depth, goal, known.of(in_use.flipped()))
+    or would_stray(depth, goal, trusted.of(in_use))
+  is_flip_safe = not would_stray(depth, goal, trusted.of(in_use.flipped()))
   if is_flip_due and is_flip_safe { :flip_to_hold } else { :keep_smoothing(spells) }
 }
 
@@ -197,7 +197,7 @@ fn move_on(grit: Grit, owned: Kit, depth: Estimate) -> Advice {
 }
 
 // Whether one more spell at this pace would take the depth off the curve.
-fn would_stray(depth: Estimate, goal: Curve, pace: Rate?) -> Bool {
+fn would_stray(depth: Estimate, goal: Curve, pace: Pace?) -> Bool {
   next = Estimate { ..depth, nanometers: depth.nanometers + (pace?.over(1) else 0) }
   goal.standing(next.microns()) != :on_curve
 }

@@ -3,8 +3,8 @@ import ./helpers { Step, journal_of, kit_with, one_millimeter, rough, rough_flip
 
 fn advice_after(steps: [Step], in_use: Setup = rough, owned: Kit = kit.usual_kit) -> Advice {
   entries = journal_of(steps).entries
-  known = TrustedPaces(credit.progress_of(entries), entries, one_millimeter)
-  advise(entries, one_millimeter, in_use, owned, known)
+  trusted = TrustedPaces(credit.progress_of(entries), entries, one_millimeter)
+  advise(entries, one_millimeter, in_use, owned, trusted)
 }
 
 // Both of these teach a pace of 10 µm a spell.

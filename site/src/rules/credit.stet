@@ -1,13 +1,11 @@
 // Decides which spells get the credit for each change in depth.
 import ./fairness {
-  earned_by, follows_from, has_new_side, is_fairly_credited, is_shared_by, pace_from, paces_before,
-  readings_in, spells_with, teaching, totals_from,
+  earned_by, follows_from, has_new_side, in_whole_nanometers, is_fairly_credited, is_shared_by,
+  pace_from, readings_in, rounded_paces_before, spells_with, teaching,
 }
-import ./journal { Entry, Microns }
-import ./paces { Pace, Paces, Tally }
+import ./journal { Entry, Microns, nanometers_per_micron }
+import ./paces { Pace, Paces }
 import ./setup { Setup }
-
-pub const nanometers_per_micron = 1000
 
 pub data Credit { spell: Entry, nanometers: Int }
 
@@ -17,20 +15,19 @@ pub data Stretch { from: Size, to: Size, credits: List<Credit>, teaches: Bool }
 
 pub data Progress { stretches: List<Stretch>, paces: Paces }
 
-spec fn has_learned(known: Paces, used: Setup, stretches: [Stretch]) -> Bool {
-  (lessons, taught) = (known.lessons(used), teaching(used, stretches))
+spec fn has_learned(learned: Paces, used: Setup, stretches: [Stretch]) -> Bool {
+  (lessons, taught) = (learned.lessons(used), teaching(used, stretches))
   lessons.size == taught.size
-    and every i in 0..lessons.size { is_tally_of(lessons[i], used, taught[i].credits) }
+    and every i in 0..lessons.size { is_pace_in(lessons[i], used, taught[i].credits) }
 }
 
-spec fn is_tally_of(tally: Tally, used: Setup, credits: [Credit]) -> Bool {
-  tally.spells == spells_with(used, credits) and tally.nanometers == earned_by(used, credits)
+spec fn is_pace_in(pace: Pace, used: Setup, credits: [Credit]) -> Bool {
+  pace.spells == spells_with(used, credits) and pace.nanometers == earned_by(used, credits)
 }
 
-proof fn pace_follows_lessons(known: Paces, used: Setup, stretches: [Stretch]) {
-  require has_learned(known, used, stretches)
-  claim known.exact(used) == pace_from(stretches, used)
-  claim known.totals(used) == totals_from(stretches, used)
+proof fn pace_follows_lessons(learned: Paces, used: Setup, stretches: [Stretch]) {
+  require has_learned(learned, used, stretches)
+  claim learned.spec_of(used) == pace_from(stretches, used)
 }
 
 pub fn progress_of(entries: [Entry]) -> Progress {
@@ -44,11 +41,7 @@ pub fn progress_of(entries: [Entry]) -> Progress {
 
   // The paces come from those credits alone, so a spell outside the readings teaches nothing.
   claim every used: Setup {
-    result.paces.exact(used) == pace_from(result.stretches, used)
-  }
-
-  claim every used: Setup {
-    result.paces.totals(used) == totals_from(result.stretches, used)
+    result.paces.spec_of(used) == pace_from(result.stretches, used)
   }
 
   // Nor can such a spell sway how a stretch is shared out, or whether it teaches.
@@ -73,13 +66,14 @@ pub fn progress_of(entries: [Entry]) -> Progress {
     after = entry.depth() else continue
     if previous is some((from, before)) {
       spells = entries[from + 1..to].filter(other => other.is_spell())
-      prove every used: Setup { learned.exact(used) == pace_from(stretches, used) } by {
+      prove every used: Setup { learned.spec_of(used) == pace_from(stretches, used) } by {
         pace_follows_lessons(learned, used, stretches)
       }
 
       credits = share_out((after - before) * nanometers_per_micron, spells, learned)
       teaches = learned.can_learn_from(spells.filter_map(spell => spell.spell()))
-      prove paces_before(credits, stretches) == spells.map(spell => exact_pace_of(spell, learned))
+      prove rounded_paces_before(credits, stretches)
+        == spells.map(spell => spec_rounded_pace_of(spell, learned))
       prove teaches
         == not (has_new_side(:mirror, credits, stretches)
           and has_new_side(:tool, credits, stretches))
@@ -90,67 +84,67 @@ pub fn progress_of(entries: [Entry]) -> Progress {
     previous = (to, after)
   }
 
-  prove every used: Setup { learned.exact(used) == pace_from(stretches, used) } by {
-    pace_follows_lessons(learned, used, stretches)
-  }
-
-  prove every used: Setup { learned.totals(used) == totals_from(stretches, used) } by {
+  prove every used: Setup { learned.spec_of(used) == pace_from(stretches, used) } by {
     pace_follows_lessons(learned, used, stretches)
   }
 
   Progress { stretches, paces: learned }
 }
 
-fn learn_from(credits: [Credit], edit known: Paces) {
+fn learn_from(credits: [Credit], edit learned: Paces) {
   claim every used: Setup {
-    (before, after) = ((old known).lessons(used), known.lessons(used))
+    (before, after) = ((old learned).lessons(used), learned.lessons(used))
     if spells_with(used, credits) == 0 {
       after == before
     } else {
       after.size == before.size + 1
         and after[..before.size] == before
-        and is_tally_of(after[before.size], used, credits)
+        and is_pace_in(after[before.size], used, credits)
     }
   }
 
-  for used, tally in tallies_of(credits) { known.learn(used, tally) }
+  for used, lesson in paces_in(credits) { learned.learn(used, lesson) }
 }
 
-pub fn tallies_of(credits: [Credit]) -> Map<Setup, Tally> {
+// What each set-up earned among these credits, and in how many spells.
+pub fn paces_in(credits: [Credit]) -> Map<Setup, Pace> {
   claim every used: Setup {
-    if result.get(used) is some(tally) {
-      tally.spells > 0 and is_tally_of(tally, used, credits)
+    if result.get(used) is some(pace) {
+      is_pace_in(pace, used, credits)
     } else {
       spells_with(used, credits) == 0
     }
   }
 
-  var tallies = Map<Setup, Tally>()
+  var found = Map<Setup, Pace>()
   for credit in credits {
     used = credit.spell.spell() else continue
-    edit tally = tallies.get_or_insert(used, Tally { spells: 0, nanometers: 0 })
-    tally.spells += 1
-    tally.nanometers += credit.nanometers
+    if edit found.get(used) is some(pace) {
+      pace.spells += 1
+      pace.nanometers += credit.nanometers
+    } else {
+      found[used] = Pace { nanometers: credit.nanometers, spells: 1 }
+    }
   }
 
-  tallies
+  found
 }
 
 // Equal shares would teach nothing true about a stretch in which the pieces were flipped. So each
 // spell starts with its known pace, and what that leaves unexplained goes to the spells whose pace
 // isn't known yet, or to all of them if there are none.
-fn share_out(change: Int, spells: [Entry], known: Paces) -> List<Credit> {
+fn share_out(change: Int, spells: [Entry], learned: Paces) -> List<Credit> {
   claim result.map(credit => credit.spell) == spells
   claim spells.is_empty() or result.sum(credit => credit.nanometers) == change
-  claim is_shared_by(result, spells.map(spell => exact_pace_of(spell, known)))
+  claim is_shared_by(result, spells.map(spell => spec_rounded_pace_of(spell, learned)))
 
   if spells.is_empty() { return [] }
-  unexplained = change - spells.sum(spell => pace_of(spell, known) else 0)
-  unknown = spells.count(spell => pace_of(spell, known) is none)
+  unexplained = change - spells.sum(spell => rounded_pace_of(spell, learned) else 0)
+  unknown = spells.count(spell => rounded_pace_of(spell, learned) is none)
   var credits = spells.map(spell => {
-    nanometers = match pace_of(spell, known) {
+    nanometers = match rounded_pace_of(spell, learned) {
       none => unexplained / unknown
-      some(pace) => if unknown > 0 { pace } else { pace + unexplained / spells.size }
+      some(rounded) => if unknown > 0 { rounded } else { rounded + unexplained / spells.size }
     }
 
     Credit { spell, nanometers }
@@ -161,6 +155,12 @@ fn share_out(change: Int, spells: [Entry], known: Paces) -> List<Credit> {
   credits
 }
 
-fn pace_of(spell: Entry, known: Paces) -> Pace? { known.of(try spell.spell()) }
+fn rounded_pace_of(spell: Entry, learned: Paces) -> Int? {
+  claim result == spec_rounded_pace_of(spell, learned)
 
-spec fn exact_pace_of(spell: Entry, known: Paces) -> Int? { known.exact(try spell.spell()) }
+  learned.of(try spell.spell())?.rounded()
+}
+
+spec fn spec_rounded_pace_of(spell: Entry, learned: Paces) -> Int? {
+  in_whole_nanometers(learned.spec_of(try spell.spell()))
+}

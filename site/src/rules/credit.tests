@@ -13,14 +13,14 @@ test "spells before the first reading and after the last get no credit" {
     :grind(9, rough),
   ])
   expect made.stretches.map(shares) == [[20_000, 20_000, 20_000, 20_000]]
-  expect made.paces.of(rough) == 20_000
+  expect made.paces.of(rough)?.rounded() == 20_000
   expect made.paces.of(smooth) is none
 }
 
 test "a change with no spells in it is credited to nothing" {
   made = progress_after([:measure(0), :grind(4, rough), :measure(40), :measure(90)])
   expect made.stretches[1].credits.is_empty()
-  expect made.paces.of(rough) == 10_000
+  expect made.paces.of(rough)?.rounded() == 10_000
 }
 
 test "a new set-up gets what the known one doesn't explain" {
@@ -28,8 +28,8 @@ test "a new set-up gets what the known one doesn't explain" {
     :measure(0), :grind(10, rough), :measure(200),
     :grind(5, rough), :grind(4, rough_flipped), :measure(260),
   ])
-  expect made.paces.of(rough) == 20_000
-  expect made.paces.of(rough_flipped) == -10_000
+  expect made.paces.of(rough)?.rounded() == 20_000
+  expect made.paces.of(rough_flipped)?.rounded() == -10_000
 }
 
 test "known set-ups share a surprise by their spells" {
@@ -48,7 +48,8 @@ test "two new sides in one stretch share the credit, but teach no pace" {
 
 test "a pace takes three spells to learn" {
   expect progress_after([:measure(0), :grind(2, rough), :measure(30)]).paces.of(rough) is none
-  expect progress_after([:measure(0), :grind(3, rough), :measure(30)]).paces.of(rough) == 10_000
+  expect progress_after([:measure(0), :grind(3, rough), :measure(30)]).paces.of(rough)?.rounded()
+    == 10_000
 }
 
 test "a pace follows the latest three stretches" {
@@ -56,7 +57,7 @@ test "a pace follows the latest three stretches" {
     :measure(0), :grind(5, rough), :measure(500), :grind(5, rough), :measure(600),
     :grind(5, rough), :measure(650), :grind(10, rough), :measure(700),
   ])
-  expect made.paces.of(rough) == 10_000
+  expect made.paces.of(rough)?.rounded() == 10_000
 }
 
 test "later work never changes earlier credit" (earlier: List<Step>, later: List<Step>) {

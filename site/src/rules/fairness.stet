@@ -1,6 +1,7 @@
 // What credit and paces have to be, for the claims to use. None of this is built into the page.
 import ./credit { Credit, Stretch }
 import ./journal { Entry }
+import ./paces { Pace }
 import ./setup { Setup, Top }
 
 // The rule for credit. A stretch runs from a reading to the very next one. It credits each spell
@@ -31,56 +32,52 @@ pub spec fn teaching(used: Setup, stretches: [Stretch]) -> [Stretch] {
   stretches.filter(stretch => stretch.teaches and spells_with(used, stretch.credits) > 0)
 }
 
-// The rule for a pace. It's the average credit of a set-up's own spells, over the last three
-// stretches that taught it. It takes three such spells, and nothing else has any part in it.
-pub spec fn pace_from(stretches: [Stretch], used: Setup) -> Int? {
+// The rule for a pace. It's the credit of a set-up's own spells, and their number, over the last
+// three stretches that taught it. It takes three such spells, and nothing else has any part in it.
+// A stretch with just one set-up gives it the whole change between two readings.
+pub spec fn pace_from(stretches: [Stretch], used: Setup) -> Pace? {
   taught = teaching(used, stretches)
   recent = taught[max(0, taught.size - 3)..]
   spells = recent.sum(stretch => spells_with(used, stretch.credits))
-  if spells < 3 { return none }
-  pace = recent.sum(stretch => earned_by(used, stretch.credits)) / spells
-  if -50_000_000 <= pace <= 50_000_000 { pace } else { none }
+  nanometers = recent.sum(stretch => earned_by(used, stretch.credits))
+  if spells < 3 or (nanometers / spells).abs() > 50_000_000 { return none }
+
+  // A claim's sums have no limit, and a Pace holds only what code can add up without a panic.
+  Pace { nanometers: try Int.of(nanometers), spells: try Int.of(spells) }
 }
 
-// The nanometers and the spells that such a pace is the average of. A stretch with just one set-up
-// gives it the whole change between two readings.
-pub spec fn totals_from(stretches: [Stretch], used: Setup) -> (Int, Int) {
-  taught = teaching(used, stretches)
-  recent = taught[max(0, taught.size - 3)..]
-  (
-    recent.sum(stretch => earned_by(used, stretch.credits)),
-    recent.sum(stretch => spells_with(used, stretch.credits)),
-  )
+// The rule for a pace that's acted on. It isn't rounded, but it counts as zero if it would round to
+// zero and its credit is less than a micron.
+pub spec fn acted_on(learned: Pace?) -> Pace? {
+  pace = try learned
+  is_nothing = pace.nanometers / pace.spells == 0 and pace.nanometers.abs() < 1000
+  if is_nothing { Pace { ..pace, nanometers: 0 } } else { pace }
 }
 
-// The rule for a pace that's acted on. It's those totals, undivided, unless the pace rounds to zero
-// and they come to less than a micron.
-pub spec fn unrounded(pace: Int?, totals: (Int, Int)) -> (Int, Int)? {
-  if (try pace) == 0 and totals.0.abs() < 1000 { (0, totals.1) } else { totals }
+// The rule for a pace that shares out a stretch. It's in whole nanometers a spell.
+pub spec fn in_whole_nanometers(learned: Pace?) -> Int? {
+  pace = try learned
+  pace.nanometers / pace.spells
 }
 
-pub spec fn rate_from(stretches: [Stretch], used: Setup) -> (Int, Int)? {
-  unrounded(pace_from(stretches, used), totals_from(stretches, used))
-}
-
-// The pace that each of a stretch's spells had, by the stretches before it.
-pub spec fn paces_before(credits: [Credit], earlier: [Stretch]) -> [Int?] {
+// The rounded pace that each of a stretch's spells had, by the stretches before it.
+pub spec fn rounded_paces_before(credits: [Credit], earlier: [Stretch]) -> [Int?] {
   credits.map(credit => if credit.spell.event is :spell(used) {
-    pace_from(earlier, used)
+    in_whole_nanometers(pace_from(earlier, used))
   } else {
     none
   })
 }
 
-// The rule for sharing. Each spell gets its pace, and the rest is split evenly among those that
-// have none, or else among all. The first spell takes what's left after rounding.
-pub spec fn is_shared_by(credits: [Credit], usual: [Int?]) -> Bool {
-  rest = credits.sum(credit => credit.nanometers) - usual.sum(pace => pace else 0)
-  newcomers = usual.count(pace => pace is none)
-  usual.size == credits.size and every i in 1..credits.size {
-    credits[i].nanometers == match usual[i] {
+// The rule for sharing. Each spell gets its rounded pace, and the rest is split evenly among those
+// that have none, or else among all. The first spell takes what's left after rounding.
+pub spec fn is_shared_by(credits: [Credit], rounded_paces: [Int?]) -> Bool {
+  rest = credits.sum(credit => credit.nanometers) - rounded_paces.sum(rounded => rounded else 0)
+  newcomers = rounded_paces.count(rounded => rounded is none)
+  rounded_paces.size == credits.size and every i in 1..credits.size {
+    credits[i].nanometers == match rounded_paces[i] {
       none => rest / max(1, newcomers)
-      some(pace) => if newcomers > 0 { pace } else { pace + rest / credits.size }
+      some(rounded) => if newcomers > 0 { rounded } else { rounded + rest / credits.size }
     }
   }
 }
@@ -95,7 +92,7 @@ pub spec fn has_new_side(top: Top, credits: [Credit], earlier: [Stretch]) -> Boo
 
 // A stretch is shared out by the paces before it, and teaches unless both sides were new in it.
 pub spec fn follows_from(stretch: Stretch, earlier: [Stretch]) -> Bool {
-  is_shared_by(stretch.credits, paces_before(stretch.credits, earlier))
+  is_shared_by(stretch.credits, rounded_paces_before(stretch.credits, earlier))
     and stretch.teaches
       == not (has_new_side(:mirror, stretch.credits, earlier)
         and has_new_side(:tool, stretch.credits, earlier))

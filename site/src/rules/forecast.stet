@@ -1,9 +1,8 @@
 // Where the depth probably is now, and how many more spells it needs.
-import ./credit { nanometers_per_micron }
 import ./curve { Curve, Standing }
 import ./gauge { TrustedPaces }
-import ./journal { Entry, Microns }
-import ./paces { Rate }
+import ./journal { Entry, Microns, nanometers_per_micron }
+import ./paces { Pace }
 import ./setup { Grit, Setup, Top }
 
 // This many coarse spells with no trusted pace could have taken the depth anywhere.
@@ -53,46 +52,48 @@ pub spec fn spells_in(entries: [Entry]) -> [Setup] {
   entries.filter_map(entry => if entry.event is :spell(used) { some(used) } else { none })
 }
 
-// Whether `count` is the fewest spells that close the gap, from either side.
-pub spec fn just_closes(count: Int, gap: Int, pace: Int) -> Bool {
+// Whether `count` is the fewest spells that close the gap, from either side. The gap is multiplied
+// by the pace's spells, so that nothing is divided.
+spec fn just_closes(count: Int, gap: Int, pace: Pace) -> Bool {
+  (scaled_gap, change) = (gap * pace.spells, pace.nanometers)
   if gap > 0 {
-    pace > 0 and (count - 1) * pace < gap <= count * pace
+    change > 0 and (count - 1) * change < scaled_gap <= count * change
   } else {
-    gap < 0 and pace < 0 and count * pace <= gap < (count - 1) * pace
+    gap < 0 and change < 0 and count * change <= scaled_gap < (count - 1) * change
   }
 }
 
-// Whether `count` more spells do that, at a pace of `change` in `spells`. The gap has lost what
-// `done` such spells made, which is added back so that its rounding has no part in the count.
-pub spec fn just_finishes(count: Int, gap: Int, done: Int, change: Int, spells: Int) -> Bool {
+// Whether `count` more spells do that. The gap has lost what `done` such spells made, which is
+// added back so that its rounding has no part in the count.
+pub spec fn just_finishes(count: Int, gap: Int, done: Int, pace: Pace) -> Bool {
   count >= 1
-    and spells >= 1
-    and gap * change > 0
-    and just_closes(done + count, (gap + change * done / spells) * spells, change)
+    and gap * pace.nanometers > 0
+    and just_closes(done + count, gap + pace.nanometers * done / pace.spells, pace)
 }
 
-proof fn flattening_mirrors_deepening(count: Int, gap: Int, done: Int, change: Int, spells: Int) {
-  require just_finishes(count, -gap, done, -change, spells)
-  claim just_finishes(count, gap, done, change, spells)
+proof fn flattening_mirrors_deepening(count: Int, gap: Int, done: Int, pace: Pace, gain: Pace) {
+  require gain.nanometers == -pace.nanometers and gain.spells == pace.spells
+  require just_finishes(count, -gap, done, gain)
+  claim just_finishes(count, gap, done, pace)
 }
 
 // Whether the hollow is off the curve, and the side that usually mends that is doing so.
-pub spec fn is_closing(measured: Standing, top: Top, gap: Int, pace: Int) -> Bool {
+pub spec fn is_closing(measured: Standing, top: Top, gap: Int, pace: Pace) -> Bool {
   match top {
-    :mirror => measured == :too_shallow and gap > 0 and pace > 0
-    :tool => measured == :too_deep and gap < 0 and pace < 0
+    :mirror => measured == :too_shallow and gap > 0 and pace.nanometers > 0
+    :tool => measured == :too_deep and gap < 0 and pace.nanometers < 0
   }
 }
 
-pub fn estimate_of(entries: [Entry], known: TrustedPaces) -> Estimate? {
+pub fn estimate_of(entries: [Entry], trusted: TrustedPaces) -> Estimate? {
   claim match entries.find_last_where(entry => entry.event is :reading(_)) {
     none => result is none
     some(at) => result is some(depth)
       and entries[at].event == :reading(depth.measured)
       and depth.since == spells_in(entries[at..])
-      and depth.unlearned == spells_in(entries[at..]).filter(used => known.of(used) is none)
+      and depth.unlearned == spells_in(entries[at..]).filter(used => trusted.of(used) is none)
       and depth.nanometers
-        == max(0, depth.measured * 1000 + known.exactly_moved_by(spells_in(entries[at..])))
+        == max(0, depth.measured * 1000 + trusted.spec_moved_by(spells_in(entries[at..])))
   }
 
   latest = try entries.find_last_where(entry => entry.is_reading())
@@ -102,8 +103,8 @@ pub fn estimate_of(entries: [Entry], known: TrustedPaces) -> Estimate? {
   Estimate {
     measured,
     since,
-    unlearned: since.filter(used => known.of(used) is none),
-    nanometers: max(0, measured * nanometers_per_micron + known.moved_by(since)),
+    unlearned: since.filter(used => trusted.of(used) is none),
+    nanometers: max(0, measured * nanometers_per_micron + trusted.moved_by(since)),
   }
 }
 
@@ -111,7 +112,7 @@ pub fn forecast_of(
   goal: Curve,
   estimate: Estimate?,
   in_use: Setup,
-  known: TrustedPaces,
+  trusted: TrustedPaces,
 ) -> Forecast {
   // Only a real reading can say that the curve is reached.
   claim if result == :reached {
@@ -135,76 +136,76 @@ pub fn forecast_of(
     estimate is some(depth) and (result == :depth_unknown) == depth.has_lost_track()
   }
 
-  claim if estimate is some(depth) and known.of(in_use) is some(pace) {
+  claim if estimate is some(depth) and trusted.of(in_use) is some(pace) {
     gap = goal.depth() * 1000 - depth.nanometers
     done = depth.since.count(used => used == in_use)
     match result {
-      :spells_left(count) => just_finishes(count, gap, done, pace.nanometers, pace.spells)
+      :spells_left(count) => just_finishes(count, gap, done, pace)
       :depth_unknown => true
-      else => not is_closing(goal.standing(depth.measured), in_use.top, gap, pace.nanometers)
+      else => not is_closing(goal.standing(depth.measured), in_use.top, gap, pace)
     }
   } else {
     result is not :spells_left(_)
   }
 
   depth = estimate else return :unmeasured
-  pace = known.of(in_use)
+  pace = trusted.of(in_use)
   done = depth.since.count(used => used == in_use)
   gap = goal.depth() * nanometers_per_micron - depth.nanometers
   expected: Forecast = match goal.standing(depth.measured) {
     :on_curve if goal.standing(depth.microns()) == :on_curve => :reached
     :on_curve => :probably_drifted
     :too_shallow => countdown(gap, done, pace)
-    :too_deep => countdown(-gap, done, pace.map(it => Rate { ..it, nanometers: -it.nanometers }))
+    :too_deep => countdown(-gap, done, pace.map(it => reversed(it)))
   }
 
-  if expected is :spells_left(count) and pace is some(rate) and gap < 0 {
-    proof flattening_mirrors_deepening(count, gap, done, rate.nanometers, rate.spells)
+  if expected is :spells_left(count) and pace is some(losing) and gap < 0 {
+    proof flattening_mirrors_deepening(count, gap, done, losing, reversed(losing))
   }
 
   if expected is :reached | :spells_left(_) and depth.has_lost_track() { return :depth_unknown }
   expected
 }
 
+fn reversed(pace: Pace) -> Pace { Pace { ..pace, nanometers: -pace.nanometers } }
+
 // The gap and the gain are measured toward the curve. `done` is how many spells have been ground at
-// that rate since the reading.
-fn countdown(gap: Int, done: Size, gain: Rate?) -> Forecast {
+// that pace since the reading.
+fn countdown(gap: Int, done: Size, gain: Pace?) -> Forecast {
   // The count is the fewest spells that close the gap.
-  claim (result is :spells_left(_)) == (gap > 0 and gain is some(rate) and rate.nanometers > 0)
+  claim (result is :spells_left(_)) == (gap > 0 and gain is some(pace) and pace.nanometers > 0)
   claim if result is :spells_left(count) {
-    gain is some(rate) and just_finishes(count, gap, done, rate.nanometers, rate.spells)
+    gain is some(pace) and just_finishes(count, gap, done, pace)
   }
 
   if gap <= 0 { return :probably_there }
-  rate = gain else return :learning
-  if rate.nanometers <= 0 { return :not_closing }
+  pace = gain else return :learning
+  if pace.nanometers <= 0 { return :not_closing }
 
   // Counting from the reading leaves only this one division, at the end.
-  whole_gap = gap + rate.over(done)
-  :spells_left((whole_gap * rate.spells).ceil_div(rate.nanometers) - done)
+  whole_gap = gap + pace.over(done)
+  :spells_left((whole_gap * pace.spells).ceil_div(pace.nanometers) - done)
 }
 
-// What she'd get by hand from the latest reading and the number of spells since, at a pace of
-// `change` nanometers in `spells` that leads to the curve. Nothing is divided, so nothing is
-// rounded.
+// What she'd get by hand from the latest reading and the number of spells since, at a pace that
+// leads to the curve. Nothing is divided, so nothing is rounded.
 pub spec fn is_as_by_hand(
   shown: Forecast,
   goal: Curve,
   depth: Estimate,
-  change: Int,
-  spells: Int,
+  pace: Pace,
   is_in_use: Bool,
 ) -> Bool {
-  (gap, done) = ((goal.depth() - depth.measured) * 1000 * spells, depth.since.size)
+  (gap, done) = ((goal.depth() - depth.measured) * 1000, depth.since.size)
   is_there = match goal.standing(depth.measured) {
-    :too_shallow if change > 0 => done * change >= gap
-    :too_deep if change < 0 => done * change <= gap
+    :too_shallow if pace.nanometers > 0 => done * pace.nanometers >= gap * pace.spells
+    :too_deep if pace.nanometers < 0 => done * pace.nanometers <= gap * pace.spells
     else => return true
   }
 
   (shown == :probably_there) == is_there
     and if is_in_use and not is_there {
-      shown is :spells_left(count) and just_closes(done + count, gap, change)
+      shown is :spells_left(count) and just_closes(done + count, gap, pace)
     }
 }
 
@@ -212,21 +213,21 @@ pub proof fn one_setup_is_as_by_hand(
   goal: Curve,
   depth: Estimate,
   in_use: Setup,
-  known: TrustedPaces,
+  trusted: TrustedPaces,
   used: Setup,
-  rate: Rate,
+  pace: Pace,
 ) {
-  require known.of(used) == rate and depth.since.all(spell => spell == used)
+  require trusted.of(used) == pace and depth.since.all(spell => spell == used)
   require depth.unlearned.is_empty()
   require depth.nanometers
-    == max(0, depth.measured * 1000 + rate.nanometers * depth.since.size / rate.spells)
-  claim if forecast_of(goal, depth, in_use, known) returns shown {
-    is_as_by_hand(shown, goal, depth, rate.nanometers, rate.spells, used == in_use)
+    == max(0, depth.measured * 1000 + pace.nanometers * depth.since.size / pace.spells)
+  claim if forecast_of(goal, depth, in_use, trusted) returns shown {
+    is_as_by_hand(shown, goal, depth, pace, used == in_use)
   }
 
   // A gap is a whole number of nanometers, so rounding what the spells made can't hide its closing.
-  (gap, made) = ((goal.depth() - depth.measured) * 1000, rate.nanometers * depth.since.size)
-  prove if gap > 0 and made >= 0 { (made / rate.spells >= gap) == (made >= gap * rate.spells) }
-  prove if gap < 0 and made <= 0 { (made / rate.spells <= gap) == (made <= gap * rate.spells) }
+  (gap, made) = ((goal.depth() - depth.measured) * 1000, pace.nanometers * depth.since.size)
+  prove if gap > 0 and made >= 0 { (made / pace.spells >= gap) == (made >= gap * pace.spells) }
+  prove if gap < 0 and made <= 0 { (made / pace.spells <= gap) == (made <= gap * pace.spells) }
   prove depth.since.count(spell => spell == used) == depth.since.size
 }

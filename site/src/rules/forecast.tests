@@ -1,11 +1,12 @@
 import ./helpers { Step, journal_of, mirror_of, rough, rough_flipped, smooth, one_millimeter }
 import ./journal { Event }
 import ./setup { Setup }
+import ./credit
 
 fn forecast_after(steps: [Step], in_use: Setup = rough) -> Forecast {
   entries = journal_of(steps).entries
-  known = TrustedPaces(credit.progress_of(entries), entries, one_millimeter)
-  forecast_of(one_millimeter, estimate_of(entries, known), in_use, known)
+  trusted = TrustedPaces(credit.progress_of(entries), entries, one_millimeter)
+  forecast_of(one_millimeter, estimate_of(entries, trusted), in_use, trusted)
 }
 
 // This teaches a pace of 30 µm a spell, and leaves 700 µm to go.

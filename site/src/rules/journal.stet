@@ -8,6 +8,8 @@ pub const max_microns = 50_000
 
 pub type Microns = Int where 0 <= it <= max_microns
 
+pub const nanometers_per_micron = 1000
+
 // The pits left over from coarser work, as they look under a magnifier.
 pub table Pits | label: Str {
   clean        | "No leftover pits"

@@ -4,7 +4,7 @@ import ./advice { Advice }
 import ./counts { Counts }
 import ./credit { Progress }
 import ./curve { Curve }
-import ./fairness { pace_from, rate_from, totals_from }
+import ./fairness { acted_on, pace_from }
 import ./forecast { Estimate, Forecast }
 import ./gauge { TrustedPaces }
 import ./inspections
@@ -97,7 +97,7 @@ spec fn Mirror.gap(self, trusted: TrustedPaces) -> Int? {
   entries = @journal.entries
   latest = try entries.find_last_where(entry => entry.event is :reading(_))
   :reading(measured) = entries[latest].event else return none
-  moved = trusted.exactly_moved_by(forecast.spells_in(entries[latest..]))
+  moved = trusted.spec_moved_by(forecast.spells_in(entries[latest..]))
   @goal.depth() * 1000 - max(0, measured * 1000 + moved)
 }
 
@@ -127,7 +127,7 @@ pub fn Mirror.outlook(self) -> Outlook {
   // The estimate and the advice go by the paces that the journal teaches, and by no others.
   claim identical(result.progress, credit.progress_of(@journal.entries))
   claim every used: Setup {
-    result.trusted.keeps(used, rate_from(result.progress.stretches, used))
+    result.trusted.keeps(used, acted_on(pace_from(result.progress.stretches, used)))
   }
 
   claim result.estimate == forecast.estimate_of(@journal.entries, result.trusted)
@@ -138,12 +138,12 @@ pub fn Mirror.outlook(self) -> Outlook {
   // a depth that's known.
   claim if result.estimate is some(depth)
       and @gap(result.trusted) is some(gap)
-      and rate_from(result.progress.stretches, @in_use) is some((change, spells)) {
+      and acted_on(pace_from(result.progress.stretches, @in_use)) is some(pace) {
     done = depth.since.count(used => used == @in_use)
     match result.forecast {
-      :spells_left(count) => forecast.just_finishes(count, gap, done, change, spells)
+      :spells_left(count) => forecast.just_finishes(count, gap, done, pace)
       :depth_unknown => true
-      else => not forecast.is_closing(@goal.standing(depth.measured), @in_use.top, gap, change)
+      else => not forecast.is_closing(@goal.standing(depth.measured), @in_use.top, gap, pace)
     }
   } else {
     result.forecast is not :spells_left(_)
@@ -203,20 +203,19 @@ pub proof fn forecast_is_as_by_hand(work: Mirror, used: Setup) {
   claim if work.outlook() returns seen
       and seen.estimate is some(depth)
       and depth.since.all(spell => spell == used)
-      and pace_from(seen.progress.stretches, used) is not none {
-    (change, spells) = totals_from(seen.progress.stretches, used)
-    is_usual = (used.top == :mirror) == (change > 0)
-    if change.abs() >= 1000 and (is_usual or seen.trusted.of(used) is not none) {
-      forecast.is_as_by_hand(seen.forecast, work.goal, depth, change, spells, used == work.in_use)
+      and pace_from(seen.progress.stretches, used) is some(pace) {
+    is_usual = (used.top == :mirror) == (pace.nanometers > 0)
+    if pace.nanometers.abs() >= 1000 and (is_usual or seen.trusted.of(used) is not none) {
+      forecast.is_as_by_hand(seen.forecast, work.goal, depth, pace, used == work.in_use)
     }
   }
 
   if work.outlook() returns seen
       and seen.estimate is some(depth)
       and depth.since.all(spell => spell == used)
-      and seen.trusted.of(used) is some(rate) {
-    gauge.one_setup_moves_by_its_rate(seen.trusted, depth.since, used)
-    forecast.one_setup_is_as_by_hand(work.goal, depth, work.in_use, seen.trusted, used, rate)
+      and seen.trusted.of(used) is some(pace) {
+    gauge.one_setup_moves_by_its_pace(seen.trusted, depth.since, used)
+    forecast.one_setup_is_as_by_hand(work.goal, depth, work.in_use, seen.trusted, used, pace)
   }
 }
 

@@ -212,7 +212,7 @@ test "a pace that isn't trusted counts for no more than one that was never learn
   var remembered = Paces()
   for way in Way.all {
     if seen.trusted.of(way.setup) is none { continue }
-    for tally in seen.progress.paces.lessons(way.setup) { remembered.learn(way.setup, tally) }
+    for lesson in seen.progress.paces.lessons(way.setup) { remembered.learn(way.setup, lesson) }
   }
 
   forgetful = Progress { ..seen.progress, paces: remembered }

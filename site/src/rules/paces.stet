@@ -1,101 +1,78 @@
 // How fast each set-up changes the depth, as learned from the progress credited to its spells.
-import ./credit { nanometers_per_micron }
-import ./fairness { unrounded }
 import ./setup { Setup }
 
 // A stroke slows down as the curve deepens, so only its latest stretches set its pace.
 const remembered_stretches = 3
 
 // With fewer spells than this, a pace would be mostly the gauge's error.
-pub const least_spells = 3
+const least_spells = 3
 
-// Nanometers a spell, which is negative for a set-up that flattens the curve. No spell can move the
-// depth by more than the deepest reading.
-pub type Pace = Int where -50_000_000 <= it <= 50_000_000
+// No spell can move the depth by more than the deepest reading.
+const most_nanometers_a_spell = 50_000_000
 
-// A pace with nothing rounded, as so many nanometers in so many spells.
-pub data Rate { nanometers: Int, spells: Int } where spells > 0
+// So many nanometers in so many spells, with nothing divided or rounded. They're negative for a
+// set-up that flattens the curve.
+pub data Pace { nanometers: Int, spells: Int } where spells > 0
 
 // The nanometers that this many spells make. They're rounded toward zero, and only once.
-pub fn Rate.over(self, count: Int) -> Int { @nanometers * count / @spells }
+pub fn Pace.over(self, count: Int) -> Int { @nanometers * count / @spells }
 
-// What one set-up's spells earned between two readings.
-pub data Tally { spells: Size, nanometers: Int }
+// Whole nanometers a spell. This shares out a mixed stretch and fills the table of paces, but no
+// forecast is worked out from it.
+pub fn Pace.rounded(self) -> Int { @nanometers / @spells }
 
-pub type Paces { tallies: Map<Setup, List<Tally>> }
+// All that has been learned. The forecast and the advice act only on gauge.stet's TrustedPaces.
+pub type Paces { by_setup: Map<Setup, List<Pace>> }
 
-pub fn Paces.new() -> Paces { Paces { tallies: Map() } }
+pub fn Paces.new() -> Paces { Paces { by_setup: Map() } }
 
-pub fn Paces.learn(edit self, used: Setup, tally: Tally) {
+pub fn Paces.learn(edit self, used: Setup, lesson: Pace) {
   claim every other: Setup {
-    @lessons(other) == (old self).lessons(other) + if other == used { [tally] } else { [] }
+    @lessons(other) == (old self).lessons(other) + if other == used { [lesson] } else { [] }
   }
 
-  @tallies.get_or_insert(used, []).push(tally)
+  @by_setup.get_or_insert(used, []).push(lesson)
 }
 
-pub fn Paces.setups(self) -> List<Setup> { @tallies.keys() }
+pub fn Paces.setups(self) -> List<Setup> { @by_setup.keys() }
 
-// What each stretch taught about this set-up, oldest first.
-pub fn Paces.lessons(self, used: Setup) -> [Tally] {
-  taught = @tallies.get(used) else return []
+// This set-up's pace in each stretch that taught it, oldest first.
+pub fn Paces.lessons(self, used: Setup) -> [Pace] {
+  taught = @by_setup.get(used) else return []
   taught
 }
 
-pub fn Paces.recent_lessons(self, used: Setup) -> [Tally] {
+fn Paces.recent_lessons(self, used: Setup) -> [Pace] {
   taught = @lessons(used)
   taught[max(0, taught.size - remembered_stretches)..]
 }
 
-// This is `of` for claims to use, since its sums can't overflow.
-pub spec fn Paces.exact(self, used: Setup) -> Int? {
-  recent = @recent_lessons(used)
-  spells = recent.sum(tally => tally.spells)
-  if spells < least_spells { return none }
-  pace = recent.sum(tally => tally.nanometers) / spells
-  if -50_000_000 <= pace <= 50_000_000 { pace } else { none }
-}
-
 // This is none until there's enough to go on.
 pub fn Paces.of(self, used: Setup) -> Pace? {
-  claim result == @exact(used)
+  claim result == @spec_of(used)
 
   recent = @recent_lessons(used)
-  spells = recent.sum(tally => tally.spells)
+  spells = recent.sum(lesson => lesson.spells)
   if spells < least_spells { return none }
-  Pace.of(recent.sum(tally => tally.nanometers) / spells)
+  pace = Pace { nanometers: recent.sum(lesson => lesson.nanometers), spells }
+  if pace.rounded().abs() <= most_nanometers_a_spell { pace } else { none }
 }
 
-pub spec fn Paces.totals(self, used: Setup) -> (Int, Int) {
+// This is `of` for claims to use, since it can't overflow.
+pub spec fn Paces.spec_of(self, used: Setup) -> Pace? {
   recent = @recent_lessons(used)
-  (recent.sum(tally => tally.nanometers), recent.sum(tally => tally.spells))
-}
-
-// This is `of` before its division. Readings differ by whole microns, so where less than one is all
-// that a pace has, it's only what rounding left over in a mixed stretch.
-pub fn Paces.rate(self, used: Setup) -> Rate? {
-  spec wanted = unrounded(@exact(used), @totals(used))
-  claim match result {
-    some(rate) => wanted == some((rate.nanometers, rate.spells))
-    none => wanted is none
-  }
-
-  pace = try @of(used)
-  recent = @recent_lessons(used)
-  nanometers = recent.sum(tally => tally.nanometers)
-  is_left_over = pace == 0 and nanometers.abs() < nanometers_per_micron
-  Rate {
-    nanometers: if is_left_over { 0 } else { nanometers },
-    spells: recent.sum(tally => tally.spells),
-  }
+  (nanometers, spells) =
+    (recent.sum(lesson => lesson.nanometers), recent.sum(lesson => lesson.spells))
+  if spells < 3 or (nanometers / spells).abs() > 50_000_000 { return none }
+  Pace { nanometers: try Int.of(nanometers), spells: try Int.of(spells) }
 }
 
 // The two sides pull the curve opposite ways. So if both were used at paces that aren't known, one
 // reading can't tell what either did.
 pub fn Paces.can_learn_from(self, spells: [Setup]) -> Bool {
   claim result
-    == not (spells.any(used => used.top == :mirror and @exact(used) is none)
-      and spells.any(used => used.top == :tool and @exact(used) is none))
+    == not (spells.any(used => used.top == :mirror and @spec_of(used) is none)
+      and spells.any(used => used.top == :tool and @spec_of(used) is none))
 
   unknown = spells.filter(used => @of(used) is none)
   unknown.all(used => used.top == :mirror) or unknown.all(used => used.top == :tool)

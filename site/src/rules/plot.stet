@@ -1,6 +1,6 @@
 // What the chart of depth against spells shows, in spells and microns.
-import ./credit { nanometers_per_micron }
-import ./journal { Entry }
+import ./credit
+import ./journal { Entry, nanometers_per_micron }
 import ./mirror { Mirror, Outlook }
 import ./setup { Grit }
 

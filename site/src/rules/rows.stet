@@ -8,7 +8,7 @@ import ./setup { Setup }
 pub data EntryRow { id: Int, at: Moment, number: Int?, nanometers: Int? }
 pub EntryRow is fields.Fields
 
-pub data PaceRow { used: Setup, spells: Int, nanometers: Int?, pace: Int? }
+pub data PaceRow { used: Setup, spells: Int, nanometers: Int?, rounded_pace: Int? }
 pub PaceRow is fields.Fields
 
 // The newest is first.
@@ -40,15 +40,15 @@ pub fn entry_rows(
 
 // There's a row for each set-up, in the order that they were first used.
 pub fn pace_rows(entries: [Entry], progress: Progress) -> List<PaceRow> {
-  tallies = credit.tallies_of(all_credits(progress))
+  earned = credit.paces_in(all_credits(progress))
   var counts = Map<Setup, Int>()
   for used in entries.filter_map(entry => entry.spell()) { counts.get_or_insert(used, 0) += 1 }
 
   counts.map((used, spells) => PaceRow {
     used,
     spells,
-    nanometers: tallies.get(used)?.nanometers,
-    pace: progress.paces.of(used),
+    nanometers: earned.get(used)?.nanometers,
+    rounded_pace: progress.paces.of(used)?.rounded(),
   })
 }
 

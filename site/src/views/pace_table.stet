@@ -16,7 +16,7 @@ pub view PaceTable(current: Mirror, progress: Progress) {
     data_table.column("used.top", "Side"),
     data_table.column("spells", "Spells"),
     data_table.column("nanometers", "Credited"),
-    data_table.column("pace", "Pace a spell"),
+    data_table.column("rounded_pace", "Pace a spell"),
   ]
   live all_rows = rows.pace_rows(current.journal.entries, progress)
   live table =
@@ -41,7 +41,7 @@ pub view PaceTable(current: Mirror, progress: Progress) {
           "used.top" => "{row.used.top.label}"
           "spells" => "{row.spells}"
           "nanometers" => <Amount nanometers={row.nanometers} otherwise="Not measured"/>
-          else => <Amount nanometers={row.pace} otherwise="Still learning"/>
+          else => <Amount nanometers={row.rounded_pace} otherwise="Still learning"/>
         }
       }
     </data_table.Table>
