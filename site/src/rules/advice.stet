@@ -5,6 +5,7 @@ import ./gauge { TrustedPaces }
 import ./inspections
 import ./journal { Entry }
 import ./kit { Kit }
+import ./latest
 import ./paces { Pace }
 import ./setup { Grit, Setup, Top }
 
@@ -30,23 +31,7 @@ pub type Advice =
   | polish
 
 pub spec fn is_due_to_go_finer(entries: [Entry], goal: Curve, grit: Grit) -> Bool {
-  inspections.is_vouched_for(entries, grit)
-    and entries.find_last_where(entry => entry.event is :reading(_)) is some(latest)
-    and entries[latest].event is :reading(measured)
-    and (measured - goal.depth()).abs() <= goal.leeway()
-}
-
-pub spec fn has_unmeasured_spell(entries: [Entry]) -> Bool {
-  any i in 0..entries.size {
-    entries[i].event is :spell(_)
-      and every later in i + 1..entries.size { entries[later].event is not :reading(_) }
-  }
-}
-
-// The spells since the latest reading that could have done anything to the depth.
-spec fn blind_spells(entries: [Entry], trusted: TrustedPaces) -> [Setup] {
-  latest = entries.find_last_where(entry => entry.event is :reading(_)) else 0
-  forecast.spells_in(entries[latest..]).filter(used => trusted.of(used) is none)
+  inspections.is_vouched_for(entries, grit) and latest.is_on_curve(entries, goal)
 }
 
 pub fn advise(
@@ -69,10 +54,7 @@ pub fn advise(
   claim if result is :go_finer(_) | :polish {
     entries.any(
       entry => entry.event is :inspection(seen) and seen.grit == in_use.grit and seen.pits == :clean
-    )
-      and entries.find_last_where(entry => entry.is_reading()) is some(latest)
-      and entries[latest].event is :reading(measured)
-      and goal.standing(measured) == :on_curve
+    ) and latest.is_on_curve(entries, goal)
   }
 
   // That inspection is the latest, and is of the surface that the glass still has.
@@ -81,15 +63,16 @@ pub fn advise(
   // Once it's due, it's advised. All that can come first is a reading, and only if spells were
   // ground since the last one.
   claim if is_due_to_go_finer(entries, goal, in_use.grit) {
-    result is :go_finer(_) | :polish or (result is :measure(_) and has_unmeasured_spell(entries))
+    result is :go_finer(_) | :polish
+      or (result is :measure(_) and not latest.spells_since(entries).is_empty())
   }
 
   // She never leaves a grit while the curve may have moved unseen, or shapes it blind for long.
-  claim if result is :go_finer(_) | :polish {
-    every used in blind_spells(entries, trusted) { Int(used.grit) > Int(Grit.grit_220) }
-  }
+  claim if result is :go_finer(_) | :polish { latest.blind_coarse_count(entries, trusted) == 0 }
 
-  claim if result is :keep_shaping(_) | :flip_to(_) { blind_spells(entries, trusted).size < 6 }
+  claim if result is :keep_shaping(_) | :flip_to(_) {
+    latest.blind_spells(entries, trusted).size < 6
+  }
 
   // She moves on only from the curve, and does nothing but measure while the depth is unknown.
   claim if forecast.estimate_of(entries, trusted) is some(estimate) {
@@ -99,8 +82,7 @@ pub fn advise(
 
   // She's never sent to deepen a hollow that measured too deep, or to flatten a shallow one.
   claim if result is :keep_shaping(aim) | :flip_to(aim) | :stalled(aim) {
-    entries.find_last_where(entry => entry.event is :reading(_)) is some(latest)
-      and entries[latest].event is :reading(measured)
+    latest.reading(entries) is some(measured)
       and if aim == :deepen { measured < goal.depth() } else { measured > goal.depth() }
   }
 

@@ -2,6 +2,7 @@
 import ./curve { Curve, Standing }
 import ./gauge { TrustedPaces }
 import ./journal { Entry, Microns, nanometers_per_micron }
+import ./latest
 import ./paces { Pace }
 import ./setup { Grit, Setup, Top }
 
@@ -48,10 +49,6 @@ pub fn Estimate.is_far_from(self, reading: Int, goal: Curve) -> Bool {
   (reading - @microns()).abs() > believable
 }
 
-pub spec fn spells_in(entries: [Entry]) -> [Setup] {
-  entries.filter_map(entry => if entry.event is :spell(used) { some(used) } else { none })
-}
-
 // Whether `count` is the fewest spells that close the gap, from either side. The gap is multiplied
 // by the pace's spells, so that nothing is divided.
 spec fn just_closes(count: Int, gap: Int, pace: Pace) -> Bool {
@@ -86,19 +83,17 @@ pub spec fn is_closing(measured: Standing, top: Top, gap: Int, pace: Pace) -> Bo
 }
 
 pub fn estimate_of(entries: [Entry], trusted: TrustedPaces) -> Estimate? {
-  claim match entries.find_last_where(entry => entry.event is :reading(_)) {
-    none => result is none
-    some(at) => result is some(depth)
-      and entries[at].event == :reading(depth.measured)
-      and depth.since == spells_in(entries[at..])
-      and depth.unlearned == spells_in(entries[at..]).filter(used => trusted.of(used) is none)
-      and depth.nanometers
-        == max(0, depth.measured * 1000 + trusted.spec_moved_by(spells_in(entries[at..])))
+  spec spells = latest.spells_since(entries)
+  claim result?.measured == latest.reading(entries)
+  claim if result is some(depth) {
+    depth.since == spells
+      and depth.unlearned == latest.blind_spells(entries, trusted)
+      and depth.nanometers == max(0, depth.measured * 1000 + trusted.spec_moved_by(spells))
   }
 
-  latest = try entries.find_last_where(entry => entry.is_reading())
-  measured = try entries[latest].depth()
-  since = entries[latest..].filter_map(entry => entry.spell())
+  position = try entries.find_last_where(entry => entry.is_reading())
+  measured = try entries[position].depth()
+  since = entries[position..].filter_map(entry => entry.spell())
 
   Estimate {
     measured,

@@ -10,6 +10,7 @@ import ./gauge { TrustedPaces }
 import ./inspections
 import ./journal { Journal, Microns }
 import ./kit { Kit, usual_kit }
+import ./latest
 import ./runs { Run }
 import ./setup { Grit, Setup }
 
@@ -81,12 +82,8 @@ pub fn Mirror.estimate_before(self, position: Size) -> Estimate? {
 
   // It starts from the reading before that point, and counts only the spells between the two.
   spec past = @journal.entries[..position]
-  claim match past.find_last_where(entry => entry.event is :reading(_)) {
-    none => result is none
-    some(at) => result is some(depth)
-      and past[at].event == :reading(depth.measured)
-      and depth.since == forecast.spells_in(past[at..])
-  }
+  claim result?.measured == latest.reading(past)
+  claim if result is some(depth) { depth.since == latest.spells_since(past) }
 
   entries = @journal.entries[..position]
   forecast.estimate_of(entries, TrustedPaces(credit.progress_of(entries), entries, @goal))
@@ -95,24 +92,14 @@ pub fn Mirror.estimate_before(self, position: Size) -> Estimate? {
 // The nanometers from the latest reading, moved on by each spell since, to the intended depth.
 spec fn Mirror.gap(self, trusted: TrustedPaces) -> Int? {
   entries = @journal.entries
-  latest = try entries.find_last_where(entry => entry.event is :reading(_))
-  :reading(measured) = entries[latest].event else return none
-  moved = trusted.spec_moved_by(forecast.spells_in(entries[latest..]))
-  @goal.depth() * 1000 - max(0, measured * 1000 + moved)
-}
-
-// How many spells since the latest reading used 220 grit or coarser, and have no trusted pace.
-spec fn Mirror.blind_coarse_spells(self, trusted: TrustedPaces) -> Int {
-  entries = @journal.entries
-  latest = entries.find_last_where(entry => entry.event is :reading(_)) else return 0
-  forecast.spells_in(entries[latest..])
-    .count(used => Int(used.grit) <= Int(Grit.grit_220) and trusted.of(used) is none)
+  moved = trusted.spec_moved_by(latest.spells_since(entries))
+  @goal.depth() * 1000 - max(0, (try latest.reading(entries)) * 1000 + moved)
 }
 
 pub fn Mirror.outlook(self) -> Outlook {
   // This is the brief's rule about pits, on the very value that the page shows.
-  claim if @journal.entries.find_last_where(entry => entry.event is :inspection(_)) is some(latest)
-      and @journal.entries[latest].event is :inspection(seen)
+  claim if @journal.entries.find_last_where(entry => entry.event is :inspection(_)) is some(look)
+      and @journal.entries[look].event is :inspection(seen)
       and seen.pits != :clean {
     result.advice is not :go_finer(_) | :polish
   }
@@ -120,7 +107,7 @@ pub fn Mirror.outlook(self) -> Outlook {
   // Going finer is advised only when it's due, and always then if every spell has been measured.
   spec is_due = advice.is_due_to_go_finer(@journal.entries, @goal, @in_use.grit)
   claim if result.advice is :go_finer(_) | :polish { is_due }
-  claim if is_due and not advice.has_unmeasured_spell(@journal.entries) {
+  claim if is_due and latest.spells_since(@journal.entries).is_empty() {
     result.advice is :go_finer(_) | :polish
   }
 
@@ -155,10 +142,13 @@ pub fn Mirror.outlook(self) -> Outlook {
 
   // She's never told that she's there, or how far off, when the depth could be anything.
   claim if result.forecast is :reached | :spells_left(_) {
-    @blind_coarse_spells(result.trusted) < 6
+    latest.blind_coarse_count(@journal.entries, result.trusted) < 6
   }
 
-  claim if result.forecast == :depth_unknown { @blind_coarse_spells(result.trusted) >= 6 }
+  claim if result.forecast == :depth_unknown {
+    latest.blind_coarse_count(@journal.entries, result.trusted) >= 6
+  }
+
   claim if result.forecast == :depth_unknown { result.advice is :measure(_) }
 
   // The counts to polish go by this mirror's runs and kit.

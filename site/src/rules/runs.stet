@@ -1,7 +1,8 @@
 // How long a grit takes, as learned from the runs of spells that she has made with each.
 import fields
 import ./curve { Curve }
-import ./journal { Entry, Inspection }
+import ./journal { Entry, Inspection, Microns }
+import ./latest
 import ./setup { Grit }
 
 // An unbroken series of spells with one grit. `from` is the position of its first spell in the
@@ -11,11 +12,6 @@ pub Run is fields.Fields
 
 spec fn spells_among(entries: [Entry], grit: Grit) -> Int {
   entries.count(entry => entry.event is :spell(used) and used.grit == grit)
-}
-
-spec fn latest_depth(entries: [Entry]) -> Int? {
-  latest = try entries.find_last_where(entry => entry.event is :reading(_))
-  if entries[latest].event is :reading(measured) { Int(measured) } else { none }
 }
 
 // The rule for a run. It starts with a spell, and goes on until one with another grit.
@@ -32,8 +28,7 @@ pub spec fn is_run(run: Run, entries: [Entry]) -> Bool {
 
 // The rule for a length. The run began on the curve, and its last inspection is clean.
 pub spec fn lesson_of(before: [Entry], own: [Entry], grit: Grit, goal: Curve) -> Int? {
-  measured = try latest_depth(before)
-  if (measured - goal.depth()).abs() > goal.leeway() { return none }
+  if not latest.is_on_curve(before, goal) { return none }
   look = try own.find_last_where(entry => entry.event is :inspection(seen) and seen.grit == grit)
   if own[look].event != :inspection(Inspection { grit, pits: :clean }) { return none }
   spells_among(own[..look], grit)
@@ -48,13 +43,13 @@ pub fn runs_in(entries: [Entry], goal: Curve) -> List<Run> {
   // They're in order, and every spell is in just one.
   claim result.first()?.from == entries.find_where(entry => entry.event is :spell(_))
   claim every i in 1..result.size { result[i - 1].to == result[i].from }
-  claim if result.last() is some(latest) { latest.to == entries.size }
+  claim if result.last() is some(newest) { newest.to == entries.size }
 
   var runs = List<Run>()
   var from = entries.find_where(entry => entry.is_spell()) else return []
   var depth = last_reading(entries[..from])
   while from < entries.size {
-    invariant depth == latest_depth(entries[..from])
+    invariant depth == latest.reading(entries[..from])
 
     run = run_from(from, entries, depth, goal)
 
@@ -68,15 +63,15 @@ pub fn runs_in(entries: [Entry], goal: Curve) -> List<Run> {
   runs
 }
 
-fn last_reading(entries: [Entry]) -> Int? {
-  claim result == latest_depth(entries)
+fn last_reading(entries: [Entry]) -> Microns? {
+  claim result == latest.reading(entries)
 
-  Int(try entries[try entries.find_last_where(entry => entry.is_reading())].depth())
+  entries[try entries.find_last_where(entry => entry.is_reading())].depth()
 }
 
 // `depth` is the latest reading before the run. One that began off the curve spent some of its
 // spells on shaping, so it teaches nothing.
-fn run_from(from: Size, entries: [Entry], depth: Int?, goal: Curve) -> Run {
+fn run_from(from: Size, entries: [Entry], depth: Microns?, goal: Curve) -> Run {
   claim result.from == from and is_run(result, entries)
 
   grit = entries[from].spell()?.grit else panic("a run starts with a spell")
