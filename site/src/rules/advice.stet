@@ -30,7 +30,9 @@ pub type Advice =
   | go_finer(Grit)
   | polish
 
-pub spec fn is_due_to_go_finer(entries: [Entry], goal: Curve, grit: Grit) -> Bool {
+// The rule for going finer. A clean inspection has seen the surface that the glass still has, and
+// the glass last measured the right shape.
+spec fn is_due_to_go_finer(entries: [Entry], goal: Curve, grit: Grit) -> Bool {
   inspections.is_vouched_for(entries, grit) and latest.is_on_curve(entries, goal)
 }
 
@@ -41,8 +43,10 @@ pub fn advise(
   owned: Kit,
   trusted: TrustedPaces,
 ) -> Advice {
+  spec moves_on = result is :go_finer(_) | :polish
+
   // Nothing finer is advised while an inspection that showed pits has no later one.
-  claim if result is :go_finer(_) | :polish {
+  claim if moves_on {
     every i in 0..entries.size {
       if entries[i].event is :inspection(seen) and seen.pits != :clean {
         any later in i + 1..entries.size { entries[later].event is :inspection(_) }
@@ -50,61 +54,21 @@ pub fn advise(
     }
   }
 
-  // Nor is it ever advised for glass that nobody has looked at, or that's the wrong shape.
-  claim if result is :go_finer(_) | :polish {
-    entries.any(
-      entry => entry.event is :inspection(seen) and seen.grit == in_use.grit and seen.pits == :clean
-    ) and latest.is_on_curve(entries, goal)
-  }
+  // She moves on only when that's due, and never while the curve may have moved unseen.
+  claim if moves_on { is_due_to_go_finer(entries, goal, in_use.grit) }
+  claim if moves_on { latest.blind_coarse_count(entries, trusted) == 0 }
 
-  // That inspection is the latest, and is of the surface that the glass still has.
-  claim if result is :go_finer(_) | :polish { inspections.is_vouched_for(entries, in_use.grit) }
-
-  // Once it's due, it's advised. All that can come first is a reading, and only if spells were
-  // ground since the last one.
+  // Once it's due, all that can come first is a reading, and only if she has ground since the last.
   claim if is_due_to_go_finer(entries, goal, in_use.grit) {
-    result is :go_finer(_) | :polish
-      or (result is :measure(_) and not latest.spells_since(entries).is_empty())
+    moves_on or (result is :measure(_) and not latest.spells_since(entries).is_empty())
   }
 
-  // She never leaves a grit while the curve may have moved unseen, or shapes it blind for long.
-  claim if result is :go_finer(_) | :polish { latest.blind_coarse_count(entries, trusted) == 0 }
-
+  // She never shapes the curve blind for long, and only measures while the depth is unknown.
   claim if result is :keep_shaping(_) | :flip_to(_) {
     latest.blind_spells(entries, trusted).size < 6
   }
 
-  // She moves on only from the curve, and does nothing but measure while the depth is unknown.
-  claim if forecast.estimate_of(entries, trusted) is some(estimate) {
-    (if result is :go_finer(_) | :polish { goal.standing(estimate.measured) == :on_curve })
-      and (if estimate.has_lost_track() { result is :measure(_) })
-  }
-
-  // She's never sent to deepen a hollow that measured too deep, or to flatten a shallow one.
-  claim if result is :keep_shaping(aim) | :flip_to(aim) | :stalled(aim) {
-    latest.reading(entries) is some(measured)
-      and if aim == :deepen { measured < goal.depth() } else { measured > goal.depth() }
-  }
-
-  // Nor is she left with a side that works against that aim.
-  claim if result is :keep_shaping(aim) | :flip_to(aim) {
-    side = if result is :flip_to(_) { in_use.flipped() } else { in_use }
-    effect = trusted.of(side)?.nanometers else (if side.top == :mirror { 1 } else { -1 })
-    if aim == :deepen { effect > 0 } else { effect < 0 }
-  }
-
-  // She's never sent to a grit outside her kit, or past one that's in it.
-  claim if result is :go_finer(next) { owned.has(next) and Int(next) > Int(in_use.grit) }
-  claim if result is :go_finer(_) | :polish {
-    every grit: Grit {
-      if owned.has(grit) and Int(grit) > Int(in_use.grit) {
-        result is :go_finer(next) and Int(next) <= Int(grit)
-      }
-    }
-  }
-
-  // Whatever her kit, she's never sent to polish a surface that's too coarse for it.
-  claim if result == :polish { Int(in_use.grit) >= Int(Grit.micron_15) }
+  claim if latest.blind_coarse_count(entries, trusted) >= 6 { result is :measure(_) }
 
   depth = forecast.estimate_of(entries, trusted) else return :measure(:no_reading)
   if doubt_about(depth, goal, in_use.grit) is some(doubt) { return :measure(doubt) }
@@ -114,6 +78,52 @@ pub fn advise(
     :on_curve if inspections.has_cleared(entries, in_use.grit) => move_on(in_use.grit, owned, depth)
     :on_curve => hold_curve(entries, depth, goal, in_use, trusted)
   }
+}
+
+pub proof fn shaping_leads_to_the_curve(
+  entries: [Entry],
+  goal: Curve,
+  in_use: Setup,
+  owned: Kit,
+  trusted: TrustedPaces,
+) {
+  spec given = advise(entries, goal, in_use, owned, trusted)
+
+  // She's never sent to deepen a hollow that measured too deep, or to flatten a shallow one.
+  claim if given is :keep_shaping(aim) | :flip_to(aim) | :stalled(aim) {
+    latest.reading(entries) is some(measured)
+      and if aim == :deepen { measured < goal.depth() } else { measured > goal.depth() }
+  }
+
+  // Nor is she left with a side that works against that aim.
+  claim if given is :keep_shaping(aim) | :flip_to(aim) {
+    side = if given is :flip_to(_) { in_use.flipped() } else { in_use }
+    effect = trusted.of(side)?.nanometers else (if side.top == :mirror { 1 } else { -1 })
+    if aim == :deepen { effect > 0 } else { effect < 0 }
+  }
+}
+
+pub proof fn going_finer_follows_the_kit(
+  entries: [Entry],
+  goal: Curve,
+  in_use: Setup,
+  owned: Kit,
+  trusted: TrustedPaces,
+) {
+  spec given = advise(entries, goal, in_use, owned, trusted)
+
+  // She's never sent to a grit outside her kit, or past one that's in it.
+  claim if given is :go_finer(next) { owned.has(next) and Int(next) > Int(in_use.grit) }
+  claim if given is :go_finer(_) | :polish {
+    every grit: Grit {
+      if owned.has(grit) and Int(grit) > Int(in_use.grit) {
+        given is :go_finer(next) and Int(next) <= Int(grit)
+      }
+    }
+  }
+
+  // Whatever her kit, she's never sent to polish a surface that's too coarse for it.
+  claim if given == :polish { Int(in_use.grit) >= Int(Grit.micron_15) }
 }
 
 // Someone who flips when she's told to isn't told to flip straight back.

@@ -31,6 +31,8 @@ proof fn pace_follows_lessons(learned: Paces, used: Setup, stretches: [Stretch])
 }
 
 pub fn progress_of(entries: [Entry]) -> Progress {
+  // The brief's first rule: "Progress between two measurements is credited only to spells recorded
+  // between them."
   claim every stretch in result.stretches { is_fairly_credited(stretch, entries) }
 
   // No pair of readings is left out, and none is credited twice.

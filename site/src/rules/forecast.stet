@@ -62,7 +62,7 @@ spec fn just_closes(count: Int, gap: Int, pace: Pace) -> Bool {
 
 // Whether `count` more spells do that. The gap has lost what `done` such spells made, which is
 // added back so that its rounding has no part in the count.
-pub spec fn just_finishes(count: Int, gap: Int, done: Int, pace: Pace) -> Bool {
+spec fn just_finishes(count: Int, gap: Int, done: Int, pace: Pace) -> Bool {
   count >= 1
     and gap * pace.nanometers > 0
     and just_closes(done + count, gap + pace.nanometers * done / pace.spells, pace)
@@ -75,7 +75,7 @@ proof fn flattening_mirrors_deepening(count: Int, gap: Int, done: Int, pace: Pac
 }
 
 // Whether the hollow is off the curve, and the side that usually mends that is doing so.
-pub spec fn is_closing(measured: Standing, top: Top, gap: Int, pace: Pace) -> Bool {
+spec fn is_closing(measured: Standing, top: Top, gap: Int, pace: Pace) -> Bool {
   match top {
     :mirror => measured == :too_shallow and gap > 0 and pace.nanometers > 0
     :tool => measured == :too_deep and gap < 0 and pace.nanometers < 0
@@ -131,6 +131,7 @@ pub fn forecast_of(
     estimate is some(depth) and (result == :depth_unknown) == depth.has_lost_track()
   }
 
+  // The count is right, and there is one whenever she's closing the gap from a depth that's known.
   claim if estimate is some(depth) and trusted.of(in_use) is some(pace) {
     gap = goal.depth() * 1000 - depth.nanometers
     done = depth.since.count(used => used == in_use)

@@ -163,7 +163,8 @@ pub fn Journal.remove(edit self, id: Int) -> Entry? {
     if entry.id == id { result == entry }
   }
 
-  // Removing a tap takes exactly one from its own stage, and nothing from any other.
+  // The brief's third rule: "Removing a mistaken tap changes that stage's count by exactly one and
+  // refreshes the forecast." mirror.outlook_is_never_stale claims the forecast.
   claim every grit: Grit {
     lost = if result is some(removed) and removed.is_spell_with(grit) { 1 } else { 0 }
     @stage_count(grit) == (old self).stage_count(grit) - lost

@@ -89,83 +89,28 @@ pub fn Mirror.estimate_before(self, position: Size) -> Estimate? {
   forecast.estimate_of(entries, TrustedPaces(credit.progress_of(entries), entries, @goal))
 }
 
-// The nanometers from the latest reading, moved on by each spell since, to the intended depth.
-spec fn Mirror.gap(self, trusted: TrustedPaces) -> Int? {
-  entries = @journal.entries
-  moved = trusted.spec_moved_by(latest.spells_since(entries))
-  @goal.depth() * 1000 - max(0, (try latest.reading(entries)) * 1000 + moved)
-}
-
 pub fn Mirror.outlook(self) -> Outlook {
-  // This is the brief's rule about pits, on the very value that the page shows.
+  // The brief's second rule, on the very value that the page shows: "A finer grit is never advised
+  // while the latest inspection shows leftover pits."
   claim if @journal.entries.find_last_where(entry => entry.event is :inspection(_)) is some(look)
       and @journal.entries[look].event is :inspection(seen)
       and seen.pits != :clean {
     result.advice is not :go_finer(_) | :polish
   }
 
-  // Going finer is advised only when it's due, and always then if every spell has been measured.
-  spec is_due = advice.is_due_to_go_finer(@journal.entries, @goal, @in_use.grit)
-  claim if result.advice is :go_finer(_) | :polish { is_due }
-  claim if is_due and latest.spells_since(@journal.entries).is_empty() {
-    result.advice is :go_finer(_) | :polish
-  }
-
-  // The estimate and the advice go by the paces that the journal teaches, and by no others.
+  // It acts on the paces that the journal teaches, and on no others.
   claim identical(result.progress, credit.progress_of(@journal.entries))
   claim every used: Setup {
     result.trusted.keeps(used, acted_on(pace_from(result.progress.stretches, used)))
   }
 
+  // Each other part is one function's answer for this mirror, so that function's claims hold of it.
   claim result.estimate == forecast.estimate_of(@journal.entries, result.trusted)
   claim result.forecast == forecast.forecast_of(@goal, result.estimate, @in_use, result.trusted)
   claim result.advice == advice.advise(@journal.entries, @goal, @in_use, @kit, result.trusted)
-
-  // So does the forecast. Its count is right, and there is one whenever she's closing the gap from
-  // a depth that's known.
-  claim if result.estimate is some(depth)
-      and @gap(result.trusted) is some(gap)
-      and acted_on(pace_from(result.progress.stretches, @in_use)) is some(pace) {
-    done = depth.since.count(used => used == @in_use)
-    match result.forecast {
-      :spells_left(count) => forecast.just_finishes(count, gap, done, pace)
-      :depth_unknown => true
-      else => not forecast.is_closing(@goal.standing(depth.measured), @in_use.top, gap, pace)
-    }
-  } else {
-    result.forecast is not :spells_left(_)
-  }
-
-  claim if result.forecast == :reached {
-    result.estimate is some(depth) and @goal.standing(depth.measured) == :on_curve
-  }
-
-  // She's never told that she's there, or how far off, when the depth could be anything.
-  claim if result.forecast is :reached | :spells_left(_) {
-    latest.blind_coarse_count(@journal.entries, result.trusted) < 6
-  }
-
-  claim if result.forecast == :depth_unknown {
-    latest.blind_coarse_count(@journal.entries, result.trusted) >= 6
-  }
-
-  claim if result.forecast == :depth_unknown { result.advice is :measure(_) }
-
-  // The counts to polish go by this mirror's runs and kit.
   claim result.runs == runs.runs_in(@journal.entries, @goal)
   claim result.counts
     == counts.counts_under(result.forecast, @journal.entries, result.runs, @in_use.grit, @kit)
-
-  // Only an inspection finishes a grit. Until one does, there's always a spell left to grind.
-  claim if result.forecast == :reached
-      and not inspections.is_vouched_for(@journal.entries, @in_use.grit) {
-    result.counts is some(left) and left.this_grit is some(spells) and spells >= 1
-  }
-
-  // She isn't told to move on beside a count that says to stay.
-  claim if result.advice is :go_finer(_) | :polish and result.counts is some(left) {
-    left.this_grit == 0
-  }
 
   entries = @journal.entries
   progress = credit.progress_of(entries)
@@ -184,6 +129,35 @@ pub fn Mirror.outlook(self) -> Outlook {
     estimate,
     trusted,
     progress,
+  }
+}
+
+// She's never told that she's there, or how far off, when the depth could be anything. She's told
+// to measure it.
+pub proof fn unknown_depth_gets_no_forecast(work: Mirror) {
+  claim if work.outlook() returns seen and seen.forecast is :reached | :spells_left(_) {
+    latest.blind_coarse_count(work.journal.entries, seen.trusted) < 6
+  }
+
+  claim if work.outlook() returns seen and seen.forecast == :depth_unknown {
+    latest.blind_coarse_count(work.journal.entries, seen.trusted) >= 6
+      and seen.advice is :measure(_)
+  }
+}
+
+pub proof fn only_an_inspection_finishes_a_grit(work: Mirror) {
+  // Until one does, there's always a spell left to grind.
+  claim if work.outlook() returns seen
+      and seen.forecast == :reached
+      and not inspections.is_vouched_for(work.journal.entries, work.in_use.grit) {
+    seen.counts is some(left) and left.this_grit is some(spells) and spells >= 1
+  }
+
+  // She isn't told to move on beside a count that says to stay.
+  claim if work.outlook() returns seen
+      and seen.advice is :go_finer(_) | :polish
+      and seen.counts is some(left) {
+    left.this_grit == 0
   }
 }
 
@@ -209,7 +183,8 @@ pub proof fn forecast_is_as_by_hand(work: Mirror, used: Setup) {
   }
 }
 
-// Nothing is remembered of an entry that's gone, so removing one refreshes the forecast.
+// The brief's third rule: "Removing a mistaken tap changes that stage's count by exactly one and
+// refreshes the forecast." Journal.remove claims the count, and this claims the forecast.
 pub proof fn outlook_is_never_stale(one: Mirror, other: Mirror) {
   require one.journal.entries == other.journal.entries
   require one.goal == other.goal and one.in_use == other.in_use and one.kit == other.kit
