@@ -3,7 +3,7 @@ import page
 import storage
 import ./rules/curve { Curve }
 import ./rules/example
-import ./rules/journal { Entry, Event, Microns }
+import ./rules/journal { Entry, Inspection, Microns }
 import ./rules/kit { Kit }
 import ./rules/mirror { Mirror }
 import ./rules/setup { Grit }
@@ -38,72 +38,59 @@ pub fn add_copy(original: Mirror) {
 
 fn add(added: Mirror) { @saved.change(it => it.add(added)) }
 
-// Each of these does nothing if another tab has deleted the mirror.
+// This does nothing, and gives none, if another tab has deleted the mirror.
+fn change_mirror<R: Owned>(id: Str, make_change: pure fn(edit Mirror) -> R) -> R? {
+  @saved.change(it => if edit it.find(id) is some(found) {
+    some(make_change(edit found))
+  } else {
+    none
+  })
+}
 
 pub fn record_spell(id: Str) {
   now = Clock.now()
-  @saved.change(it => if edit it.find(id) is some(found) { found.record_spell(now) })
+  _ = change_mirror(id, it => it.record_spell(now))
 }
 
-pub fn remove_entry(id: Str, entry_id: Int) -> Entry? {
-  @saved.change(it => if edit it.find(id) is some(found) {
-    found.journal.remove(entry_id)
-  } else {
-    none
-  })
-}
-
-pub fn remove_last_tap(id: Str) -> Entry? {
-  @saved.change(it => if edit it.find(id) is some(found) {
-    found.journal.remove_last_tap()
-  } else {
-    none
-  })
-}
-
-pub fn restore_entry(id: Str, entry: Entry) {
-  @saved.change(it => if edit it.find(id) is some(found) { found.journal.restore(entry) })
-}
-
-pub fn flip(id: Str) {
-  @saved.change(it => if edit it.find(id) is some(found) { found.in_use = found.in_use.flipped() })
-}
-
-pub fn next_stroke(id: Str) {
-  @saved.change(it => if edit it.find(id) is some(found) {
-    found.in_use.stroke = found.in_use.stroke.next()
-  })
-}
-
-pub fn set_grit(id: Str, grit: Grit) {
-  @saved.change(it => if edit it.find(id) is some(found) { found.in_use.grit = grit })
-}
-
-pub fn record(id: Str, event: Event) {
+pub fn record_inspection(id: Str, seen: Inspection) {
   now = Clock.now()
-  @saved.change(it => if edit it.find(id) is some(found) { found.journal.record(event, now) })
+  _ = change_mirror(id, it => it.journal.record(:inspection(seen), now))
 }
 
 // Returns false if it wasn't recorded, as when another tab has just removed some of those spells.
 pub fn record_reading(id: Str, depth: Microns, spells_ago: Int) -> Bool {
   now = Clock.now()
-  @saved.change(it => if edit it.find(id) is some(found) {
-    found.journal.record_reading(depth, spells_ago, now)
-  } else {
-    false
-  })
+  change_mirror(id, it => it.journal.record_reading(depth, spells_ago, now)) else false
 }
 
+pub fn remove_entry(id: Str, entry_id: Int) -> Entry? {
+  try change_mirror(id, it => it.journal.remove(entry_id))
+}
+
+pub fn remove_last_tap(id: Str) -> Entry? {
+  try change_mirror(id, it => it.journal.remove_last_tap())
+}
+
+pub fn restore_entry(id: Str, entry: Entry) {
+  _ = change_mirror(id, it => it.journal.restore(entry))
+}
+
+pub fn flip(id: Str) { _ = change_mirror(id, it => it.in_use = it.in_use.flipped()) }
+
+pub fn next_stroke(id: Str) {
+  _ = change_mirror(id, it => it.in_use.stroke = it.in_use.stroke.next())
+}
+
+pub fn set_grit(id: Str, grit: Grit) { _ = change_mirror(id, it => it.in_use.grit = grit) }
+
 pub fn redesign(id: Str, name: Str, goal: Curve, owned: Kit) {
-  @saved.change(it => if edit it.find(id) is some(found) { found.redesign(name, goal, owned) })
+  _ = change_mirror(id, it => it.redesign(name, goal, owned))
 }
 
 // The count is the file's, which lacks any taps that this tab hadn't heard of.
 pub fn record_backup(downloaded: Mirror) {
   spells = downloaded.journal.spell_count()
-  @saved.change(it => if edit it.find(downloaded.id) is some(found) {
-    found.spells_at_backup = spells
-  })
+  _ = change_mirror(downloaded.id, it => it.spells_at_backup = spells)
 }
 
 pub fn choose(id: Str) { @saved.change(it => it.chosen_id = id) }

@@ -23,7 +23,7 @@ pub view PitsDialog(current: Mirror, on.close) {
   var listener = shortcuts.Listener()
 
   fn save(pits: Pits) {
-    store.record(current.id, :inspection(Inspection { grit: current.in_use.grit, pits }))
+    store.record_inspection(current.id, Inspection { grit: current.in_use.grit, pits })
     on.close()
   }
 
