@@ -65,7 +65,7 @@ button kbd kbd { border-color: color-mix(in srgb, currentColor 35%, transparent)
 .alert:has(button) { flex-wrap: wrap; align-items: center; }
 
 /* A long touch that selects text, or a press on a disabled button, would move the focus without
-   focus.stet hearing of it. */
+   bench_dialog.stet hearing of it. */
 dialog { user-select: none; }
 dialog button:disabled { pointer-events: none; }
 

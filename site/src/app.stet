@@ -1,7 +1,7 @@
 import widgets/dialog
 import widgets/toasts
 import widgets/tooltips
-import ./commands
+import ./presses/keyboard
 import ./store
 import ./views/backups
 import ./views/bench { Bench }
@@ -25,7 +25,7 @@ claim before store.restore_entry(id, entry) {
 }
 
 view Page() {
-  <div class="page dark" on.keydown={commands.press(event)}>
+  <div class="page dark" on.keydown={keyboard.press(event)}>
     <Masthead/>
     <StorageProblems/>
     if store.on_bench is some(current) {

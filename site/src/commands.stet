@@ -1,5 +1,4 @@
 // What can be done at the bench. The keyboard and the keys on the screen both come through here.
-import browser
 import widgets/dialog
 import widgets/shortcuts
 import widgets/toasts
@@ -36,7 +35,6 @@ pub live with_keys =
 pub type DialogKind = depth | pits | mirrors | help
 
 pub var open_dialog: DialogKind? = none
-var listener = shortcuts.Listener()
 
 live bench_id = store.on_bench?.id
 
@@ -54,38 +52,6 @@ fn show_dialog(kind: DialogKind) {
 }
 
 pub fn close_dialog() { @open_dialog = none }
-
-pub fn press(event: KeyEvent) {
-  if store.on_bench is none or @open_dialog is not none { return }
-  if count_if_space(event) { return }
-
-  command = @listener.press(event, @with_keys) else return
-
-  // An elbow that rests on a key is still one press.
-  if not event.repeat { run(command) }
-}
-
-// Space closes any dialog and counts a spell, whatever has the focus and whichever other keys her
-// elbow catches. A keydown never leaves a dialog, so each one calls this too.
-pub fn count_if_space(event: KeyEvent) -> Bool {
-  if event.key != " " and event.code != "Space" { return false }
-  event.prevent_default()
-  if event.repeat { return false }
-  close_dialog()
-  run(:count_spell)
-  true
-}
-
-// Stet draws its own notices outside the page's markup, so `press` hears no key on their buttons.
-task count_space_on_notices {
-  document.on_keydown(event => {
-    is_on_notice = event.target?.as<Element>()?.matches("button:not(.page *)") == true
-    if event.key == " " and is_on_notice and store.on_bench is not none {
-      event.prevent_default()
-      if not event.repeat { run(:count_spell) }
-    }
-  })
-}
 
 pub fn run(command: Command) {
   current = store.on_bench else return

@@ -36,14 +36,10 @@ pub view Bench(current: Mirror) {
     <LogTable current={current} progress={@outlook.progress}/>
   </main>
   match commands.open_dialog {
-    some(:depth) => <DepthDialog
-      current={current}
-      estimate={@outlook.estimate}
-      on.close={commands.close_dialog()}
-    />
-    some(:pits) => <PitsDialog current={current} on.close={commands.close_dialog()}/>
-    some(:mirrors) => <ShelfDialog on.close={commands.close_dialog()}/>
-    some(:help) => <HelpDialog on.close={commands.close_dialog()}/>
+    some(:depth) => <DepthDialog current={current} estimate={@outlook.estimate}/>
+    some(:pits) => <PitsDialog current={current}/>
+    some(:mirrors) => <ShelfDialog/>
+    some(:help) => <HelpDialog/>
     none => {}
   }
 }

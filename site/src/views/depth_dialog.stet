@@ -1,10 +1,10 @@
 // Takes a depth reading, as of now or some spells ago, from the keyboard or from a pad of big keys.
 import browser
 import icons { Icon }
-import widgets/dialog
 import widgets/toasts
 import ../commands
 import ../figures
+import ../presses/bench_dialog { BenchDialog }
 import ../rules/curve { Curve }
 import ../rules/forecast { Estimate }
 import ../rules/mirror { Mirror }
@@ -15,7 +15,7 @@ const pad_keys: List<Text> = ["7", "8", "9", "4", "5", "6", "1", "2", "3", "0", 
 // Each name is also its field's id.
 type Field = depth | spells_ago
 
-pub view DepthDialog(current: Mirror, estimate: Estimate?, on.close) {
+pub view DepthDialog(current: Mirror, estimate: Estimate?) {
   var typed = ""
   var typed_ago = "0"
   var chosen = Field.depth  // The pad types into the field that last had the focus.
@@ -59,21 +59,22 @@ pub view DepthDialog(current: Mirror, estimate: Estimate?, on.close) {
   }
 
   fn save() {
-    if store.record_reading(current.id, @depth else return, @spells_ago else return) { on.close() }
+    if store.record_reading(current.id, @depth else return, @spells_ago else return) {
+      commands.close_dialog()
+    }
   }
 
-  fn hear_tap(event: KeyEvent) {
+  fn warn_if_unsaved() {
     has_figure = @typed.bytes.any(byte => byte.is_digit()) or (@spells_ago else 0) > 0
-    if commands.count_if_space(event) and has_figure {
+    if has_figure {
       toasts.show("Space counted a spell. The reading wasn't saved.", kind: :warning)
     }
   }
 
-  <dialog.Dialog
+  <BenchDialog
     aria-label="Depth reading"
-    class.has-entry={not @typed.is_blank() or @is_late}
-    on.close={on.close()}
-    on.keydown={hear_tap(event)}
+    has_entry={not @typed.is_blank() or @is_late}
+    on.spell={warn_if_unsaved()}
   >
     <form on.submit={save()}>
       <hgroup>
@@ -144,13 +145,13 @@ pub view DepthDialog(current: Mirror, estimate: Estimate?, on.close) {
         </button>
       </div>
       <div class="big-buttons">
-        <button type="button" on.click={on.close()}>"Cancel"</button>
+        <button type="button" on.click={commands.close_dialog()}>"Cancel"</button>
         <button class="primary" disabled={@depth is none or @position is none}>
           "Save reading"
         </button>
       </div>
     </form>
-  </dialog.Dialog>
+  </BenchDialog>
 }
 
 // Tab passes over it, and so goes straight from the depth to "Spells ago".

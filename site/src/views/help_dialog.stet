@@ -1,13 +1,9 @@
-import widgets/dialog
 import widgets/shortcuts
 import ../commands
+import ../presses/bench_dialog { BenchDialog }
 
-pub view HelpDialog(on.close) {
-  <dialog.Dialog
-    aria-label="Help"
-    on.close={on.close()}
-    on.keydown={_ = commands.count_if_space(event)}
-  >
+pub view HelpDialog() {
+  <BenchDialog aria-label="Help">
     <div class="stack">
       <h2>"At the bench"</h2>
       <p>
@@ -17,7 +13,7 @@ pub view HelpDialog(on.close) {
         "For the best forecast, enter the depth just before you change the grit, the stroke or the side."
       </p>
       <shortcuts.Sheet commands={commands.with_keys}/>
-      <div class="big-buttons"><button on.click={on.close()}>"Close"</button></div>
+      <div class="big-buttons"><button on.click={commands.close_dialog()}>"Close"</button></div>
     </div>
-  </dialog.Dialog>
+  </BenchDialog>
 }

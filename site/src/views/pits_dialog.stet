@@ -1,7 +1,7 @@
 // Takes an inspection, as a choice among three views through a magnifier.
-import widgets/dialog
 import widgets/shortcuts
 import ../commands
+import ../presses/bench_dialog { BenchDialog }
 import ../rules/journal { Inspection, Pits }
 import ../rules/mirror { Mirror }
 import ../store
@@ -19,19 +19,15 @@ table pits_drawn(pits: Pits) -> Int {
   :many  => 18
 }
 
-pub view PitsDialog(current: Mirror, on.close) {
+pub view PitsDialog(current: Mirror) {
   var listener = shortcuts.Listener()
 
   fn save(pits: Pits) {
     store.record_inspection(current.id, Inspection { grit: current.in_use.grit, pits })
-    on.close()
+    commands.close_dialog()
   }
 
-  <dialog.Dialog
-    aria-label="Inspection"
-    on.close={on.close()}
-    on.keydown={_ = commands.count_if_space(event)}
-  >
+  <BenchDialog aria-label="Inspection">
     <div
       class="stack"
       tabindex="-1"
@@ -51,9 +47,11 @@ pub view PitsDialog(current: Mirror, on.close) {
         </button>
       }
       // The focus starts here, so that a stray Enter can't pass the glass as clean.
-      <div class="big-buttons"><button autofocus on.click={on.close()}>"Cancel"</button></div>
+      <div class="big-buttons">
+        <button autofocus on.click={commands.close_dialog()}>"Cancel"</button>
+      </div>
     </div>
-  </dialog.Dialog>
+  </BenchDialog>
 }
 
 view Loupe(pits: Pits) {

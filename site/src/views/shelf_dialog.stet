@@ -3,6 +3,7 @@ import icons { Icon }
 import widgets/dialog
 import ../commands
 import ../figures
+import ../presses/bench_dialog { BenchDialog }
 import ../rules/mirror { Mirror }
 import ../store
 import ./backups { BackupOpener }
@@ -10,7 +11,7 @@ import ./mirror_form { MirrorForm }
 
 type Mode = listing | adding | editing(Mirror)
 
-pub view ShelfDialog(on.close) {
+pub view ShelfDialog() {
   var mode = Mode.listing
   var is_form_changed = false
 
@@ -18,15 +19,14 @@ pub view ShelfDialog(on.close) {
 
   fn choose(id: Str) {
     store.choose(id)
-    on.close()
+    commands.close_dialog()
   }
 
-  <dialog.Dialog
+  <BenchDialog
     aria-label="Mirrors"
-    class.has-entry={@is_form_changed}
-    on.close={on.close()}
+    has_entry={@is_form_changed}
+    keeps_space={@mode is not :listing}
     on.input={@is_form_changed = @mode is not :listing}
-    on.keydown={if @mode is :listing { _ = commands.count_if_space(event) }}
   >
     <div class="stack" tabindex="-1">
       match @mode {
@@ -43,7 +43,7 @@ pub view ShelfDialog(on.close) {
           </ul>
           <BackupOpener/>
           <div class="big-buttons">
-            <button on.click={on.close()}>"Close"</button>
+            <button on.click={commands.close_dialog()}>"Close"</button>
             <button class="primary" on.click={@mode = :adding}>"New mirror"</button>
           </div>
         }
@@ -57,7 +57,7 @@ pub view ShelfDialog(on.close) {
         }
       }
     </div>
-  </dialog.Dialog>
+  </BenchDialog>
 }
 
 view Row(listed: Mirror, on.choose, on.change) {

@@ -4,6 +4,7 @@ import ../bench_helpers { grind, open_bench, open_saved, press_at, saved_shelf, 
 import ../commands { Command }
 import ../rules/helpers { mirror_of, rough, smooth }
 import ../rules/journal { Event }
+import ../rules/mirror { Mirror }
 import ../rules/shelf { Shelf }
 
 with test_tabs
