@@ -2,7 +2,7 @@
 import widgets/dialog
 import widgets/shortcuts
 import widgets/toasts
-import ./focus
+import ./presses/steady_row
 import ./rules/inspections
 import ./rules/journal { Entry, Event }
 import ./rules/mirror { Mirror }
@@ -47,7 +47,7 @@ task close_dialog_with_its_mirror {
 }
 
 fn show_dialog(kind: DialogKind) {
-  focus.leave_key()
+  steady_row.leave_key()
   @open_dialog = kind
 }
 
@@ -82,7 +82,7 @@ pub action change_grit(grit: Grit) {
   current = store.on_bench else return
   has_pits = inspections.latest(current.journal.entries)?.pits is some(:few | :many)
   if has_pits and grit.is_finer_than(current.in_use.grit) {
-    focus.leave_key()
+    steady_row.leave_key()
     is_sure = await dialog.confirm(
       "The last inspection showed leftover pits",
       detail: "A finer grit takes far longer to grind them out, and may never do it.",

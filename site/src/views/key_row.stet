@@ -1,9 +1,9 @@
 // The keys that are used now and then, which are still big enough for a knuckle.
-import browser
 import icons { Icon }
 import widgets/shortcuts
 import ../commands { Command }
 import ../figures
+import ../presses/steady_row { SteadyRow, row_place }
 import ../rules/forecast { Estimate }
 import ../rules/inspections
 import ../rules/mirror { Mirror }
@@ -11,40 +11,14 @@ import ./setup_pictures { StackPicture, StrokePicture }
 
 pub view KeyRow(current: Mirror, estimate: Estimate?) {
   live seen = inspections.latest(current.journal.entries)
-
-  var top_when_pressed: F64? = none
-  var slack = 0.0  // Pixels left empty above the row, when the page couldn't scroll up far enough.
+  live place = row_place(current, commands.open_dialog is not none)
 
   fn press(command: Command) {
-    @top_when_pressed = row_top()
+    @place.hold()
     commands.run(command)
   }
 
-  task drop_slack {
-    restart on current
-
-    @slack = 0.0
-  }
-
-  // A press, or the dialog that it opens, may change the height of the advice and the forecast. The
-  // page scrolls to make up for that, so that a second touch on the same spot finds the same key.
-  task stay_under_finger {
-    run while @top_when_pressed is not none and commands.open_dialog is none
-
-    await next_draw()
-    top = @top_when_pressed.take() else return
-    window.scroll_by(0, row_top() - top)
-    @slack += max(0.0, top - row_top())
-  }
-
-  <div
-    id="key-row"
-    class="key-row"
-    role="group"
-    aria-label="Keys"
-    tabindex="-1"
-    style.margin-top="{@slack}px"
-  >
+  <SteadyRow place={@place} class="key-row" role="group" aria-label="Keys">
     <Key
       command={:enter_depth}
       on.press={press(value)}
@@ -73,10 +47,8 @@ pub view KeyRow(current: Mirror, estimate: Estimate?) {
     >
       <Icon name={icons.undo_2}/>
     </Key>
-  </div>
+  </SteadyRow>
 }
-
-fn row_top() -> F64 { document.element("#key-row").get_bounding_client_rect().top }
 
 view Key(command: Command, detail: Str, on.press: Command, children: view(), ...button) {
   <button
