@@ -1,6 +1,5 @@
-import json
 import test_tabs { css, open_tab, role }
-import ./bench_helpers { measure, open_bench, shown }
+import ./bench_helpers { measure, open_bench, open_saved, open_saved_text, shown }
 import ./rules/helpers { one_millimeter }
 import ./rules/mirror { Mirror }
 import ./rules/shelf { Shelf }
@@ -73,15 +72,13 @@ test "the page says so when it can't save" {
 }
 
 test "the page says so when it can't read what was saved" {
-  tab = open_tab("/")
-  tab.store(:unsent, "mirrors", "[damaged")
+  tab = open_saved_text("[damaged")
   expect tab.has_text(role(:alert), "couldn't be read")
 }
 
 test "what couldn't be read can be downloaded unchanged, and stays where it was" {
   damaged = each("[damaged", " \{\"mirrors\": [\"5 µm\",\r\n", `{"mirrors":[{"name":"Vega"}]}`)
-  tab = open_tab("/")
-  tab.store(:unsent, "mirrors", damaged)
+  tab = open_saved_text(damaged)
   tab.reload()
   tab.click("Download the saved text")
   expect tab.downloads().map(file => file.text()) == [damaged]
@@ -108,8 +105,7 @@ test "a log of two thousand spells still takes a tap" {
     if spell % 20 == 0 { long.journal.record(:reading(spell / 4), Clock.now()) }
   }
 
-  tab = open_tab("/")
-  tab.store(:unsent, "mirrors", json.encode(Shelf { mirrors: [long] }))
+  tab = open_saved(Shelf { mirrors: [long] })
   tab.press("space")
   expect tab.texts(css(".count, .forecast strong")) == ["2001", "1,999 spells to go"]
 }

@@ -1,6 +1,7 @@
 // The steps that the page tests share.
 import json
-import test_tabs { BrowserTab, css, open_tab, role, wait }
+import test_tabs { BrowserTab, TestFile, css, open_tab, role, wait }
+import time
 import ./rules/shelf { Shelf }
 
 // This mirror's intended depth is 1.000 mm, and 2% of that is 0.020 mm.
@@ -17,6 +18,15 @@ pub fn open_bench(depth: Str = "0", tolerance: Str = "2", toggled: [Str] = []) -
   tab
 }
 
+// The simulated browser has no layout, so measuring anything moves a test to Chromium. There Space
+// can press a button, a covered key can't be clicked, Tab selects a field's text, and the focus or
+// the next keys may be lost when a control goes.
+pub fn open_bench_in_chromium() -> BrowserTab {
+  tab = open_bench()
+  expect tab.bounding_box("Spell done").height >= 240.0
+  tab
+}
+
 pub fn toggle_grits(tab: BrowserTab, grits: [Str]) {
   for grit in grits { tab.click(role(:checkbox, grit)) }
 }
@@ -29,9 +39,24 @@ pub fn change_kit(tab: BrowserTab, toggled: [Str]) {
   tab.click("Close")
 }
 
-pub fn open_saved(saved: Shelf) -> BrowserTab {
+pub fn open_saved(saved: Shelf) -> BrowserTab { open_saved_text(json.encode(saved)) }
+
+pub fn open_saved_text(saved: Str) -> BrowserTab {
   tab = open_tab("/")
-  tab.store(:unsent, "mirrors", json.encode(saved))
+  tab.store(:unsent, "mirrors", saved)
+  tab
+}
+
+// The welcome screen or the list of mirrors has to be showing.
+pub fn open_backup(tab: BrowserTab, backup: TestFile) {
+  tab.add_file(backup.name, "application/json", backup.body)
+  tab.type("Open a backup", backup.name)
+}
+
+// That browser shares nothing with the test's other tabs, as if it were on another device.
+pub fn open_in_new_browser(backup: TestFile) -> BrowserTab {
+  tab = open_tab("/", browser: "phone")
+  open_backup(tab, backup)
   tab
 }
 
@@ -70,6 +95,20 @@ pub fn measure_late(tab: BrowserTab, depth: Str, spells_ago: Str) {
 pub fn inspect(tab: BrowserTab, finding: Str) {
   tab.press("p")
   tab.click(finding)
+}
+
+pub fn headlines(tab: BrowserTab) -> Text { shown(tab, ".advice strong, .forecast strong") }
+
+pub fn grits_shown(tab: BrowserTab) -> Text { shown(tab, ".ladder strong, .ladder em") }
+
+// The newest is first.
+pub fn entries_logged(tab: BrowserTab) -> List<Text> {
+  tab.texts(css(".log tbody tr > :first-child"))
+}
+
+pub fn finish_on(tab: BrowserTab) -> Moment {
+  time.parse(tab.attribute(css(".forecast time"), "datetime") else "")
+    else panic("no finish is shown")
 }
 
 pub fn likely_now(tab: BrowserTab) -> Text { tab.texts(css(".hollow dd"))[2] }

@@ -1,5 +1,5 @@
 import test_tabs { BrowserTab, css, open_tab, wait }
-import ./bench_helpers { grind, inspect, measure, open_bench, shown }
+import ./bench_helpers { grind, inspect, measure, open_bench, open_bench_in_chromium, shown }
 
 with test_tabs
 
@@ -37,10 +37,7 @@ test "a key that's held down acts once" {
 }
 
 test "the space bar counts a spell even if another key has the focus" {
-  tab = open_bench()
-
-  // Measuring moves the test to Chromium, whose buttons have their own use for the space bar.
-  expect tab.bounding_box("Spell done").height >= 240.0
+  tab = open_bench_in_chromium()
   grind(tab, 3)
   tab.click("Remove last tap")
   tab.key_down("space")
@@ -76,9 +73,7 @@ test "Backspace passes over a reading and an inspection, and the tap goes back b
 
 test "a dozen presses of Remove last tap remove a dozen taps" {
   set_time_limit(120s)
-  tab = open_bench()
-
-  // Measuring moves the test to Chromium, where a key that's covered can't be pressed.
+  tab = open_bench_in_chromium()
   expect tab.bounding_box("Remove last tap").height >= 100.0
   grind(tab, 13)
   for _ in 0..12 { tab.click("Remove last tap") }

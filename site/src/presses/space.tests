@@ -1,15 +1,15 @@
 // The space bar counts a spell wherever she has strayed to.
 import test_tabs { BrowserTab, css, role }
-import ../bench_helpers { grind, open_bench, open_saved, press_at, saved_shelf, shown }
+import ../bench_helpers {
+  entries_logged, grind, open_bench, open_bench_in_chromium, open_saved, press_at, saved_shelf,
+  shown,
+}
 import ../commands { Command }
-import ../rules/helpers { mirror_of, rough, smooth }
-import ../rules/journal { Event }
+import ../rules/helpers { with_runs }
 import ../rules/mirror { Mirror }
 import ../rules/shelf { Shelf }
 
 with test_tabs
-
-fn entries_logged(tab: BrowserTab) -> List<Text> { tab.texts(css(".log tbody tr > :first-child")) }
 
 test "no tap is lost after brushing a key that opens a dialog" {
   tab = open_bench()
@@ -71,10 +71,7 @@ test "Space counts one spell and does nothing else, on any control of the bench"
 
 test "Space counts once if it's held, or if her elbow catches another key with it" {
   set_time_limit(120s)
-  tab = open_bench()
-
-  // Measuring moves the test to Chromium, whose buttons have their own use for the space bar.
-  expect tab.bounding_box("Spell done").height >= 240.0
+  tab = open_bench_in_chromium()
   (key, control) = each(
     ("f", "Flip the pieces"),
     ("d", "Erase"),
@@ -99,10 +96,7 @@ test "Space counts once if it's held, or if her elbow catches another key with i
 
 test "Space doesn't save a figure that was typed, and says so" {
   set_time_limit(120s)
-  tab = open_bench()
-
-  // In Chromium, the page may drop the keys that follow when a field goes while she's typing in it.
-  expect tab.bounding_box("Spell done").height >= 240.0
+  tab = open_bench_in_chromium()
   grind(tab, 7)
   tab.press("d")
   uses_pad = each(false, true)
@@ -149,10 +143,7 @@ test "Space declines to delete a mirror, and counts again once she's back at the
 
 test "Space counts straight after she leaves the mirror form, though its field has just gone" {
   set_time_limit(120s)
-  tab = open_bench()
-
-  // Measuring moves the test to Chromium, which has its own ideas of where the focus goes.
-  expect tab.bounding_box("Spell done").height >= 240.0
+  tab = open_bench_in_chromium()
   tab.press("m")
   tab.click(each("New mirror", "Edit Vega"))
   tab.type("Name", "Big Vega")
@@ -193,8 +184,7 @@ test "Space counts after a click on any control of the tables, on a laptop or a 
   set_time_limit(120s)
 
   // There are enough runs for a second page, and the window is tall enough to show every control.
-  events = List.filled_by(26, i => Event.spell(if i % 2 == 0 { rough } else { smooth }))
-  tab = open_saved(Shelf { mirrors: [mirror_of(events, smooth)] })
+  tab = open_saved(Shelf { mirrors: [with_runs(26)] })
   tab.resize(each(1280, 360), 12_000)
   controls = css(each(".paces", ".runs", ".log") + " :is(button, select, input):not(tbody *)")
   var clicks = 0

@@ -75,6 +75,18 @@ pub fn mirror_of(events: [Event], in_use: Setup) -> Mirror {
   Mirror { id: "id", name: "Vega", goal: one_millimeter, in_use, journal: written }
 }
 
+pub fn mirror_after(steps: [Step], in_use: Setup) -> Mirror {
+  Mirror { ..mirror_of([], in_use), journal: journal_of(steps) }
+}
+
+// Each run is one spell, with 80 and 120 grit in turn.
+pub fn with_runs(count: Int) -> Mirror {
+  mirror_of(
+    List.filled_by(count, i => Event.spell(if i % 2 == 0 { rough } else { smooth })),
+    smooth,
+  )
+}
+
 pub fn with_spells(count: Int) -> Mirror {
   mirror_of([Event.reading(0)] + List.filled(count, Event.spell(rough)), rough)
 }

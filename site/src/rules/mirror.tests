@@ -1,7 +1,7 @@
 // These tests put the rules together, with a make-believe maker who does just what she's advised.
 import random
 import ./helpers {
-  Burst, Few, Rounds, Step, Way, Wobbles, events_of, journal_of, kit_with, mirror_of,
+  Burst, Few, Rounds, Step, Way, Wobbles, events_of, kit_with, mirror_after, mirror_of,
   one_millimeter, rough, steps_near_curve, steps_of,
 }
 import ./journal { Event, Inspection }
@@ -206,7 +206,7 @@ test "a pace that isn't trusted counts for no more than one that was never learn
 ) {
   in_use = each(Way.all).setup
   steps = steps_near_curve(wobbles) + [Step.grind(unmeasured, each(Way.all).setup)]
-  work = mirror_of(steps.flat_map(events_of), in_use)
+  work = mirror_after(steps, in_use)
   seen = work.outlook()
 
   var remembered = Paces()
@@ -223,14 +223,7 @@ test "a pace that isn't trusted counts for no more than one that was never learn
 }
 
 test "a tap that's removed leaves no trace in the outlook" (steps: List<Step>, in_use: Setup) {
-  before = Mirror {
-    id: "id",
-    name: "Vega",
-    goal: one_millimeter,
-    in_use,
-    journal: journal_of(steps),
-  }
-
+  before = mirror_after(steps, in_use)
   var after = copy before
   after.record_spell(Moment.epoch())
   _ = after.journal.remove(before.journal.entries.size)
@@ -269,7 +262,7 @@ test "with a tap gone from between two readings, the others did all the work" {
     :measure(180),
     :grind(3, rough),
   ]
-  var work = mirror_of(steps.flat_map(events_of), rough)
+  var work = mirror_after(steps, rough)
   expect work.outlook().forecast == :spells_left(43)
 
   // If it was nine, 760 µm are left, at 20 µm a spell.

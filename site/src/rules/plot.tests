@@ -1,26 +1,19 @@
-import ./helpers { journal_of, one_millimeter, rough, smooth }
+import ./helpers { Step, mirror_after, rough, smooth }
 
 expect axis_to(0).marks() == [0, 1]
 expect axis_to(111).marks() == [0, 20, 40, 60, 80, 100, 120]
 expect axis_to(2124) == Axis { step: 500, end: 2500 }
 
 test "the line bends where the grit changed between two readings" {
-  written = journal_of([
+  steps: List<Step> = [
     :measure(0),
     :grind(4, rough),
     :measure(200),
     :grind(2, rough),
     :grind(5, smooth),
     :measure(350),
-  ])
-  current = Mirror {
-    id: "id",
-    name: "Vega",
-    goal: one_millimeter,
-    in_use: smooth,
-    journal: written,
-  }
-
+  ]
+  current = mirror_after(steps, smooth)
   drawn = plot_of(current, current.outlook())
   expect drawn.legs.map(leg => (leg.grit, leg.from.spells, leg.to.spells, leg.to.microns))
     == [(:grit_80, 0, 4, 200), (:grit_80, 4, 6, 300), (:grit_120, 6, 11, 350)]

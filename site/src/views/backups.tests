@@ -1,6 +1,9 @@
 import json
-import test_tabs { BrowserTab, css, open_tab }
-import ../bench_helpers { grind, measure, open_bench, open_saved, saved_shelf, shown }
+import test_tabs { BrowserTab, TestFile, css, open_tab }
+import ../bench_helpers {
+  grind, grits_shown, measure, open_backup, open_bench, open_in_new_browser, open_saved,
+  open_saved_text, saved_shelf, shown,
+}
 import ../rules/helpers { mirror_of, rough, with_spells }
 import ../rules/shelf { Shelf }
 
@@ -16,37 +19,29 @@ test "a backup opens on another device, and never replaces newer work on this on
   grind(tab, 1)
   backup = tab.downloads()[0]
 
-  phone = open_tab("/", browser: "phone")
-  phone.add_file(backup.name, "application/json", backup.body)
-  phone.type("Open a backup", backup.name)
+  phone = open_in_new_browser(backup)
   expect shown(phone, "h1, .count, .forecast strong") == "Vega | 4 | 16 spells to go"
 
   tab.press("m")
-  tab.add_file(backup.name, "application/json", backup.body)
-  tab.type("Open a backup", backup.name)
+  open_backup(tab, backup)
   tab.press("m")
   expect shown(tab, ".choice small") == "160 mm f/10, 5 spells | 160 mm f/10, 4 spells"
 }
 
 test "a file that isn't a backup is refused" {
-  tab = open_tab("/")
-  tab.add_file("other.json", "application/json", `{"name":"Vega"}`.bytes)
-  tab.type("Open a backup", "other.json")
+  tab = open_in_new_browser(TestFile { name: "other.json", body: `{"name":"Vega"}`.bytes })
   expect tab.is_visible("That file isn't a backup of a mirror.")
   expect tab.is_visible("What are you making?")
 }
 
 fn small_backup() -> Text { json.encode(mirror_of([:reading(0), :spell(rough)], rough)) }
 
-fn open_backup(text: Str) -> BrowserTab {
-  tab = open_tab("/")
-  tab.add_file("Vega.mirror.json", "application/json", text.bytes)
-  tab.type("Open a backup", "Vega.mirror.json")
-  tab
+fn open_backup_text(text: Str) -> BrowserTab {
+  open_in_new_browser(TestFile { name: "Vega.mirror.json", body: text.bytes })
 }
 
 test "a backup that has run out of entry numbers still takes a tap" {
-  tab = open_backup(small_backup().replace(`"next_id":2`, `"next_id":72057594037927936`))
+  tab = open_backup_text(small_backup().replace(`"next_id":2`, `"next_id":72057594037927936`))
   grind(tab, 1)
   expect shown(tab, ".count") == "2"
 }
@@ -58,7 +53,7 @@ test "a backup with any one figure at an extreme is either refused or fit to wor
   (before, some(rest)) =
     small_backup().cut_text("\"{field}\":") else panic("a backup has this field")
   after = rest[rest.bytes.skip(0, ascii_set("0123456789."))..]
-  tab = open_backup("{before}\"{field}\":{extreme}{after}")
+  tab = open_backup_text("{before}\"{field}\":{extreme}{after}")
   if tab.is_visible("That file isn't a backup of a mirror.") { return }
   grind(tab, 2)
   measure(tab, "0.3")
@@ -129,7 +124,7 @@ test "the reminder is in sight, and covers no key, moves none and takes no focus
 test "an opened backup and the example start as backed up" {
   set_time_limit(120s)
   tab = if each(true, false) {
-    open_backup(json.encode(with_spells(70)))
+    open_backup_text(json.encode(with_spells(70)))
   } else {
     welcome = open_tab("/")
     welcome.click("Look around with an example")
@@ -142,24 +137,6 @@ test "an opened backup and the example start as backed up" {
   expect is_reminded(tab)
 }
 
-test "a mirror that was saved before backups were recorded opens as never backed up" {
-  spell = `{"spell":{"grit":"grit_80","stroke":"chordal","top":"mirror"}}`
-  entries =
-    List.filled_by(49, id => "\{\"id\":{id},\"at\":\"2027-01-01T09:00:00Z\",\"event\":{spell}}")
-  tab = open_tab("/")
-  tab.store(
-    :unsent,
-    "mirrors",
-    `{"mirrors":[{"id":"a","name":"Vega","goal":{"diameter":160,"focal_ratio":10.00,"tolerance":2},`
-      + `"in_use":{"grit":"grit_80","stroke":"chordal","top":"mirror"},"journal":{"entries":[`
-      + entries.join(",")
-      + `],"next_id":49}}],"chosen_id":"a"}`,
-  )
-  expect shown(tab, "h1, .count") == "Vega | 49" and not is_reminded(tab)
-  grind(tab, 1)
-  expect is_reminded(tab)
-}
-
 test "taps that a backup missed, because another tab had just made them, are kept and still owed" {
   tab = open_saved(Shelf { mirrors: [with_spells(50)] })
   tab.store(:unsent, "mirrors", json.encode(Shelf { mirrors: [with_spells(100)] }), is_heard: false)
@@ -168,36 +145,45 @@ test "taps that a backup missed, because another tab had just made them, are kep
   expect shown(tab, ".count") == "100" and is_reminded(tab)
 }
 
-// This is how the page wrote a mirror when there were eight grits and no kit.
-fn mirror_before_kits(grits: [Str]) -> Text {
-  events = grits.flat_map(grit => [
-    "\{\"spell\":\{\"grit\":\"{grit}\",\"stroke\":\"chordal\",\"top\":\"mirror\"}}",
-    "\{\"inspection\":\{\"grit\":\"{grit}\",\"pits\":\"few\"}}",
-  ])
+// These write what older versions of the page did. They're literal text, and not json.encode, so
+// that they can't change with today's types. `later_fields` are those that came after the first
+// version.
+fn old_mirror(grit_in_use: Str, events: [Text], later_fields: Str = "") -> Text {
   entries = List.filled_by(
     events.size,
     id => "\{\"id\":{id},\"at\":\"2027-01-01T09:00:00Z\",\"event\":{events[id]}}",
   )
   `{"id":"a","name":"Vega","goal":{"diameter":160,"focal_ratio":10.00,"tolerance":2},`
-    + `"in_use":{"grit":"micron_9","stroke":"chordal","top":"mirror"},"journal":{"entries":[`
-    + entries.join(",")
-    + `],"next_id":16},"spells_at_backup":0}`
+    + "\"in_use\":{old_setup(grit_in_use)},"
+    + "\"journal\":\{\"entries\":[{entries.join(",")}],\"next_id\":{events.size}}{later_fields}}"
+}
+
+fn old_setup(grit: Str) -> Text { `{"grit":"` + grit + `","stroke":"chordal","top":"mirror"}` }
+fn old_spell(grit: Str) -> Text { `{"spell":` + old_setup(grit) + `}` }
+fn old_inspection(grit: Str) -> Text { `{"inspection":{"grit":"` + grit + `","pits":"few"}}` }
+fn old_shelf(written: Str) -> Text { `{"mirrors":[` + written + `],"chosen_id":"a"}` }
+
+test "a mirror that was saved before backups were recorded opens as never backed up" {
+  tab = open_saved_text(old_shelf(old_mirror("grit_80", List.filled(49, old_spell("grit_80")))))
+  expect shown(tab, "h1, .count") == "Vega | 49" and not is_reminded(tab)
+  grind(tab, 1)
+  expect is_reminded(tab)
 }
 
 test "a save or a backup from before kits has the usual eight grits, and each entry keeps its own" {
-  written = mirror_before_kits([
+  grits = [
     "grit_60", "grit_80", "grit_120", "grit_220", "grit_320", "micron_15", "micron_9", "micron_5",
-  ])
+  ]
+  events = grits.flat_map(grit => [old_spell(grit), old_inspection(grit)])
+  written = old_mirror("micron_9", events, later_fields: `,"spells_at_backup":0`)
   tab = if each(true, false) {
-    open_backup(written)
+    open_backup_text(written)
   } else {
-    saved = open_tab("/")
-    saved.store(:unsent, "mirrors", "\{\"mirrors\":[{written}],\"chosen_id\":\"a\"}")
-    saved
+    open_saved_text(old_shelf(written))
   }
 
   labels = "60 grit | 80 grit | 120 grit | 220 grit | 320 grit | 15 µm | 9 µm | 5 µm"
-  expect shown(tab, ".ladder strong, .ladder em") == labels
+  expect grits_shown(tab) == labels
   expect shown(tab, ".stage") == "spell with 9 µm"
   entries = saved_shelf(tab).mirrors[0].journal.entries
   expect entries.filter_map(entry => entry.spell()).map(it => it.grit.label).join(" | ") == labels

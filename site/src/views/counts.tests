@@ -1,15 +1,14 @@
 // The forecast from the curve to polish.
-import test_tabs { BrowserTab, css, open_tab, wait }
-import time
+import test_tabs { BrowserTab, css, wait }
 import ../bench_helpers {
-  change_kit, counts_shown, grind, inspect, measure, open_bench, runs_shown, shown, toggle_grits,
+  change_kit, counts_shown, finish_on, grind, grits_shown, headlines, inspect, measure, open_bench,
+  open_in_new_browser, runs_shown, shown, toggle_grits,
 }
 
 with test_tabs
 
 const clean = "No leftover pits"
 
-fn headlines(tab: BrowserTab) -> Text { shown(tab, ".advice strong, .forecast strong") }
 fn is_called_a_guess(tab: BrowserTab) -> Bool { tab.has_text(css(".forecast"), "a guess") }
 
 fn open_at_320() -> BrowserTab {
@@ -134,15 +133,12 @@ test "the counts and the advice go by her own kit, which a reload and a backup k
   tab.reload()
   expect_changed_kit(tab)
 
-  phone = open_tab("/", browser: "phone")
-  phone.add_file(backup.name, "application/json", backup.body)
-  phone.type("Open a backup", backup.name)
+  phone = open_in_new_browser(backup)
   expect_changed_kit(phone)
 }
 
 fn expect_changed_kit(tab: BrowserTab) {
-  expect shown(tab, ".ladder strong, .ladder em")
-    == "120 grit | 220 grit | 25 µm | Outside kit | 3 µm"
+  expect grits_shown(tab) == "120 grit | 220 grit | 25 µm | Outside kit | 3 µm"
   expect shown(tab, "#stage-count span") == "12 | spells with 25 µm"
   expect shown(tab, ".advice strong") == "Go finer" and tab.is_visible("Change to 3 µm")
   expect counts_shown(tab) == "0 and 12"
@@ -172,9 +168,7 @@ test "a count to polish of over 500 gets a date, and no warning" {
   expect counts_shown(tab) == "0 and 504" and shown(tab, ".advice .alert") == ""
 
   // That's twelve days, at 42 spells a day.
-  finish = time.parse(tab.attribute(css(".forecast time"), "datetime") else "")
-    else panic("no finish is shown")
-  expect 24h * 12 - 1m <= finish - Clock.now() <= 24h * 12
+  expect 24h * 12 - 1m <= finish_on(tab) - Clock.now() <= 24h * 12
 }
 
 test "the counts are large, and leave the keys on a laptop's screen" {

@@ -1,13 +1,12 @@
 // The kit, from the mirror form to the bench.
 import test_tabs { BrowserTab, css, open_tab, role }
 import ../bench_helpers {
-  change_kit, grind, inspect, measure, open_bench, saved_shelf, shown, toggle_grits,
+  change_kit, grind, grits_shown, inspect, measure, open_bench, open_bench_in_chromium, saved_shelf,
+  shown, toggle_grits,
 }
 import ../rules/helpers { kit_with }
 
 with test_tabs
-
-fn grits_shown(tab: BrowserTab) -> Text { shown(tab, ".ladder strong, .ladder em") }
 
 const unusual_grits: List<Str> = ["180 grit", "25 µm", "12 µm", "3 µm"]
 
@@ -94,10 +93,7 @@ test "a grit outside the kit is marked, and can be chosen, while it's in use or 
 
 test "Space still counts when the grit that had the focus has left the bench" {
   set_time_limit(120s)
-  tab = open_bench()
-
-  // Measuring moves the test to Chromium, which has its own ideas of where the focus goes.
-  expect tab.bounding_box("Spell done").height >= 240.0
+  tab = open_bench_in_chromium()
   grind(tab, 1)
   tab.click("120 grit")
   change_kit(tab, ["80 grit"])

@@ -1,6 +1,7 @@
 import test_tabs { BrowserTab, css, wait }
-import time
-import ../bench_helpers { change_kit, grind, inspect, measure, open_bench, shown }
+import ../bench_helpers {
+  change_kit, finish_on, grind, headlines, inspect, measure, open_bench, shown,
+}
 
 with test_tabs
 
@@ -74,11 +75,6 @@ test "long work is given a date" {
   expect tab.has_text(css(".forecast"), "at your recent rate")
 }
 
-fn finish_on(tab: BrowserTab) -> Moment {
-  time.parse(tab.attribute(css(".forecast time"), "datetime") else "")
-    else panic("no finish is shown")
-}
-
 test "an overshoot is answered with a flip" {
   tab = open_bench(depth: "0.9")
   grind(tab, 4)
@@ -133,7 +129,7 @@ test "the curve is only probably there until a reading says so" {
   grind(tab, 4)
   measure(tab, "0.9")
   grind(tab, 2)
-  expect shown(tab, ".advice strong, .forecast strong") == "Measure the depth | Probably there"
+  expect headlines(tab) == "Measure the depth | Probably there"
   measure(tab, "0.99")
   expect forecast_on(tab) == "Curve reached"
   grind(tab, 1)
@@ -200,7 +196,7 @@ test "a forecast of over 500 spells gets a warning, and isn't called a stall" {
   tab.click(grit)
   grind(tab, 20)
   measure(tab, "0.499")
-  expect shown(tab, ".advice strong, .forecast strong") == "Keep going | 501 spells to go"
+  expect headlines(tab) == "Keep going | 501 spells to go"
   expect shown(tab, ".advice .alert") == warning
   grind(tab, 1)
   expect shown(tab, ".advice .alert") == ""

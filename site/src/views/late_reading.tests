@@ -1,18 +1,17 @@
 // A reading that's entered some spells after it was taken.
 import json
-import test_tabs { BrowserTab, css, open_tab, role, wait }
+import test_tabs { BrowserTab, css, role, wait }
 import ../bench_helpers {
-  counts_shown, grind, inspect, likely_now, measure, measure_late, open_bench, open_saved,
-  runs_shown, saved_shelf, shown, type_late_reading,
+  counts_shown, entries_logged, grind, headlines, inspect, likely_now, measure, measure_late,
+  open_bench, open_bench_in_chromium, open_in_new_browser, open_saved, runs_shown, saved_shelf,
+  shown, type_late_reading,
 }
 import ../rules/helpers { with_spells }
 import ../rules/shelf { Shelf }
 
 with test_tabs
 
-fn headlines(tab: BrowserTab) -> Text { shown(tab, ".advice strong, .forecast strong") }
 fn paces(tab: BrowserTab) -> Text { shown(tab, ".paces tbody tr > :last-child") }
-fn logged(tab: BrowserTab) -> List<Text> { tab.texts(css(".log tbody tr > :first-child")) }
 
 // She read 0.300 mm after ten spells, and typed it after fifteen.
 fn open_with_late_reading() -> BrowserTab {
@@ -25,7 +24,8 @@ fn open_with_late_reading() -> BrowserTab {
 fn expect_reading_after_ten_spells(tab: BrowserTab) {
   expect shown(tab, ".count, .forecast strong") == "15 | 19 spells to go"
   expect paces(tab) == "+30.0 µm" and likely_now(tab) == "0.450 mm"
-  expect logged(tab)[4..7] == ["Spell 11 of 80 grit", "Depth 0.300 mm", "Spell 10 of 80 grit"]
+  expect entries_logged(tab)[4..7]
+    == ["Spell 11 of 80 grit", "Depth 0.300 mm", "Spell 10 of 80 grit"]
   expect shown(tab, ".across") == "0 | 10 | 20 | 30 | 40"
   expect tab.attribute(css("circle.reading:last-of-type"), "cx") == "25.0%"
 }
@@ -39,9 +39,7 @@ test "a late reading counts as taken then, also after a reload and in a backup" 
   tab.press("m")
   tab.click("Back up Vega")
   backup = tab.downloads()[0]
-  phone = open_tab("/", browser: "phone")
-  phone.add_file(backup.name, "application/json", backup.body)
-  phone.type("Open a backup", backup.name)
+  phone = open_in_new_browser(backup)
   expect_reading_after_ten_spells(phone)
 }
 
@@ -62,7 +60,7 @@ test "left at 0 or emptied, the reading is as of now" {
   grind(tab, 15)
   if each(true, false) { measure(tab, "0.3") } else { measure_late(tab, "0.3", "") }
   expect paces(tab) == "+20.0 µm" and shown(tab, ".forecast strong") == "35 spells to go"
-  expect logged(tab)[0] == "Depth 0.300 mm"
+  expect entries_logged(tab)[0] == "Depth 0.300 mm"
 }
 
 test "the next reading is as of now again, and goes on from the late one" {
@@ -119,7 +117,7 @@ test "anything but a whole number up to the mirror's spells is refused, and the 
   expect tab.is_disabled("Save reading") and saved_shelf(tab) == before
   tab.type("Spells ago", "3")
   tab.press("enter")
-  expect logged(tab)[2..] == ["Spell 1 of 80 grit", "Depth 0.100 mm", "Depth 0.000 mm"]
+  expect entries_logged(tab)[2..] == ["Spell 1 of 80 grit", "Depth 0.100 mm", "Depth 0.000 mm"]
 }
 
 test "a late reading is removed, and put back, like any other" {
@@ -149,7 +147,8 @@ test "the spells are counted back in the newest log, even if this tab hasn't hea
   if spells == 3 {
     expect saved_shelf(tab) == newest and tab.has_text(css(".remark"), "from 0 to 3,")
   } else {
-    expect logged(tab)[3..6] == ["Spell 5 of 80 grit", "Depth 0.100 mm", "Spell 4 of 80 grit"]
+    expect entries_logged(tab)[3..6]
+      == ["Spell 5 of 80 grit", "Depth 0.100 mm", "Spell 4 of 80 grit"]
   }
 }
 
@@ -231,10 +230,7 @@ fn click_keys(tab: BrowserTab, keys: [Str]) {
 
 test "the keyboard alone enters a late reading" {
   set_time_limit(120s)
-  tab = open_bench()
-
-  // Measuring moves the test to Chromium, where Tab selects what's in a field.
-  expect tab.bounding_box("Spell done").height >= 240.0
+  tab = open_bench_in_chromium()
   grind(tab, 15)
   for key in ["d", "0", ".", "3", "tab", "5"] { tab.press(key) }
   expect tab.value("Spells ago") == "5"

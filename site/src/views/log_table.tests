@@ -1,6 +1,6 @@
 import random
 import test_tabs { BrowserTab, css, role, wait }
-import ../bench_helpers { grind, inspect, measure, measure_late, open_bench, shown }
+import ../bench_helpers { grind, headlines, inspect, measure, measure_late, open_bench, shown }
 import ../rules/helpers { Headway, mirror_of, rough }
 import ../rules/journal { Event }
 import ../rules/kit { usual_kit }
@@ -63,7 +63,7 @@ test "with its only reading removed, the page asks for one" {
   grind(tab, 1)
   tab.click(role(:tab, "Readings"))
   tab.click("Remove Depth 0.000 mm")
-  expect shown(tab, ".advice strong, .forecast strong") == "Measure the depth | No forecast yet"
+  expect headlines(tab) == "Measure the depth | No forecast yet"
   expect tab.has_text(css(".log"), "nothing here yet")
     and tab.is_visible("Enter a depth to see its shape.")
 }

@@ -1,7 +1,6 @@
 import test_tabs { css }
 import ../bench_helpers { grind, inspect, open_bench, open_saved, runs_shown, shown }
-import ../rules/helpers { mirror_of, rough, smooth }
-import ../rules/journal { Event }
+import ../rules/helpers { with_runs }
 import ../rules/shelf { Shelf }
 
 with test_tabs
@@ -30,8 +29,7 @@ test "the runs are listed in order, and follow each entry that's removed or put 
 }
 
 test "a long list of runs goes on to another page" {
-  events = List.filled_by(26, i => Event.spell(if i % 2 == 0 { rough } else { smooth }))
-  tab = open_saved(Shelf { mirrors: [mirror_of(events, smooth)] })
+  tab = open_saved(Shelf { mirrors: [with_runs(26)] })
   expect runs_shown(tab).size == 25
   tab.click(css(`.runs [aria-label="Next page"]`))
   expect runs_shown(tab) == ["120 grit, 1, None"]
