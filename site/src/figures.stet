@@ -60,7 +60,7 @@ test "a depth may be typed in several ways" {
   expect read_depth(each("50", "50.")) == 50_000
 }
 
-test "anything else isn't a depth" {
+test "text that isn't a figure from 0 to 50 mm, with up to three decimals, isn't a depth" {
   expect read_depth(each("", ".", "-1", "1.2.3", "1..", "0.1234", "50.001", "1e3", "deep")) is none
   expect read_depth("9".repeat(30)) is none
 }

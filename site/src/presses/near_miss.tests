@@ -15,7 +15,7 @@ fn press_outside(tab: BrowserTab, pointer: Pointer) {
   press_at(tab, pointer, css("dialog"), -8.0, 100.0)
 }
 
-test "after a press on the margin, 3 still records many pits" {
+test "after a press on the margin of the pits dialog, 3 still records many pits" {
   set_time_limit(120s)
   tab = open_bench(depth: "1")
   grind(tab, 10)
@@ -75,7 +75,7 @@ fn miss_the_controls(tab: BrowserTab, pointer: Pointer, reach: Int, after_each: 
   }
 }
 
-test "wherever she misses, what she has typed stays, and the next key adds to it" {
+test "wherever she misses a dialog's controls, what she typed stays, and the next key adds to it" {
   set_time_limit(120s)
   (opening, field, typed) = each(
     ("d", "Depth in mm", "0.3"),

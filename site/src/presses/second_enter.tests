@@ -26,7 +26,7 @@ test "a second Enter after a reading doesn't flip the pieces, but Tab and Enter 
   expect shown(tab, "#detail-flip") == "Tool on top"
 }
 
-test "nor does it add a spell, or remove one after an inspection" {
+test "a second Enter doesn't add a spell after a reading, or remove one after an inspection" {
   tab = open_bench()
   grind(tab, 14)
   tab.click("Spell done")

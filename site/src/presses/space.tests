@@ -110,7 +110,7 @@ test "Space doesn't save a figure that was typed, and says so" {
   expect_one_spell(tab, () => tab.press("space"))
 }
 
-test "there's no notice if no figure was typed" {
+test "Space closes the depth dialog without a notice if no figure was typed" {
   tab = open_bench()
   tab.press("d")
   tab.type("Depth in mm", each("", "d"))

@@ -79,7 +79,7 @@ test "whichever key of the row she presses, on any screen, the row stays where i
   expect forecasts.size >= 3
 }
 
-test "on a laptop, the row stays without a scroll when an inspection brings Go finer" {
+test "on a laptop, the row of keys stays without a scroll when an inspection brings Go finer" {
   set_time_limit(120s)
   tab = open_bench()
   grind(tab, 3)
@@ -93,7 +93,7 @@ test "on a laptop, the row stays without a scroll when an inspection brings Go f
   expect tab.bounding_box(css(".key-row")).y == before and tab.bounding_box(css("html")).y == 0.0
 }
 
-test "the row may go while its dialog is open, as when another tab deletes the mirror" {
+test "the row of keys may go while its dialog is open, as when another tab deletes the mirror" {
   set_time_limit(120s)
   tab = open_bench()
   tab.click("Enter depth")

@@ -31,7 +31,7 @@ test "a new set-up is measured early if she's shaping, or if a coarse grit's pac
     == :keep_smoothing(5)
 }
 
-test "on the curve too, a reading comes first once the depth is unknown" {
+test "a reading comes first once the depth is unknown, even if it last measured on the curve" {
   blind: List<Step> = [:measure(1000), :grind(3, rough_flipped), :grind(each(3, 6, 7), rough)]
   in_use = each(rough, Setup { grit: :grit_320 })
   expect advice_after(blind, in_use: in_use) == :measure(:unknown_change)

@@ -48,7 +48,7 @@ test "the sixth coarse spell with no trusted pace makes the depth unknown, until
   expect forecast_after(six + [:measure(400)]) is :spells_left(_)
 }
 
-test "a pace that's learned but not trusted leaves the depth unknown too" {
+test "six coarse spells at a pace that's learned but not trusted leave the depth unknown" {
   expect forecast_after([:measure(1000), :grind(5, rough), :measure(1000), :grind(6, rough)])
     == :depth_unknown
 }
@@ -115,7 +115,7 @@ test "with one set-up, the forecast is what the readings give by hand" (
   expect_as_by_hand(stretches, gained * gap.ceil_div(gained), used)
 }
 
-test "that holds for a pace of less than a nanometer too" {
+test "at less than a nanometer a spell, the forecast is still what the readings give by hand" {
   expect_as_by_hand([(1001, 1)], 21, each(rough, rough_flipped))
 }
 
@@ -126,7 +126,7 @@ test "what rounding leaves over in a mixed stretch isn't taken for headway" {
   expect forecast_after(mixed, in_use: smooth) == :learning
 }
 
-test "a spell with another set-up doesn't bring the rounding back" {
+test "Probably there isn't lost to rounding when a spell with another set-up follows" {
   arrived: List<Step> = [:measure(0), :grind(15, rough), :measure(500), :grind(15, rough)]
   expect forecast_after(arrived + [:grind(1, smooth)]) == :probably_there
 }

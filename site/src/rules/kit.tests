@@ -18,6 +18,6 @@ test "a backup may list its kit in any order, and a grit twice" {
   expect listed.has_coarser_than(:grit_220) and not listed.has_coarser_than(:grit_120)
 }
 
-test "a kit that the form would refuse can't be read either" {
+test "a saved kit with nothing of 15 µm or finer isn't read" {
   expect json.try_decode<Kit>(each(`{"grits":[]}`, `{"grits":["grit_320"]}`)) is none
 }

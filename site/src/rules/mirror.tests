@@ -149,7 +149,7 @@ test "she's told to widen a tolerance that lies between two steps of her gauge" 
 type Vigor = Int where 5 <= it <= 30
 type GaugeError = Int where 1 <= it <= 12
 
-test "a gauge that's misread a little is enough too" (
+test "a gauge that's misread a little is enough to finish a mirror" (
   vigor: Vigor,
   error: GaugeError,
   rounds_down: Bool,
@@ -252,7 +252,7 @@ test "any tap that's removed is as if it was never made, until it's put back" (
   }
 }
 
-test "with a tap gone from between two readings, the others did all the work" {
+test "with a tap gone from between two readings, the other spells there get all the credit" {
   // Ten spells made 180 µm and three have followed. That leaves 766 µm, at 18 µm a spell.
   steps: List<Step> = [
     :measure(0),

@@ -54,7 +54,7 @@ test "up to two hours of work is finished in this sitting" {
   expect finish(taps_at([0m, 3m + 1ms]), 40, start + 10m) is none
 }
 
-test "longer work is dated by the spells a day of the last four weeks" {
+test "over two hours of work is dated by the spells a day of the last four weeks" {
   six_in_three_days = taps_at([0m, 3m, 6m, 50h, 50h + 3m, 50h + 6m])
   now = start + 51h
   expect finish(six_in_three_days, 45, now) == :later_day(now + 24h * 23)
@@ -68,7 +68,7 @@ test "a date is given up to two years ahead" {
   expect finish(one_a_day, 731, now) is none
 }
 
-test "the idle days at the start of the four weeks count too" {
+test "idle days at the start of the last four weeks count toward the finishing date" {
   // She grinds three spells every other Sunday, so sixty will take her forty weeks.
   fortnightly = taps_at([0, 14, 28, 42].flat_map(day => List.filled_by(3, i => 24h * day + 3m * i)))
   now = start + 24h * 42 + 1h

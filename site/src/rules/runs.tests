@@ -40,7 +40,7 @@ test "a run teaches only if the latest reading before it is within tolerance" {
   expect lengths_after([:grind(5, rough), :measure(1000), clean]) == [none]
 }
 
-test "its last inspection decides, and the spells after that aren't counted" {
+test "a run's last inspection decides its length, and the spells after that aren't counted" {
   begun: List<Step> = [:measure(1000), :grind(5, rough), clean, :grind(3, rough)]
   expect runs_after(begun) == [(:grit_80, 8, some(5))]
   expect lengths_after(begun + [pitted]) == [none]

@@ -86,7 +86,7 @@ test "every fifty spells bring a reminder, which either way of backing up clears
   expect is_reminded(tab)
 }
 
-test "the reminder counts every grit's spells, and no readings or removed taps" {
+test "the backup reminder counts every grit's spells, and no readings or removed taps" {
   tab = open_saved(Shelf { mirrors: [with_spells(49)] })
   measure(tab, "0.5")
   expect not is_reminded(tab)
@@ -97,7 +97,7 @@ test "the reminder counts every grit's spells, and no readings or removed taps" 
   expect not is_reminded(tab)
 }
 
-test "the reminder is in sight, and covers no key, moves none and takes no focus" {
+test "the backup reminder is in sight, and covers no key, moves none and takes no focus" {
   set_time_limit(120s)
   (width, height) = each((1280, 800), (800, 600), (360, 740))
   tab = open_saved(Shelf {

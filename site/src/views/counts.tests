@@ -96,7 +96,7 @@ test "before the curve there's a line for the finer grits, and the run that made
   expect counts_shown(tab) == "0 and 180" and is_called_a_guess(tab) and shown(tab, ".finer") == ""
 }
 
-test "that line goes by the usual length, and isn't shown with no finer grit" {
+test "the line for the finer grits goes by the usual length, and isn't shown if there are none" {
   tab = open_at_320()
   grind(tab, 4)
   inspect(tab, clean)

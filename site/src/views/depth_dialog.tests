@@ -16,7 +16,7 @@ test "a reading can be entered on the pad alone" {
   expect shown(tab, ".remark") == "The last reading was 0.180 mm."
 }
 
-test "nonsense is refused, and the bench's keys rest while the dialog is open" {
+test "a depth that makes no sense is refused, and the bench's keys rest while its dialog is open" {
   tab = open_bench()
   grind(tab, 2)
   tab.press("d")
@@ -53,7 +53,7 @@ test "a big jump is questioned at a fine grit, even if it has no pace" {
   expect shown(tab, ".remark").starts_with("That's a big jump")
 }
 
-test "holding the key that opens the dialog types nothing" {
+test "holding the key that opens the depth dialog types nothing" {
   tab = open_bench()
   tab.key_down("d")
   tab.key_repeat("d")

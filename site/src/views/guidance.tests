@@ -172,7 +172,7 @@ test "the curve isn't called reached after six coarse spells of unknown effect" 
   expect forecast_on(tab) == sixth
 }
 
-test "nor are spells, a time or a line forecast from an unknown depth" {
+test "no spells, time or line on the chart are forecast from an unknown depth" {
   tab = open_bench()
   grind(tab, 10)
   measure(tab, "0.5")
@@ -209,7 +209,7 @@ test "a forecast of just 500 spells gets no warning" {
   expect forecast_on(tab) == "500 spells to go" and shown(tab, ".advice .alert") == ""
 }
 
-test "the warning suggests no coarser grit if the kit has none" {
+test "the warning of slow progress suggests no coarser grit if the kit has none" {
   tab = open_bench(depth: "0.479", toggled: ["60 grit"])
   grind(tab, 20)
   measure(tab, "0.499")
@@ -217,7 +217,7 @@ test "the warning suggests no coarser grit if the kit has none" {
   expect shown(tab, ".advice .alert") == "This is very slow. Check the last reading."
 }
 
-test "nor does the advice on a stall" {
+test "the advice on a stall suggests a coarser grit only if the kit has one" {
   (is_flipped, depth, trouble) = each((false, "0.5", "deeper"), (true, "1.5", "flatter"))
   tab = open_bench(depth: depth)
   if is_flipped { tab.press("f") }
@@ -255,7 +255,7 @@ test "the pace isn't rounded for the forecast, though the table shows it rounded
   expect shown(tab, ".forecast strong, .paces tbody tr > :last-child") == wanted
 }
 
-test "nor is it rounded when she's flattening" {
+test "the pace isn't rounded for the forecast when she's flattening" {
   tab = open_bench(depth: "1.3")
   tab.press("f")
   grind(tab, 6)

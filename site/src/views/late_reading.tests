@@ -43,7 +43,7 @@ test "a late reading counts as taken then, also after a reload and in a backup" 
   expect_reading_after_ten_spells(phone)
 }
 
-test "its time is when it was typed, and every other entry stays as it was" {
+test "a late reading's time is when it was typed, and every other entry stays as it was" {
   tab = open_bench()
   grind(tab, 3)
   before = saved_shelf(tab).mirrors[0].journal.entries
@@ -55,7 +55,7 @@ test "its time is when it was typed, and every other entry stays as it was" {
   expect times[1].ends_with("9:04 AM") and times[2].ends_with("10:06 AM")
 }
 
-test "left at 0 or emptied, the reading is as of now" {
+test "with Spells ago left at 0 or emptied, the reading is as of now" {
   tab = open_bench()
   grind(tab, 15)
   if each(true, false) { measure(tab, "0.3") } else { measure_late(tab, "0.3", "") }
@@ -63,7 +63,7 @@ test "left at 0 or emptied, the reading is as of now" {
   expect entries_logged(tab)[0] == "Depth 0.300 mm"
 }
 
-test "the next reading is as of now again, and goes on from the late one" {
+test "the reading after a late one is as of now again, and goes on from it" {
   tab = open_with_late_reading()
   grind(tab, 5)
   tab.press("d")
@@ -107,7 +107,7 @@ test "a reading from before a change of grit lets the new grit's run teach its l
   expect runs_shown(tab)[1] == "320 grit, 3, 3" and counts_shown(tab) == "0 and 9"
 }
 
-test "anything but a whole number up to the mirror's spells is refused, and the dialog says why" {
+test "Spells ago takes only a whole number up to the mirror's spells, and the dialog says so" {
   tab = open_bench()
   grind(tab, 3)
   before = saved_shelf(tab)
@@ -137,7 +137,7 @@ test "a tap that was removed before a late reading was entered can still be put 
   expect_reading_after_ten_spells(tab)
 }
 
-test "the spells are counted back in the newest log, even if this tab hasn't heard of it" {
+test "Spells ago counts back in the newest log, even if this tab hasn't heard of it" {
   tab = open_saved(Shelf { mirrors: [with_spells(5)] })
   type_late_reading(tab, "0.1", "4")
   spells = each(3, 8)
@@ -162,7 +162,7 @@ test "Space in Spells ago counts a spell, and says that the reading wasn't saved
   expect tab.count(role(:dialog)) == 0
 }
 
-test "the remark goes by where the reading will stand" {
+test "the depth dialog's remark goes by where the reading will stand" {
   tab = open_bench()
   grind(tab, 15)
   type_late_reading(tab, "0.3", "5")
@@ -199,7 +199,7 @@ test "a reading from just one spell ago is late, in its remark and in its pace" 
   expect paces(tab) == "+33.3 µm" and shown(tab, ".forecast strong") == "20 spells to go"
 }
 
-test "so does the warning of a big jump" {
+test "the warning of a big jump goes by where the reading will stand" {
   set_time_limit(120s)
 
   // At 50 µm a spell, it was 0.3 mm ten spells ago and is 0.8 mm now.
@@ -213,7 +213,7 @@ test "so does the warning of a big jump" {
   expect shown(tab, ".remark").starts_with("That's a big jump") == is_jump
 }
 
-test "with no reading before it there's nothing to remark on, and it can still be saved" {
+test "a late reading with no reading before it gets no remark, and can still be saved" {
   tab = open_bench()
   grind(tab, 6)
   measure(tab, "0.3")
@@ -238,7 +238,7 @@ test "the keyboard alone enters a late reading" {
   expect_reading_after_ten_spells(tab)
 }
 
-test "a digit replaces the 0, wherever in the field she clicks" {
+test "a digit replaces the 0 of Spells ago, wherever in the field she clicks" {
   set_time_limit(120s)
   tab = open_bench()
   tab.press("d")
@@ -249,7 +249,7 @@ test "a digit replaces the 0, wherever in the field she clicks" {
   expect tab.value("Spells ago") == "5"
 }
 
-test "the minus and plus keys step it, and leave the pad and Enter as they were" {
+test "the minus and plus keys step Spells ago, and leave the pad and Enter as they were" {
   tab = open_bench()
   grind(tab, 15)
   tab.click("Enter depth")
@@ -261,7 +261,7 @@ test "the minus and plus keys step it, and leave the pad and Enter as they were"
   expect_reading_after_ten_spells(tab)
 }
 
-test "those keys keep within the mirror's spells" {
+test "the minus and plus keys keep Spells ago within the mirror's spells" {
   (typed, key, wanted) = each(
     ("0", "One spell fewer", "0"),
     ("3", "One spell more", "3"),
@@ -291,7 +291,7 @@ test "the pad types into whichever figure she last chose" {
   expect_reading_after_ten_spells(tab)
 }
 
-test "the dialog fits a phone with its longest remarks, and its keys are big" {
+test "the depth dialog fits a phone with its longest remarks, and its keys are big" {
   set_time_limit(120s)
   (width, height) = each((360, 740), (375, 667), (360, 640))
   tab = open_bench()

@@ -3,7 +3,7 @@ import ../bench_helpers { inspect, open_bench, shown }
 
 with test_tabs
 
-test "each of the three keys records its own finding" {
+test "each of the pits dialog's three keys records its own finding" {
   (key, finding) = each(("1", "No leftover pits"), ("2", "A few pits"), ("3", "Many pits"))
   tab = open_bench()
   tab.press("p")
@@ -11,7 +11,7 @@ test "each of the three keys records its own finding" {
   expect shown(tab, "#detail-enter_pits") == "{finding} at 80 grit"
 }
 
-test "the space bar in the dialog counts a spell, and records no inspection" {
+test "the space bar in the pits dialog counts a spell, and records no inspection" {
   tab = open_bench()
   tab.press("p")
   tab.press("space")
@@ -43,7 +43,7 @@ test "going finer anyway keeps a flip that another tab made meanwhile" {
   expect shown(tab, ".stage, #detail-flip") == "spells with 120 grit | Tool on top"
 }
 
-test "a double tap that opens the dialog doesn't also answer it" {
+test "a double tap that opens the pits dialog doesn't also answer it" {
   tab = open_bench()
   tab.resize(390, 1900)
   tab.double_click("Enter pits")
