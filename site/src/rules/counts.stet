@@ -41,7 +41,11 @@ pub fn counts_under(
   learned = runs.usual_length(made)
   usual = learned else guessed_length
   counts = Counts {
-    this_grit: if shown == :reached { spells_with(grit, usual, entries, made) } else { none },
+    this_grit: if shown == :reached {
+      spells_still_to_grind(grit, usual, entries, made)
+    } else {
+      none
+    },
     finer_grits: usual * owned.count_finer_than(grit),
     is_guess: learned is none,
   }
@@ -49,7 +53,7 @@ pub fn counts_under(
   if counts.total() == 0 { none } else { counts }
 }
 
-fn spells_with(grit: Grit, usual: Size, entries: [Entry], made: [Run]) -> Int {
+fn spells_still_to_grind(grit: Grit, usual: Size, entries: [Entry], made: [Run]) -> Int {
   if inspections.has_cleared(entries, grit) { return 0 }
   done = if made.last() is some(latest) and latest.grit == grit { latest.spells } else { 0 }
   max(usual - done, max(1, inspections.spells_until_next(entries, grit)))

@@ -1,7 +1,7 @@
 // Decides which spells get the credit for each change in depth.
 import ./fairness {
   earned_by, follows_from, has_new_side, in_whole_nanometers, is_fairly_credited, is_shared_by,
-  pace_from, readings_in, rounded_paces_before, spells_with, teaching,
+  pace_from, reading_count, rounded_paces_before, spells_credited_to, teaching,
 }
 import ./journal { Entry, Microns, nanometers_per_micron }
 import ./paces { Pace, Paces }
@@ -22,7 +22,7 @@ spec fn has_learned(learned: Paces, used: Setup, stretches: [Stretch]) -> Bool {
 }
 
 spec fn is_pace_in(pace: Pace, used: Setup, credits: [Credit]) -> Bool {
-  pace.spells == spells_with(used, credits) and pace.nanometers == earned_by(used, credits)
+  pace.spells == spells_credited_to(used, credits) and pace.nanometers == earned_by(used, credits)
 }
 
 proof fn pace_follows_lessons(learned: Paces, used: Setup, stretches: [Stretch]) {
@@ -36,7 +36,7 @@ pub fn progress_of(entries: [Entry]) -> Progress {
   claim every stretch in result.stretches { is_fairly_credited(stretch, entries) }
 
   // No pair of readings is left out, and none is credited twice.
-  claim result.stretches.size == max(0, readings_in(entries) - 1)
+  claim result.stretches.size == max(0, reading_count(entries) - 1)
   claim every i in 1..result.stretches.size {
     result.stretches[i - 1].to == result.stretches[i].from
   }
@@ -57,12 +57,12 @@ pub fn progress_of(entries: [Entry]) -> Progress {
     invariant every used: Setup { has_learned(learned, used, stretches) }
     invariant every i in 0..stretches.size { follows_from(stretches[i], stretches[..i]) }
     invariant match previous {
-      none => stretches.is_empty() and readings_in(entries[..to]) == 0
+      none => stretches.is_empty() and reading_count(entries[..to]) == 0
       some((from, before)) => from < to
         and entries[from].depth() == before
         and (every i in from + 1..to { not entries[i].is_reading() })
         and (stretches.is_empty() or stretches[stretches.size - 1].to == from)
-        and stretches.size == readings_in(entries[..to]) - 1
+        and stretches.size == reading_count(entries[..to]) - 1
     }
 
     after = entry.depth() else continue
@@ -96,7 +96,7 @@ pub fn progress_of(entries: [Entry]) -> Progress {
 fn learn_from(credits: [Credit], edit learned: Paces) {
   claim every used: Setup {
     (before, after) = ((old learned).lessons(used), learned.lessons(used))
-    if spells_with(used, credits) == 0 {
+    if spells_credited_to(used, credits) == 0 {
       after == before
     } else {
       after.size == before.size + 1
@@ -114,7 +114,7 @@ pub fn paces_in(credits: [Credit]) -> Map<Setup, Pace> {
     if result.get(used) is some(pace) {
       is_pace_in(pace, used, credits)
     } else {
-      spells_with(used, credits) == 0
+      spells_credited_to(used, credits) == 0
     }
   }
 

@@ -18,9 +18,9 @@ pub spec fn is_fairly_credited(stretch: Stretch, entries: [Entry]) -> Bool {
       or stretch.credits.sum(credit => credit.nanometers) == (after - before) * 1000)
 }
 
-pub spec fn readings_in(entries: [Entry]) -> Int { entries.count(entry => entry.is_reading()) }
+pub spec fn reading_count(entries: [Entry]) -> Int { entries.count(entry => entry.is_reading()) }
 
-pub spec fn spells_with(used: Setup, credits: [Credit]) -> Int {
+pub spec fn spells_credited_to(used: Setup, credits: [Credit]) -> Int {
   credits.count(credit => credit.spell.event == :spell(used))
 }
 
@@ -29,7 +29,7 @@ pub spec fn earned_by(used: Setup, credits: [Credit]) -> Int {
 }
 
 pub spec fn teaching(used: Setup, stretches: [Stretch]) -> [Stretch] {
-  stretches.filter(stretch => stretch.teaches and spells_with(used, stretch.credits) > 0)
+  stretches.filter(stretch => stretch.teaches and spells_credited_to(used, stretch.credits) > 0)
 }
 
 // The rule for a pace. It's the credit of a set-up's own spells, and their number, over the last
@@ -38,7 +38,7 @@ pub spec fn teaching(used: Setup, stretches: [Stretch]) -> [Stretch] {
 pub spec fn pace_from(stretches: [Stretch], used: Setup) -> Pace? {
   taught = teaching(used, stretches)
   recent = taught[max(0, taught.size - 3)..]
-  spells = recent.sum(stretch => spells_with(used, stretch.credits))
+  spells = recent.sum(stretch => spells_credited_to(used, stretch.credits))
   nanometers = recent.sum(stretch => earned_by(used, stretch.credits))
   if spells < 3 or (nanometers / spells).abs() > 50_000_000 { return none }
 

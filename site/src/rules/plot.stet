@@ -16,7 +16,7 @@ pub data Plot { spells: Int, readings: List<Point>, legs: List<Leg>, now: Point?
 pub data Axis { step: Int, end: Int }
 
 pub fn plot_of(current: Mirror, outlook: Outlook) -> Plot {
-  readings = readings_in(current.journal.entries)
+  readings = reading_points(current.journal.entries)
   var legs = List<Leg>()
   for i, stretch in outlook.progress.stretches { legs += legs_from(readings[i], stretch.credits) }
 
@@ -36,7 +36,7 @@ pub fn plot_of(current: Mirror, outlook: Outlook) -> Plot {
   Plot { spells, readings, legs, now, arrival }
 }
 
-fn readings_in(entries: [Entry]) -> List<Point> {
+fn reading_points(entries: [Entry]) -> List<Point> {
   var points = List<Point>(), spells = 0
   for entry in entries {
     if entry.is_spell() { spells += 1 }

@@ -1,4 +1,4 @@
-// The rows of the page's two tables.
+// The rows of the log and of the table of paces. The third table lists the runs just as they are.
 import fields
 import ./credit { Progress }
 import ./journal { Entry }

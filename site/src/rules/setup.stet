@@ -1,4 +1,6 @@
 // The choices that a maker has for each spell: the grit, the stroke and which disk is on top.
+// Saved logs and backups hold each case by its name, such as `normal`, so a name must never change.
+// A label can.
 import json { Json }
 
 // The grits run from coarsest to finest, and each is one stage of the work. Those that don't shape
@@ -18,6 +20,8 @@ pub table Grit | label: Str | shapes_curve: Bool {
   micron_3     | "3 µm"     | false
 }
 
+// What mirror makers call the `normal` stroke goes center over center, and is a third of the
+// diameter long. The key and the advice call it "One-third", which tells her how to make it.
 pub table Stroke | label: Str {
   chordal        | "Chordal"
   long           | "Long"

@@ -9,7 +9,7 @@ import ../rules/credit { Progress }
 import ../rules/journal { Entry }
 import ../rules/mirror { Mirror }
 import ../rules/rows { EntryRow }
-import ./pace_table { Amount }
+import ./amount { Amount }
 import ./table_controls { TableFooter }
 
 table Showing | label: Str {

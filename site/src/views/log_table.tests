@@ -103,7 +103,7 @@ fn draw_deed(edit luck: random.Rng) -> Deed {
   }
 }
 
-fn spells_with(grit: Grit, events: [Event]) -> Int {
+fn stage_count_in(grit: Grit, events: [Event]) -> Int {
   events.count(event => event is :spell(used) and used.grit == grit)
 }
 
@@ -117,7 +117,7 @@ fn remove_tap(tab: BrowserTab, how: Removal, events: [Event]) -> Int? {
     :from_log(row) => {
       at = events.size - row
       some(:spell(used)) = events.get(at) else return none
-      tab.click("Remove Spell {spells_with(used.grit, events[..at + 1])} of {used.grit.label}")
+      tab.click("Remove Spell {stage_count_in(used.grit, events[..at + 1])} of {used.grit.label}")
       at
     }
   }
@@ -173,7 +173,7 @@ test "the counts, the forecast and the advice follow a plain list of what was do
     }
 
     grits = Grit.all.filter(grit => usual_kit.has(grit))
-    counts = grits.map(grit => spells_with(grit, events).with_noun("spell", "spells"))
+    counts = grits.map(grit => stage_count_in(grit, events).with_noun("spell", "spells"))
     expect tab.texts(css(".ladder small")) == counts
     fresh = mirror_of(events, in_use).outlook()
     expect shown(tab, ".forecast strong") == wording.of_forecast(fresh.forecast, 1000).headline

@@ -1,9 +1,9 @@
 // What the page has learned about each grit and stroke.
 import extra/data_table
-import ../figures
 import ../rules/credit { Progress }
 import ../rules/mirror { Mirror }
 import ../rules/rows { PaceRow }
+import ./amount { Amount }
 import ./table_controls { SortButtons }
 
 pub view PaceTable(current: Mirror, progress: Progress) {
@@ -46,14 +46,6 @@ pub view PaceTable(current: Mirror, progress: Progress) {
       }
     </data_table.Table>
   </section>
-}
-
-pub view Amount(nanometers: Int?, otherwise: Str) {
-  if nanometers is some(amount) {
-    {figures.small_change(amount)}
-  } else {
-    <span class="muted">{otherwise}</span>
-  }
 }
 
 fn row_id(row: PaceRow) -> Text {
