@@ -141,15 +141,16 @@ fn share_out(change: Int, spells: [Entry], learned: Paces) -> List<Credit> {
   claim is_shared_by(result, spells.map(spell => spec_rounded_pace_of(spell, learned)))
 
   if spells.is_empty() { return [] }
-  unexplained = change - spells.sum(spell => rounded_pace_of(spell, learned) else 0)
-  unknown = spells.count(spell => rounded_pace_of(spell, learned) is none)
-  var credits = spells.map(spell => {
-    nanometers = match rounded_pace_of(spell, learned) {
+  rounded_paces = spells.map(spell => rounded_pace_of(spell, learned))
+  unexplained = change - rounded_paces.sum(rounded => rounded else 0)
+  unknown = rounded_paces.count(rounded => rounded is none)
+  var credits = List.filled_by(spells.size, i => {
+    nanometers = match rounded_paces[i] {
       none => unexplained / unknown
       some(rounded) => if unknown > 0 { rounded } else { rounded + unexplained / spells.size }
     }
 
-    Credit { spell, nanometers }
+    Credit { spell: spells[i], nanometers }
   })
 
   lost_to_rounding = change - credits.sum(credit => credit.nanometers)
