@@ -1,10 +1,28 @@
 import test_tabs { css, open_tab, role }
-import ./bench_helpers { measure, open_bench, open_saved, open_saved_text, shown }
+import ./bench_helpers {
+  headlines, measure, open_bench, open_saved, open_saved_text, press_keys, shown,
+}
 import ./rules/helpers { one_millimeter }
 import ./rules/mirror { Mirror }
 import ./rules/shelf { Shelf }
 
 with test_tabs
+
+test "the example in README.md runs as shown" {
+  tab = open_tab("/")
+  tab.type("Name", "Vega")
+  tab.type("Diameter in mm", "160")
+  tab.type("Focal ratio", "10")
+  expect shown(tab, ".summary").ends_with("needs a hollow 1.000 mm deep, give or take 0.020 mm.")
+  tab.click("Start grinding")
+  expect shown(tab, ".forecast strong") == "Learning your pace"
+  tab.press("space")
+  expect shown(tab, ".count, .turn strong") == "1 | Turn 90° clockwise"
+  for _ in 0..5 { tab.press("space") }
+  expect shown(tab, ".advice strong") == "Measure the depth"
+  press_keys(tab, ["d", "0", ".", "1", "2", "enter"])
+  expect headlines(tab) == "Keep going | 44 spells to go"
+}
 
 test "the form works out the depth to aim for, and the mirror outlasts a reload" {
   tab = open_tab("/")
