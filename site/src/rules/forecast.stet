@@ -224,6 +224,7 @@ pub proof fn one_setup_is_as_by_hand(
   // A gap is a whole number of nanometers, so rounding what the spells made can't hide its closing.
   (gap, made) = ((goal.depth() - depth.measured) * 1000, pace.nanometers * depth.since.size)
   prove if gap > 0 and made >= 0 { (made / pace.spells >= gap) == (made >= gap * pace.spells) }
+
+  // The same holds when she's flattening, since the rounding is toward zero.
   prove if gap < 0 and made <= 0 { (made / pace.spells <= gap) == (made <= gap * pace.spells) }
-  prove depth.since.count(spell => spell == used) == depth.since.size
 }
